@@ -1,0 +1,15 @@
+# Notes
+
+## Open questions about the spec
+- **What does a tie decide?** The spec doesn't say. A question is agreed only if it has more ayes than noes, so a tie is rejected, and so is a question with no counted votes. There's no quorum. A chair's casting vote has to be recorded as a member's vote.
+- **Does a lapse spread to the questions that depend on the lapsed one?** Only where the paper says so, since a main question is still put when an amendment to it lapses. Each dependency has a condition that says which results make its question moot.
+- **Who are the members?** A lookup can't list them, so the office also passes a roll. A vote by someone who isn't on it is never seen, and so is neither counted nor set aside.
+
+## Rules that must always hold
+1. No question is settled before every question that it depends on.
+2. A question lapses exactly when an earlier result has made it moot.
+3. A vote on a lapsed question is never added to any total, and each one appears in the set-aside record.
+4. Each eligible member who voted is counted once on each question that's put, on the side that they chose.
+5. An ineligible member is never counted.
+6. Each question's ayes plus noes equals the number of counted votes on it.
+7. Every question on the paper gets one result.
