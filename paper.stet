@@ -1,0 +1,152 @@
+// The day's paper: its questions, and the order that they're settled in.
+
+part of divisions
+
+import graph
+
+// Ids are compared exactly, so "A1" and "a1" are different questions.
+pub data Question { id: Text, depends_on: List<Dependency> = [] }
+
+// Names a question that has to be settled first.
+pub data Dependency { on: Text }
+
+// A paper that can be settled. Its questions are in the order that they will be.
+pub type Paper { pub readonly questions: List<Question> }
+  claim @questions.all_distinct(question => question.id)
+  // Each question comes after all those that it depends on.
+  claim every at, question in @questions {
+    every dependency in question.depends_on {
+      any earlier in 0..at { @questions[earlier].id == dependency.on }
+    }
+  }
+
+// In a circle, each question depends on the next, and the last depends on the first.
+pub type PaperError =
+  | repeated_question(Text)
+  | unknown_dependency(question: Text, on: Text)
+  | circular(List<Text>)
+
+PaperError is Shown {
+  fn text(self) -> Text {
+    match self {
+      :repeated_question(id) => "question {id} is on the paper more than once"
+      :unknown_dependency(id, on) => "question {id} depends on {on}, which isn't on the paper"
+      :circular(ids) => "these questions depend on each other in a circle: {ids.join(", ")}"
+    }
+  }
+}
+
+// Checks the questions, and puts them in order. They stay as they were listed, except that one is
+// brought forward if an earlier one depends on it.
+pub fn Paper.load(questions: [Question]) -> Paper fails PaperError {
+  // No question is lost, changed or made up.
+  claim if succeeds { result.questions.size == questions.size }
+  claim if succeeds {
+    every question in questions { result.questions.has(question) }
+  }
+
+  claim if succeeds {
+    every question in result.questions { questions.has(question) }
+  }
+
+  order = settling_order(questions)
+  Paper { questions: order.map(at => questions[at]) }
+}
+
+// Returns the position of each question, with dependencies first.
+fn settling_order(questions: [Question]) -> List<u32> fails PaperError {
+  claim if succeeds { questions.all_distinct(question => question.id) }
+  claim if succeeds { order_has_each_once(result, questions.size) }
+  claim if succeeds {
+    every turn, at in result {
+      every dependency in questions[at].depends_on {
+        any earlier in 0..turn { questions[result[earlier]].id == dependency.on }
+      }
+    }
+  }
+
+  needs = graph.Graph.from_edges(questions.size, dependency_edges(questions)) else {
+    panic("a paper has at most 2^30 questions and 2^30 dependencies")
+  }
+
+  order = needs.reverse_toposort() catch cycle {
+    circle = cycle.nodes.map(at => questions.get(at)?.id else panic("each node is a question"))
+    fail :circular(circle)
+  }
+
+  proof pigeonhole(range_list(0, questions.size), at => at, order.map(at => Int(at)))
+  order
+}
+
+spec fn order_has_each_once(order: [u32], size: Int) -> Bool {
+  order.size == size
+    and order.all_distinct(at => at)
+    and (every at in order { at < size })
+    and every wanted in 0..size {
+      any at in order { at == wanted }
+    }
+}
+
+// Returns an edge from each question's position to that of each one that it depends on.
+fn dependency_edges(questions: [Question]) -> List<(Int, Int)> fails PaperError {
+  claim if succeeds { questions.all_distinct(question => question.id) }
+  claim if succeeds {
+    every at, question in questions {
+      every dependency in question.depends_on { has_edge(questions, result, at, dependency) }
+    }
+  }
+
+  positions = positions_by_id(questions)
+  var edges = List<(Int, Int)>()
+  for at, question in questions {
+    invariant every done in 0..at {
+      every dependency in questions[done].depends_on {
+        has_edge(questions, edges, done, dependency)
+      }
+    }
+
+    for next, dependency in question.depends_on {
+      invariant every done in 0..at {
+        every earlier in questions[done].depends_on { has_edge(questions, edges, done, earlier) }
+      }
+
+      invariant every done in 0..next { has_edge(questions, edges, at, question.depends_on[done]) }
+
+      target =
+        positions.get(dependency.on) else fail :unknown_dependency(question.id, dependency.on)
+
+      edges.push((at, target))
+    }
+  }
+
+  edges
+}
+
+spec fn has_edge(
+  questions: [Question],
+  edges: [(Int, Int)],
+  from: Int,
+  dependency: Dependency,
+) -> Bool {
+  any edge in edges {
+    edge.0 == from and 0 <= edge.1 < questions.size and questions[edge.1].id == dependency.on
+  }
+}
+
+fn positions_by_id(questions: [Question]) -> Map<Text, Int> fails PaperError {
+  claim succeeds == questions.all_distinct(question => question.id)
+  claim if succeeds {
+    every id, at in result { 0 <= at < questions.size and questions[at].id == id }
+  }
+
+  var positions = Map<Text, Int>()
+  for at, question in questions {
+    invariant every done in 0..at { positions.get(questions[done].id) == done }
+    invariant every id, done in positions { 0 <= done < at and questions[done].id == id }
+
+    if positions.has(question.id) { fail :repeated_question(question.id) }
+    positions[question.id] = at
+  }
+
+  positions
+}
