@@ -1,0 +1,55 @@
+// Counts the votes on one question.
+
+part of divisions
+
+pub type Vote = aye | no
+
+// A vote that a member recorded, and whether they were eligible to vote on that question.
+pub data Ballot { member: Text, vote: Vote, is_eligible: Bool }
+
+pub type Outcome = agreed | rejected
+
+pub type Reason = member_ineligible
+
+// A recorded vote that wasn't counted.
+pub data SetAside { question: Text, member: Text, vote: Vote, reason: Reason }
+
+// The result of one question. Its votes are in the order of the roll.
+pub type Division {
+  pub readonly question: Text,
+  pub readonly outcome: Outcome,
+  pub readonly ayes: Size,
+  pub readonly noes: Size,
+  pub readonly counted: List<Ballot>,
+  pub readonly set_aside: List<SetAside>,
+}
+  claim @ayes + @noes == @counted.size
+  claim @ayes == @counted.count(ballot => ballot.vote == :aye)
+  claim @noes == @counted.count(ballot => ballot.vote == :no)
+  // No member is counted twice, and an ineligible one isn't counted at all.
+  claim @counted.all_distinct(ballot => ballot.member)
+  claim every ballot in @counted { ballot.is_eligible }
+  // It takes a majority to agree to a question.
+  claim (@outcome == :agreed) == (@ayes > @noes)
+
+fn Division.put(question: Str, ballots: [Ballot]) -> Division {
+  proved require ballots.all_distinct(ballot => ballot.member)
+
+  counted = ballots.filter(ballot => ballot.is_eligible)
+  ayes = counted.count(ballot => ballot.vote == :aye)
+  noes = counted.size - ayes
+  refused = ballots.filter(ballot => not ballot.is_eligible)
+
+  Division {
+    question,
+    outcome: if ayes > noes { :agreed } else { :rejected },
+    ayes,
+    noes,
+    counted,
+    set_aside: refused.map(ballot => ballot.set_aside(question, :member_ineligible)),
+  }
+}
+
+fn Ballot.set_aside(self, question: Str, reason: Reason) -> SetAside {
+  SetAside { question, member: @member, vote: @vote, reason }
+}
