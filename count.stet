@@ -1,4 +1,4 @@
-// Counts the votes on one question.
+// Counts the votes on one question, or sets them aside.
 
 part of divisions
 
@@ -7,9 +7,8 @@ pub type Vote = aye | no
 // A vote that a member recorded, and whether they were eligible to vote on that question.
 pub data Ballot { member: Text, vote: Vote, is_eligible: Bool }
 
-pub type Outcome = agreed | rejected
-
-pub type Reason = member_ineligible
+// On a lapsed question, the reason is always the lapse, even for an ineligible member's vote.
+pub type Reason = question_lapsed | member_ineligible
 
 // A recorded vote that wasn't counted.
 pub data SetAside { question: Text, member: Text, vote: Vote, reason: Reason }
@@ -18,6 +17,8 @@ pub data SetAside { question: Text, member: Text, vote: Vote, reason: Reason }
 pub type Division {
   pub readonly question: Text,
   pub readonly outcome: Outcome,
+  // The dependencies whose conditions weren't met.
+  pub readonly unmet: List<Dependency>,
   pub readonly ayes: Size,
   pub readonly noes: Size,
   pub readonly counted: List<Ballot>,
@@ -29,6 +30,9 @@ pub type Division {
   // No member is counted twice, and an ineligible one isn't counted at all.
   claim @counted.all_distinct(ballot => ballot.member)
   claim every ballot in @counted { ballot.is_eligible }
+  claim (@outcome == :lapsed) == (@unmet.size > 0)
+  // Nothing is counted on a lapsed question.
+  claim if @outcome == :lapsed { @counted.size == 0 }
   // It takes a majority to agree to a question.
   claim (@outcome == :agreed) == (@ayes > @noes)
 
@@ -43,11 +47,19 @@ fn Division.put(question: Str, ballots: [Ballot]) -> Division {
   Division {
     question,
     outcome: if ayes > noes { :agreed } else { :rejected },
+    unmet: [],
     ayes,
     noes,
     counted,
     set_aside: refused.map(ballot => ballot.set_aside(question, :member_ineligible)),
   }
+}
+
+fn Division.lapse(question: Str, take unmet: List<Dependency>, ballots: [Ballot]) -> Division {
+  proved require unmet.size > 0
+
+  set_aside = ballots.map(ballot => ballot.set_aside(question, :question_lapsed))
+  Division { question, outcome: :lapsed, unmet, ayes: 0, noes: 0, counted: [], set_aside }
 }
 
 fn Ballot.set_aside(self, question: Str, reason: Reason) -> SetAside {

@@ -21,14 +21,60 @@ pub fn Paper.settle<E>(
   vote_of: readonly fn(member: Str, question: Str) -> Vote? fails E,
   is_eligible: readonly fn(member: Str, question: Str) -> Bool fails E,
 ) -> Report fails E {
+  // Each question gets one result, in the paper's order, and lapses just when it's moot.
+  claim if succeeds { result.divisions.size == @questions.size }
+  claim if succeeds { follows_paper(result.divisions, @questions) }
+
   members = Set.of(roll).into_list()
-  var divisions = List<Division>()
-  for question in @questions {
-    ballots = read_ballots(question.id, members, vote_of, is_eligible)
-    divisions.push(Division.put(question.id, ballots))
+  ballots = @questions.map(question => read_ballots(question.id, members, vote_of, is_eligible))
+  @divide(ballots)
+}
+
+// Settles each question from the ballots at the same position.
+fn Paper.divide(self, ballots: [List<Ballot>]) -> Report {
+  require ballots.size == @questions.size
+  proved require every cast in ballots { cast.all_distinct(ballot => ballot.member) }
+  claim result.divisions.size == @questions.size and follows_paper(result.divisions, @questions)
+
+  var divisions = List<Division>(), outcomes = Map<Text, Outcome>()
+  for at, question in @questions {
+    invariant divisions.size == at and follows_paper(divisions, @questions)
+    invariant every done in 0..at { outcomes.get(@questions[done].id) == divisions[done].outcome }
+
+    unmet = question.unmet_dependencies(outcomes)
+    division = if unmet.is_empty() {
+      Division.put(question.id, ballots[at])
+    } else {
+      Division.lapse(question.id, unmet, ballots[at])
+    }
+
+    outcomes[question.id] = division.outcome
+    divisions.push(division)
   }
 
   Report { divisions }
+}
+
+// The divisions are those of the first questions, and each has lapsed if and only if it's moot.
+spec fn follows_paper(divisions: [Division], questions: [Question]) -> Bool {
+  divisions.size <= questions.size and every at, division in divisions {
+    division.question == questions[at].id
+      and (division.outcome == :lapsed) == is_moot(questions[at], divisions[..at])
+  }
+}
+
+spec fn is_moot(question: Question, earlier: [Division]) -> Bool {
+  any dependency in question.depends_on {
+    any division in earlier {
+      division.question == dependency.on and not dependency.put.allows(division.outcome)
+    }
+  }
+}
+
+fn Question.unmet_dependencies(self, outcomes: Map<Text, Outcome>) -> List<Dependency> {
+  proved require every dependency in @depends_on { outcomes.has(dependency.on) }
+
+  @depends_on.filter(dependency => not dependency.put.allows(outcomes[dependency.on]))
 }
 
 fn read_ballots<E>(

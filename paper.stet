@@ -7,8 +7,40 @@ import graph
 // Ids are compared exactly, so "A1" and "a1" are different questions.
 pub data Question { id: Text, depends_on: List<Dependency> = [] }
 
-// Names a question that has to be settled first.
-pub data Dependency { on: Text }
+// Names a question that has to be settled first, and says which of its results let this one be put.
+pub data Dependency { on: Text, put: Condition }
+
+pub type Outcome = agreed | rejected | lapsed
+
+// When a question is put, given the result of one that it depends on.
+pub type Condition =
+  | regardless
+  | if_agreed
+  | if_rejected
+  | unless_agreed
+  | unless_rejected
+  | unless_lapsed
+
+// Whether a question with this condition can still be put after that result.
+pub table Condition.allows(self, earlier: Outcome) -> Bool {
+  :regardless      | _                    => true
+  :if_agreed       | :agreed              => true
+  :if_rejected     | :rejected            => true
+  :unless_agreed   | :rejected or :lapsed => true
+  :unless_rejected | :agreed or :lapsed   => true
+  :unless_lapsed   | :agreed or :rejected => true
+  _                | _                    => false
+}
+
+// Each condition means what its name says.
+claim every earlier: Outcome {
+  Condition.regardless.allows(earlier)
+    and Condition.if_agreed.allows(earlier) == (earlier == :agreed)
+    and Condition.if_rejected.allows(earlier) == (earlier == :rejected)
+    and Condition.unless_agreed.allows(earlier) == (earlier != :agreed)
+    and Condition.unless_rejected.allows(earlier) == (earlier != :rejected)
+    and Condition.unless_lapsed.allows(earlier) == (earlier != :lapsed)
+}
 
 // A paper that can be settled. Its questions are in the order that they will be.
 pub type Paper { pub readonly questions: List<Question> }

@@ -1,7 +1,7 @@
 import divisions { Dependency, Paper, PaperError, Question }
 
 fn question(id: Str, after: [Str] = []) -> Question {
-  Question { id, depends_on: after.map(on => Dependency { on }) }
+  Question { id, depends_on: after.map(on => Dependency { on, put: :regardless }) }
 }
 
 fn order_of(questions: [Question]) -> List<Text> {
@@ -70,7 +70,10 @@ test "of all papers with three questions, just those with a circle are refused" 
   for links in 0..512 {
     questions = List.filled_by(3, from => {
       targets = [0, 1, 2].filter(to => (links >> (3 * from + to)) & 1 == 1)
-      Question { id: "{from}", depends_on: targets.map(to => Dependency { on: "{to}" }) }
+      Question {
+        id: "{from}",
+        depends_on: targets.map(to => Dependency { on: "{to}", put: :regardless }),
+      }
     })
 
     if has_circle(questions) {

@@ -1,0 +1,83 @@
+import divisions { Condition, Dependency, Outcome, Paper, Question, Report, SetAside, Vote }
+
+fn question(id: Str, on: Str, put: Condition) -> Question {
+  Question { id, depends_on: [Dependency { on, put }] }
+}
+
+// Ann and an ineligible member vote aye on every question but those that are listed.
+fn settle(questions: [Question], opposed: [Str] = []) -> Report {
+  Paper.load(questions).settle(
+    ["ann", "barred"],
+    (_, id) => if opposed.has(id) { Vote.no } else { Vote.aye },
+    (member, _) => member != "barred",
+  )
+}
+
+fn outcomes(report: Report) -> List<Text> {
+  report.divisions.map(division => "{division.question} {division.outcome.name}")
+}
+
+test "an amendment lapses once its words are removed, and all its votes are set aside" {
+  report = settle([question("reword", "remove", :unless_agreed), Question { id: "remove" }])
+  expect outcomes(report) == ["remove agreed", "reword lapsed"]
+
+  reword = report.divisions[1]
+  expect (reword.ayes, reword.noes, reword.counted.size) == (0, 0, 0)
+  expect reword.unmet == [Dependency { on: "remove", put: :unless_agreed }]
+  expect reword.set_aside == [
+    SetAside { question: "reword", member: "ann", vote: :aye, reason: :question_lapsed },
+    SetAside { question: "reword", member: "barred", vote: :aye, reason: :question_lapsed },
+  ]
+}
+
+test "the amendment is put if its words stay" {
+  questions = [question("reword", "remove", :unless_agreed), Question { id: "remove" }]
+  expect outcomes(settle(questions, opposed: ["remove"])) == ["remove rejected", "reword agreed"]
+}
+
+test "the ayes on a lapsed question don't carry it for the questions that depend on it" {
+  report = settle([
+    Question { id: "remove" },
+    question("reword", "remove", :unless_agreed),
+    question("consequential", "reword", :if_agreed),
+    question("rival", "reword", :unless_agreed),
+    question("main", "reword", :regardless),
+  ])
+
+  expect outcomes(report)
+    == ["remove agreed", "reword lapsed", "consequential lapsed", "rival agreed", "main agreed"]
+}
+
+test "one unmet condition is enough, and each of them is reported" {
+  depends_on: List<Dependency> = [
+    Dependency { on: "a", put: :if_rejected },
+    Dependency { on: "a", put: :unless_lapsed },
+    Dependency { on: "b", put: :unless_agreed },
+  ]
+
+  report = settle([Question { id: "a" }, Question { id: "b" }, Question { id: "c", depends_on }])
+  expect report.divisions[2].outcome == :lapsed
+  expect report.divisions[2].unmet == [depends_on[0], depends_on[2]]
+}
+
+// Whether a question with this condition is put after an agreed, a rejected and a lapsed one.
+fn is_put_after_each(put: Condition) -> List<Bool> {
+  ["won", "lost", "moot"].map(on => {
+    earlier = [
+      Question { id: "won" },
+      Question { id: "lost" },
+      question("moot", "lost", :if_agreed),
+    ]
+    report = settle(earlier + [question("q", on, put)], opposed: ["lost"])
+    report.divisions[3].outcome != Outcome.lapsed
+  })
+}
+
+test "each condition, after each result" {
+  expect is_put_after_each(:regardless) == [true, true, true]
+  expect is_put_after_each(:if_agreed) == [true, false, false]
+  expect is_put_after_each(:if_rejected) == [false, true, false]
+  expect is_put_after_each(:unless_agreed) == [false, true, true]
+  expect is_put_after_each(:unless_rejected) == [true, false, true]
+  expect is_put_after_each(:unless_lapsed) == [true, true, false]
+}
