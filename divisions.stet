@@ -5,10 +5,7 @@ pub module
 must be proved
 must only panic explicitly
 
-part paper, count
-
-// The result of each question on a paper, in the order that they were settled.
-pub type Report { pub readonly divisions: List<Division> }
+part paper, count, report
 
 // Settles every question on the paper.
 //
@@ -96,9 +93,4 @@ fn read_ballots<E>(
   }
 
   ballots
-}
-
-// Returns the result of a question, or none if it wasn't on the paper.
-pub fn Report.get(self, question: Str) -> read Division? {
-  @divisions.first_where(division => division.question == question)
 }

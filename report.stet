@@ -1,0 +1,57 @@
+// What the clerk's office publishes.
+
+part of divisions
+
+// The result of each question on a paper, in the order that they were settled.
+pub type Report { pub readonly divisions: List<Division> }
+
+pub data Total { question: Text, ayes: Size, noes: Size, is_agreed: Bool }
+
+// A question that wasn't put, and the dependencies whose conditions weren't met.
+pub data Lapse { question: Text, unmet: List<Dependency> }
+
+// Returns the result of a question, or none if it wasn't on the paper.
+pub fn Report.get(self, question: Str) -> read Division? {
+  @divisions.first_where(division => division.question == question)
+}
+
+// Returns the totals of the questions that were put. A lapsed question has none.
+pub fn Report.totals(self) -> List<Total> {
+  spec put = @divisions.filter(division => division.outcome != :lapsed)
+
+  claim result.size == put.size and every at, total in result {
+    total.question == put[at].question
+      and total.ayes == put[at].ayes
+      and total.noes == put[at].noes
+      and total.is_agreed == (total.ayes > total.noes)
+  }
+
+  @divisions.filter(division => division.outcome != :lapsed).map(division => Total {
+    question: division.question,
+    ayes: division.ayes,
+    noes: division.noes,
+    is_agreed: division.outcome == :agreed,
+  })
+}
+
+pub fn Report.lapsed(self) -> List<Lapse> {
+  spec moot = @divisions.filter(division => division.outcome == :lapsed)
+
+  claim result.size == moot.size and every at, lapse in result {
+    lapse.question == moot[at].question and lapse.unmet == moot[at].unmet
+  }
+
+  @divisions
+    .filter(division => division.outcome == :lapsed)
+    .map(division => Lapse { question: division.question, unmet: division.unmet })
+}
+
+// Returns every vote that wasn't counted, by question and then in the order of the roll.
+pub fn Report.set_aside(self) -> List<SetAside> {
+  claim result.size == @divisions.sum(division => division.set_aside.size)
+  claim every vote: SetAside {
+    result.has(vote) == @divisions.any(division => division.set_aside.has(vote))
+  }
+
+  @divisions.flat_map(division => division.set_aside)
+}
