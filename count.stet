@@ -38,6 +38,7 @@ pub type Division {
 
 fn Division.put(question: Str, ballots: [Ballot]) -> Division {
   proved require ballots.all_distinct(ballot => ballot.member)
+  claim result.question == question and result.outcome != :lapsed and result.accounts_for(ballots)
 
   counted = ballots.filter(ballot => ballot.is_eligible)
   ayes = counted.count(ballot => ballot.vote == :aye)
@@ -57,6 +58,7 @@ fn Division.put(question: Str, ballots: [Ballot]) -> Division {
 
 fn Division.lapse(question: Str, take unmet: List<Dependency>, ballots: [Ballot]) -> Division {
   proved require unmet.size > 0
+  claim result.question == question and result.unmet == unmet and result.accounts_for(ballots)
 
   set_aside = ballots.map(ballot => ballot.set_aside(question, :question_lapsed))
   Division { question, outcome: :lapsed, unmet, ayes: 0, noes: 0, counted: [], set_aside }
@@ -64,4 +66,31 @@ fn Division.lapse(question: Str, take unmet: List<Dependency>, ballots: [Ballot]
 
 fn Ballot.set_aside(self, question: Str, reason: Reason) -> SetAside {
   SetAside { question, member: @member, vote: @vote, reason }
+}
+
+// Each ballot is either counted or set aside for the right reason, and nothing else is.
+spec fn Division.accounts_for(self, ballots: [Ballot]) -> Bool {
+  @counted.size + @set_aside.size == ballots.size
+    and (every ballot in @counted { ballots.has(ballot) })
+    and (every entry in @set_aside {
+      any ballot in ballots { @sets_aside(ballot, entry) }
+    })
+    and every ballot in ballots {
+      if @outcome != :lapsed and ballot.is_eligible {
+        @counted.has(ballot)
+      } else {
+        any entry in @set_aside { @sets_aside(ballot, entry) }
+      }
+    }
+}
+
+// The ballot mustn't be counted, and this is its entry in the set-aside record.
+spec fn Division.sets_aside(self, ballot: Ballot, entry: SetAside) -> Bool {
+  entry.question == @question
+    and entry.member == ballot.member
+    and entry.vote == ballot.vote
+    and match entry.reason {
+      :question_lapsed => @outcome == :lapsed
+      :member_ineligible => @outcome != :lapsed and not ballot.is_eligible
+    }
 }

@@ -32,10 +32,12 @@ fn Paper.divide(self, ballots: [List<Ballot>]) -> Report {
   require ballots.size == @questions.size
   proved require every cast in ballots { cast.all_distinct(ballot => ballot.member) }
   claim result.divisions.size == @questions.size and follows_paper(result.divisions, @questions)
+  claim every at, division in result.divisions { division.accounts_for(ballots[at]) }
 
   var divisions = List<Division>(), outcomes = Map<Text, Outcome>()
   for at, question in @questions {
     invariant divisions.size == at and follows_paper(divisions, @questions)
+    invariant every done in 0..at { divisions[done].accounts_for(ballots[done]) }
     invariant every done in 0..at { outcomes.get(@questions[done].id) == divisions[done].outcome }
 
     unmet = question.unmet_dependencies(outcomes)
@@ -74,6 +76,7 @@ fn Question.unmet_dependencies(self, outcomes: Map<Text, Outcome>) -> List<Depen
   @depends_on.filter(dependency => not dependency.put.allows(outcomes[dependency.on]))
 }
 
+// Returns a ballot for each member who voted on the question.
 fn read_ballots<E>(
   question: Str,
   members: [Text],
@@ -83,8 +86,33 @@ fn read_ballots<E>(
   proved require members.all_distinct(member => member)
   claim if succeeds { result.all_distinct(ballot => ballot.member) }
 
+  claim if succeeds {
+    every ballot in result {
+      members.has(ballot.member)
+        and (vote_of(ballot.member, question) returns vote and vote == ballot.vote)
+        and (is_eligible(ballot.member, question) returns answer and answer == ballot.is_eligible)
+    }
+  }
+
+  claim if succeeds {
+    every member in members {
+      vote_of(member, question) returns vote
+        and (vote is none or any ballot in result { ballot.member == member })
+    }
+  }
+
   var ballots = List<Ballot>()
   for at, member in members {
+    invariant every ballot in ballots {
+      (vote_of(ballot.member, question) returns vote and vote == ballot.vote)
+        and (is_eligible(ballot.member, question) returns answer and answer == ballot.is_eligible)
+    }
+
+    invariant every done in members[..at] {
+      vote_of(done, question) returns vote
+        and (vote is none or any ballot in ballots { ballot.member == done })
+    }
+
     invariant ballots.all_distinct(ballot => ballot.member)
     invariant every ballot in ballots { members[..at].has(ballot.member) }
 
