@@ -1,0 +1,109 @@
+// Compares the package with a slow model that's written from the spec, and shares no code with it.
+
+import divisions { Condition, Dependency, Outcome, Paper, Question, SetAside, Total, Vote }
+
+// With so few members, a roll often repeats one, or leaves one out.
+type Member = ann | bob | cat | dan
+
+data Entry { vote: Vote?, is_eligible: Bool }
+
+// A question to be. Its id is its position, and it only depends on those before it, so there's no
+// circle. The paper lists the questions by `place`.
+data Draft { place: u8, links: List<(u8, Condition)>, entries: [Entry; 4] }
+
+fn links_of(drafts: [Draft], at: Int) -> List<(Int, Condition)> {
+  if at == 0 { [] } else { drafts[at].links.map(((pick, put)) => (Int(pick) % at, put)) }
+}
+
+fn paper_of(drafts: [Draft]) -> Paper {
+  listed = List.filled_by(drafts.size, at => at).sorted_by(at => drafts[at].place)
+  Paper.load(listed.map(at => Question {
+    id: "{at}",
+    depends_on: links_of(drafts, at).map(((on, put)) => Dependency { on: "{on}", put }),
+  }))
+}
+
+fn entry_of(drafts: [Draft], member: Str, question: Str) -> Entry {
+  who = Member.from_name(member) else panic("only members are looked up")
+  at = question.to_int() else panic("only questions are looked up")
+  drafts[at].entries[Int(who)]
+}
+
+fn results_that_make_moot(put: Condition) -> List<Outcome> {
+  match put {
+    :regardless => []
+    :if_agreed => [:rejected, :lapsed]
+    :if_rejected => [:agreed, :lapsed]
+    :unless_agreed => [:agreed]
+    :unless_rejected => [:rejected]
+    :unless_lapsed => [:lapsed]
+  }
+}
+
+data Expected {
+  totals: Set<Total> = Set(),
+  lapsed: Set<Text> = Set(),
+  set_aside: Set<SetAside> = Set(),
+}
+
+fn model(drafts: [Draft], roll: [Member]) -> Expected {
+  var expected = Expected {}, outcomes = List<Outcome>()
+  for at, draft in drafts {
+    question = "{at}"
+    is_moot = links_of(drafts, at).any(((on, put)) => results_that_make_moot(put).has(outcomes[on]))
+    var ayes = 0, noes = 0
+    for member in Member.all.filter(member => roll.has(member)) {
+      entry = draft.entries[Int(member)]
+      vote = entry.vote else continue
+      if is_moot {
+        expected.set_aside.add(SetAside {
+          question,
+          member: member.name,
+          vote,
+          reason: :question_lapsed,
+        })
+      } else if not entry.is_eligible {
+        expected.set_aside.add(SetAside {
+          question,
+          member: member.name,
+          vote,
+          reason: :member_ineligible,
+        })
+      } else if vote == :aye {
+        ayes += 1
+      } else {
+        noes += 1
+      }
+    }
+
+    if is_moot {
+      expected.lapsed.add(question)
+      outcomes.push(:lapsed)
+    } else {
+      expected.totals.add(Total { question, ayes, noes, is_agreed: ayes > noes })
+      outcomes.push(if ayes > noes { :agreed } else { :rejected })
+    }
+  }
+
+  expected
+}
+
+fn has_just<T: Key + Copy>(found: [T], wanted: Set<T>) -> Bool {
+  found.size == wanted.size and Set.of(found) == wanted
+}
+
+test "the report is the model's, however the paper is listed" (
+  drafts: List<Draft>,
+  roll: List<Member>,
+) {
+  report = paper_of(drafts).settle(
+    roll.map(member => Text(member.name)),
+    (member, question) => entry_of(drafts, member, question).vote,
+    (member, question) => entry_of(drafts, member, question).is_eligible,
+  )
+
+  expected = model(drafts, roll)
+  expect has_just(report.totals(), expected.totals)
+  expect has_just(report.lapsed().map(lapse => lapse.question), expected.lapsed)
+  expect has_just(report.set_aside(), expected.set_aside)
+}
