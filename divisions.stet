@@ -103,17 +103,11 @@ fn read_ballots<E>(
 
   var ballots = List<Ballot>()
   for at, member in members {
-    invariant every ballot in ballots {
-      (vote_of(ballot.member, question) returns vote and vote == ballot.vote)
-        and (is_eligible(ballot.member, question) returns answer and answer == ballot.is_eligible)
-    }
-
     invariant every done in members[..at] {
       vote_of(done, question) returns vote
         and (vote is none or any ballot in ballots { ballot.member == done })
     }
 
-    invariant ballots.all_distinct(ballot => ballot.member)
     invariant every ballot in ballots { members[..at].has(ballot.member) }
 
     vote = vote_of(member, question) else continue

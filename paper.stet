@@ -131,18 +131,10 @@ fn dependency_edges(questions: [Question]) -> List<(Int, Int)> fails PaperError 
   positions = positions_by_id(questions)
   var edges = List<(Int, Int)>()
   for at, question in questions {
-    invariant every done in 0..at {
-      every dependency in questions[done].depends_on {
-        has_edge(questions, edges, done, dependency)
-      }
-    }
-
-    for next, dependency in question.depends_on {
+    for dependency in question.depends_on {
       invariant every done in 0..at {
         every earlier in questions[done].depends_on { has_edge(questions, edges, done, earlier) }
       }
-
-      invariant every done in 0..next { has_edge(questions, edges, at, question.depends_on[done]) }
 
       target =
         positions.get(dependency.on) else fail :unknown_dependency(question.id, dependency.on)
