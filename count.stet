@@ -86,6 +86,8 @@ spec fn Division.accounts_for(self, ballots: [Ballot]) -> Bool {
 
 // The ballot mustn't be counted, and this is its entry in the set-aside record.
 spec fn Division.sets_aside(self, ballot: Ballot, entry: SetAside) -> Bool {
+  opaque
+
   entry.question == @question
     and entry.member == ballot.member
     and entry.vote == ballot.vote

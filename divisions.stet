@@ -63,6 +63,8 @@ spec fn follows_paper(divisions: [Division], questions: [Question]) -> Bool {
 }
 
 spec fn is_moot(question: Question, earlier: [Division]) -> Bool {
+  opaque
+
   any dependency in question.depends_on {
     any division in earlier {
       division.question == dependency.on and not dependency.put.allows(division.outcome)
