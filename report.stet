@@ -4,6 +4,7 @@ part of divisions
 
 // The result of each question on a paper, in the order that they were settled.
 pub type Report { pub readonly divisions: List<Division> }
+  claim @divisions.all_distinct(division => division.question)
 
 pub data Total { question: Text, ayes: Size, noes: Size, is_agreed: Bool }
 
@@ -12,6 +13,10 @@ pub data Lapse { question: Text, unmet: List<Dependency> }
 
 // Returns the result of a question, or none if it wasn't on the paper.
 pub fn Report.get(self, question: Str) -> read Division? {
+  // Each question is found by its exact id, whether or not it lapsed, and nothing else is.
+  claim every division in @divisions { (division.question == question) == (result == division) }
+  claim (result is none) == every division in @divisions { division.question != question }
+
   @divisions.first_where(division => division.question == question)
 }
 

@@ -1,4 +1,4 @@
-import divisions { Dependency, Lapse, Paper, Question, SetAside, Total, Vote }
+import divisions { Dependency, Lapse, Paper, Question, Report, SetAside, Total, Vote }
 
 test "a report has the totals, the lapsed questions and the votes that were set aside" {
   words_stay = Dependency { on: "remove", put: :unless_agreed }
@@ -38,4 +38,24 @@ test "a report has the totals, the lapsed questions and the votes that were set 
 test "an empty paper has an empty report" {
   report = Paper.load([]).settle(["ann"], (_, _) => Vote.aye, (_, _) => true)
   expect report.totals().is_empty() and report.lapsed().is_empty() and report.set_aside().is_empty()
+}
+
+// Returns the question whose result `get` finds.
+fn found_by(report: Report, id: Str) -> Text? { report.get(id).map(division => division.question) }
+
+test "get finds a question by its exact id, and not by one that's like it" {
+  ids: List<Text> = ["Amendment 2a", "amendment 2", "Amendment 2 ", "Amendment", "Amendment 2", ""]
+  paper = Paper.load(ids.map(id => Question { id }))
+  report = paper.settle(["ann"], (_, _) => Vote.aye, (_, _) => true)
+  for id in ids { expect found_by(report, id) == id }
+  for id in ["Amend", "2a", "Amendment 2ab", "AMENDMENT 2"] { expect found_by(report, id) is none }
+}
+
+test "get finds a lapsed question, with the votes that were set aside" {
+  words_stay = Dependency { on: "remove", put: :unless_agreed }
+  paper =
+    Paper.load([Question { id: "remove" }, Question { id: "reword", depends_on: [words_stay] }])
+  report = paper.settle(["ann"], (_, _) => Vote.aye, (_, _) => true)
+  expect report.get("reword")?.outcome == :lapsed
+  expect report.get("reword")?.set_aside.size == 1
 }
