@@ -22,6 +22,9 @@ pub fn Paper.settle<E>(
   claim if succeeds { result.divisions.size == @questions.size }
   claim if succeeds { follows_paper(result.divisions, @questions) }
 
+  // A lapse names each dependency that wasn't met, and no other.
+  claim if succeeds { names_unmet(result.divisions, @questions) }
+
   members = Set.of(roll).into_list()
   ballots = @questions.map(question => read_ballots(question.id, members, vote_of, is_eligible))
   @divide(ballots)
@@ -32,15 +35,25 @@ fn Paper.divide(self, ballots: [List<Ballot>]) -> Report {
   require ballots.size == @questions.size
   proved require every cast in ballots { cast.all_distinct(ballot => ballot.member) }
   claim result.divisions.size == @questions.size and follows_paper(result.divisions, @questions)
+  claim names_unmet(result.divisions, @questions)
   claim every at, division in result.divisions { division.accounts_for(ballots[at]) }
 
   var divisions = List<Division>(), outcomes = Map<Text, Outcome>()
   for at, question in @questions {
     invariant divisions.size == at and follows_paper(divisions, @questions)
+    invariant names_unmet(divisions, @questions)
     invariant every done in 0..at { divisions[done].accounts_for(ballots[done]) }
     invariant every done in 0..at { outcomes.get(@questions[done].id) == divisions[done].outcome }
 
     unmet = question.unmet_dependencies(outcomes)
+    prove unmet == unmet_after(question, divisions) by {
+      filter_same(
+        question.depends_on,
+        dependency => not dependency.put.allows(outcomes.get(dependency.on) else :lapsed),
+        dependency => is_unmet(dependency, divisions),
+      )
+    }
+
     division = if unmet.is_empty() {
       Division.put(question.id, ballots[at])
     } else {
@@ -69,6 +82,26 @@ spec fn is_moot(question: Question, earlier: [Division]) -> Bool {
     any division in earlier {
       division.question == dependency.on and not dependency.put.allows(division.outcome)
     }
+  }
+}
+
+// Each division's `unmet` has just the dependencies that an earlier result went against, in the
+// order that its question names them.
+spec fn names_unmet(divisions: [Division], questions: [Question]) -> Bool {
+  divisions.size <= questions.size and every at, division in divisions {
+    division.unmet == unmet_after(questions[at], divisions[..at])
+  }
+}
+
+spec fn unmet_after(question: Question, earlier: [Division]) -> [Dependency] {
+  opaque
+
+  question.depends_on.filter(dependency => is_unmet(dependency, earlier))
+}
+
+spec fn is_unmet(dependency: Dependency, earlier: [Division]) -> Bool {
+  any division in earlier {
+    division.question == dependency.on and not dependency.put.allows(division.outcome)
   }
 }
 

@@ -1,6 +1,6 @@
 // Compares the package with a slow model that's written from the spec, and shares no code with it.
 
-import divisions { Condition, Dependency, Outcome, Paper, Question, SetAside, Total, Vote }
+import divisions { Condition, Dependency, Lapse, Outcome, Paper, Question, SetAside, Total, Vote }
 
 // With so few members, a roll often repeats one, or leaves one out.
 type Member = ann | bob | cat | dan
@@ -42,7 +42,7 @@ fn results_that_make_moot(put: Condition) -> List<Outcome> {
 
 data Expected {
   totals: Set<Total> = Set(),
-  lapsed: Set<Text> = Set(),
+  lapsed: Set<Lapse> = Set(),
   set_aside: Set<SetAside> = Set(),
 }
 
@@ -50,7 +50,10 @@ fn model(drafts: [Draft], roll: [Member]) -> Expected {
   var expected = Expected {}, outcomes = List<Outcome>()
   for at, draft in drafts {
     question = "{at}"
-    is_moot = links_of(drafts, at).any(((on, put)) => results_that_make_moot(put).has(outcomes[on]))
+    unmet = links_of(drafts, at)
+      .filter(((on, put)) => results_that_make_moot(put).has(outcomes[on]))
+      .map(((on, put)) => Dependency { on: "{on}", put })
+    is_moot = not unmet.is_empty()
     var ayes = 0, noes = 0
     for member in Member.all.filter(member => roll.has(member)) {
       entry = draft.entries[Int(member)]
@@ -77,7 +80,7 @@ fn model(drafts: [Draft], roll: [Member]) -> Expected {
     }
 
     if is_moot {
-      expected.lapsed.add(question)
+      expected.lapsed.add(Lapse { question, unmet })
       outcomes.push(:lapsed)
     } else {
       expected.totals.add(Total { question, ayes, noes, is_agreed: ayes > noes })
@@ -104,6 +107,6 @@ test "the report is the model's, however the paper is listed" (
 
   expected = model(drafts, roll)
   expect has_just(report.totals(), expected.totals)
-  expect has_just(report.lapsed().map(lapse => lapse.question), expected.lapsed)
+  expect has_just(report.lapsed(), expected.lapsed)
   expect has_just(report.set_aside(), expected.set_aside)
 }
