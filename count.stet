@@ -39,6 +39,7 @@ pub type Division {
 fn Division.put(question: Str, ballots: [Ballot]) -> Division {
   proved require ballots.all_distinct(ballot => ballot.member)
   claim result.question == question and result.outcome != :lapsed and result.accounts_for(ballots)
+  claim result.keeps_order_of(ballots)
 
   counted = ballots.filter(ballot => ballot.is_eligible)
   ayes = counted.count(ballot => ballot.vote == :aye)
@@ -59,6 +60,7 @@ fn Division.put(question: Str, ballots: [Ballot]) -> Division {
 fn Division.lapse(question: Str, take unmet: List<Dependency>, ballots: [Ballot]) -> Division {
   proved require unmet.size > 0
   claim result.question == question and result.unmet == unmet and result.accounts_for(ballots)
+  claim result.keeps_order_of(ballots)
 
   set_aside = ballots.map(ballot => ballot.set_aside(question, :question_lapsed))
   Division { question, outcome: :lapsed, unmet, ayes: 0, noes: 0, counted: [], set_aside }
@@ -95,4 +97,19 @@ spec fn Division.sets_aside(self, ballot: Ballot, entry: SetAside) -> Bool {
       :question_lapsed => @outcome == :lapsed
       :member_ineligible => @outcome != :lapsed and not ballot.is_eligible
     }
+}
+
+// The counted votes are in the same order as the ballots, and so are those that were set aside.
+spec fn Division.keeps_order_of(self, ballots: [Ballot]) -> Bool {
+  opaque
+
+  refused = if @outcome == :lapsed {
+    ballots
+  } else {
+    ballots.filter(ballot => not ballot.is_eligible)
+  }
+
+  (@outcome == :lapsed or @counted == ballots.filter(ballot => ballot.is_eligible))
+    and @set_aside.size == refused.size
+    and every at, entry in @set_aside { entry.member == refused[at].member }
 }

@@ -5,7 +5,7 @@ pub module
 must be proved
 must only panic explicitly
 
-part paper, count, report
+part paper, roll, count, report
 
 // Settles every question on the paper.
 //
@@ -25,9 +25,24 @@ pub fn Paper.settle<E>(
   // A lapse names each dependency that wasn't met, and no other.
   claim if succeeds { names_unmet(result.divisions, @questions) }
 
+  // A question's votes are in the order of the roll, so no member is listed twice.
+  claim if succeeds {
+    every division in result.divisions { division.follows_roll(roll) }
+  }
+
   members = Set.of(roll).into_list()
+  prove lists_in_order(members, roll)
   ballots = @questions.map(question => read_ballots(question.id, members, vote_of, is_eligible))
-  @divide(ballots)
+  prove every cast in ballots { are_in_roll_order(cast, roll) } by {
+    order_carries_over(cast, members, roll)
+  }
+
+  report = @divide(ballots)
+  prove every at, division in report.divisions { division.follows_roll(roll) } by {
+    roll_order_is_kept(division, ballots[at], roll)
+  }
+
+  report
 }
 
 // Settles each question from the ballots at the same position.
@@ -37,12 +52,14 @@ fn Paper.divide(self, ballots: [List<Ballot>]) -> Report {
   claim result.divisions.size == @questions.size and follows_paper(result.divisions, @questions)
   claim names_unmet(result.divisions, @questions)
   claim every at, division in result.divisions { division.accounts_for(ballots[at]) }
+  claim every at, division in result.divisions { division.keeps_order_of(ballots[at]) }
 
   var divisions = List<Division>(), outcomes = Map<Text, Outcome>()
   for at, question in @questions {
     invariant divisions.size == at and follows_paper(divisions, @questions)
     invariant names_unmet(divisions, @questions)
     invariant every done in 0..at { divisions[done].accounts_for(ballots[done]) }
+    invariant every done in 0..at { divisions[done].keeps_order_of(ballots[done]) }
     invariant every done in 0..at { outcomes.get(@questions[done].id) == divisions[done].outcome }
 
     unmet = question.unmet_dependencies(outcomes)
@@ -120,6 +137,7 @@ fn read_ballots<E>(
 ) -> List<Ballot> fails E {
   proved require members.all_distinct(member => member)
   claim if succeeds { result.all_distinct(ballot => ballot.member) }
+  claim if succeeds { are_in_roll_order(result, members) }
 
   claim if succeeds {
     every ballot in result {
@@ -144,6 +162,7 @@ fn read_ballots<E>(
     }
 
     invariant every ballot in ballots { members[..at].has(ballot.member) }
+    invariant are_in_roll_order(ballots, members)
 
     vote = vote_of(member, question) else continue
     ballots.push(Ballot { member, vote, is_eligible: is_eligible(member, question) })

@@ -54,6 +54,7 @@ pub fn Report.lapsed(self) -> List<Lapse> {
 // Returns every vote that wasn't counted, by question and then in the order of the roll.
 pub fn Report.set_aside(self) -> List<SetAside> {
   claim result.size == @divisions.sum(division => division.set_aside.size)
+  claim result == @divisions.flat_map(division => division.set_aside)
   claim every vote: SetAside {
     result.has(vote) == @divisions.any(division => division.set_aside.has(vote))
   }

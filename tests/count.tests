@@ -1,4 +1,4 @@
-import divisions { Division, Paper, Question, SetAside, Vote }
+import divisions { Dependency, Division, Paper, Question, SetAside, Vote }
 
 // Settles a paper with one question. Everyone but the member called "barred" is eligible.
 fn divide(roll: [Text], ayes: [Text], noes: [Text]) -> Division {
@@ -28,6 +28,29 @@ test "a tie is rejected, and so is a question that nobody voted on" {
 test "a member who is on the roll twice is counted once" {
   division = divide(["ann", "bob", "ann"], ayes: ["ann"], noes: ["bob"])
   expect (division.outcome, division.ayes, division.noes) == (:rejected, 1, 1)
+}
+
+test "names are compared exactly" {
+  division = divide(["ann", "Ann", "ann "], ayes: ["Ann", "ann "], noes: ["ann"])
+  expect (division.outcome, division.ayes, division.noes) == (:agreed, 2, 1)
+}
+
+test "votes are in the order of the roll, where a repeated name keeps its first place" {
+  paper = Paper.load([
+    Question { id: "put" },
+    Question { id: "moot", depends_on: [Dependency { on: "put", put: :if_agreed }] },
+  ])
+
+  report = paper.settle(
+    ["dan", "zoe", "ann", "eve", "bob", "dan", "cat", "zoe"],
+    (member, _) => if member == "ann" { Vote.aye } else { Vote.no },
+    (member, _) => member != "zoe" and member != "bob",
+  )
+
+  expect report.divisions[0].counted.map(ballot => ballot.member) == ["dan", "ann", "eve", "cat"]
+  expect report.divisions[0].set_aside.map(entry => entry.member) == ["zoe", "bob"]
+  expect report.set_aside().map(entry => entry.member)
+    == ["zoe", "bob", "dan", "zoe", "ann", "eve", "bob", "cat"]
 }
 
 test "an ineligible member can't break a tie, and their vote is set aside" {
