@@ -5,7 +5,7 @@ pub module
 must be proved
 must only panic explicitly
 
-part paper, roll, count, report
+part paper, roll, records, count, report
 
 // Settles every question on the paper.
 //
@@ -30,6 +30,11 @@ pub fn Paper.settle<E>(
     every division in result.divisions { division.follows_roll(roll) }
   }
 
+  // Each recorded vote is counted or set aside, as the rules say, and nothing else is.
+  claim if succeeds {
+    every division in result.divisions { division.matches_records(roll, vote_of, is_eligible) }
+  }
+
   members = Set.of(roll).into_list()
   prove lists_in_order(members, roll)
   ballots = @questions.map(question => read_ballots(question.id, members, vote_of, is_eligible))
@@ -37,7 +42,17 @@ pub fn Paper.settle<E>(
     order_carries_over(cast, members, roll)
   }
 
+  prove every at, cast in ballots {
+    are_recorded(cast, @questions[at].id, roll, vote_of, is_eligible)
+  }
+
   report = @divide(ballots)
+  prove every at, division in report.divisions {
+    division.matches_records(roll, vote_of, is_eligible)
+  } by {
+    records_are_kept(division, ballots[at], roll, vote_of, is_eligible)
+  }
+
   prove every at, division in report.divisions { division.follows_roll(roll) } by {
     roll_order_is_kept(division, ballots[at], roll)
   }

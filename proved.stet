@@ -1,7 +1,7 @@
 // The rules about votes, from the office's records to the report. Users can't import this file.
 //
 // A proof can't know that a caller's lookup will give the same answer twice, so here the lookups
-// read Records, which can hold any answers at all, and can fail on any member and question.
+// read Records, which can hold any answers at all, and either can fail on any member and question.
 
 must be proved
 
@@ -11,10 +11,13 @@ import ./divisions { Paper, Report, Vote }
 pub data Records {
   votes: Map<(Text, Text), Vote>,
   eligible: Set<(Text, Text)>,
-  unreadable: Set<(Text, Text)>,
+  unreadable: Set<Unreadable>,
 }
 
-pub data Unreadable {}
+pub type Lookup = vote | eligibility
+
+// A call of one lookup that fails, and what it fails with.
+pub data Unreadable { lookup: Lookup, member: Text, question: Text }
 
 fn Records.vote_of(self, member: Str, question: Str) -> Vote? { @votes.get((member, question)) }
 
@@ -22,8 +25,12 @@ fn Records.is_eligible(self, member: Str, question: Str) -> Bool {
   @eligible.has((member, question))
 }
 
-fn Records.check_readable(self, member: Str, question: Str) fails Unreadable {
-  if @unreadable.has((member, question)) { fail Unreadable {} }
+fn Records.is_readable(self, lookup: Lookup, member: Str, question: Str) -> Bool {
+  not @unreadable.has(Unreadable { lookup, member, question })
+}
+
+fn Records.check_readable(self, lookup: Lookup, member: Str, question: Str) fails Unreadable {
+  if not @is_readable(lookup, member, question) { fail Unreadable { lookup, member, question } }
 }
 
 pub fn settle_from(paper: Paper, roll: [Text], records: Records) -> Report fails Unreadable {
@@ -32,6 +39,25 @@ pub fn settle_from(paper: Paper, roll: [Text], records: Records) -> Report fails
   claim if succeeds {
     result.divisions.size == paper.questions.size
       and every at, division in result.divisions { division.question == paper.questions[at].id }
+  }
+
+  // A record that can't be read is never taken for an abstention, or for an ineligible member.
+  claim if succeeds {
+    every question in paper.questions {
+      every member in roll {
+        records.is_readable(:vote, member, question.id)
+          and (records.vote_of(member, question.id) is none
+            or records.is_readable(:eligibility, member, question.id))
+      }
+    }
+  }
+
+  // A failure is a lookup's own, about a record that's needed.
+  claim if fails Unreadable(failure) {
+    records.unreadable.has(failure)
+      and roll.has(failure.member)
+      and (any question in paper.questions { question.id == failure.question })
+      and (failure.lookup == :vote or records.vote_of(failure.member, failure.question) is not none)
   }
 
   // Only the recorded votes of eligible members are counted.
@@ -66,10 +92,12 @@ pub fn settle_from(paper: Paper, roll: [Text], records: Records) -> Report fails
     every division in result.divisions {
       every entry in division.set_aside {
         entry.question == division.question
+          and roll.has(entry.member)
           and records.vote_of(entry.member, entry.question) == entry.vote
           and match entry.reason {
             :question_lapsed => division.outcome == :lapsed
-            :member_ineligible => not records.is_eligible(entry.member, entry.question)
+            :member_ineligible =>
+              division.outcome != :lapsed and not records.is_eligible(entry.member, entry.question)
           }
       }
     }
@@ -78,11 +106,11 @@ pub fn settle_from(paper: Paper, roll: [Text], records: Records) -> Report fails
   paper.settle(
     roll,
     (member, question) => {
-      records.check_readable(member, question)
+      records.check_readable(:vote, member, question)
       records.vote_of(member, question)
     },
     (member, question) => {
-      records.check_readable(member, question)
+      records.check_readable(:eligibility, member, question)
       records.is_eligible(member, question)
     },
   )

@@ -1,0 +1,67 @@
+// What it means for votes to match the office's records. Only proofs use this.
+
+part of divisions
+
+// The ballots are just those that the members recorded on the question.
+spec fn are_recorded<E>(
+  ballots: [Ballot],
+  question: Str,
+  members: [Text],
+  vote_of: readonly fn(member: Str, question: Str) -> Vote? fails E,
+  is_eligible: readonly fn(member: Str, question: Str) -> Bool fails E,
+) -> Bool {
+  opaque
+
+  (every ballot in ballots {
+    members.has(ballot.member)
+      and (vote_of(ballot.member, question) returns vote and vote == ballot.vote)
+      and (is_eligible(ballot.member, question) returns answer and answer == ballot.is_eligible)
+  })
+    and every member in members {
+      vote_of(member, question) returns vote
+        and (vote is none or any ballot in ballots { ballot.member == member })
+    }
+}
+
+// The division has just the votes that the roll's members recorded, each in its right place.
+spec fn Division.matches_records<E>(
+  self,
+  roll: [Text],
+  vote_of: readonly fn(member: Str, question: Str) -> Vote? fails E,
+  is_eligible: readonly fn(member: Str, question: Str) -> Bool fails E,
+) -> Bool {
+  (every ballot in @counted {
+    roll.has(ballot.member)
+      and (vote_of(ballot.member, @question) returns vote and vote == ballot.vote)
+      and (is_eligible(ballot.member, @question) returns answer and answer)
+  })
+    and (every entry in @set_aside {
+      entry.question == @question
+        and roll.has(entry.member)
+        and (vote_of(entry.member, @question) returns vote and vote == entry.vote)
+        and (is_eligible(entry.member, @question) returns answer and match entry.reason {
+          :question_lapsed => @outcome == :lapsed
+          :member_ineligible => @outcome != :lapsed and not answer
+        })
+    })
+    and every member in roll {
+      vote_of(member, @question) returns vote and (vote is none or @lists(member))
+    }
+}
+
+spec fn Division.lists(self, member: Str) -> Bool {
+  (any ballot in @counted { ballot.member == member })
+    or any entry in @set_aside { entry.member == member }
+}
+
+proof fn records_are_kept<E>(
+  division: Division,
+  ballots: [Ballot],
+  roll: [Text],
+  vote_of: readonly fn(member: Str, question: Str) -> Vote? fails E,
+  is_eligible: readonly fn(member: Str, question: Str) -> Bool fails E,
+) {
+  require are_recorded(ballots, division.question, roll, vote_of, is_eligible)
+  require division.accounts_for(ballots)
+  claim division.matches_records(roll, vote_of, is_eligible)
+}
