@@ -13,10 +13,12 @@
 5. An ineligible member is never counted.
 6. Each question's ayes plus noes equals the number of counted votes on it.
 7. Every question on the paper gets one result.
+8. A paper with no fault is accepted, and the reason that's given for a refusal is true.
+9. A lapse names just the dependencies that weren't met.
 
 ## Other rules
 - Question ids and members' names are compared exactly, so "Ann" and "ann" are two members.
 - An ineligible member's vote on a lapsed question is set aside once, with the lapse as its reason.
 - Each lookup is asked at most once about a member and a question, and eligibility only if the member voted.
 - A report lists questions in the order that they were settled, and a question's votes in the order of the roll.
-- A paper with several faults is refused for the first one that's found.
+- A paper with several faults is refused for one of them: a repeated id before an unknown dependency, and either before a circle.

@@ -5,7 +5,7 @@ pub module
 must be proved
 must only panic explicitly
 
-part paper, roll, records, count, report
+part paper, faults, roll, records, count, report
 
 // Settles every question on the paper.
 //

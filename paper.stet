@@ -81,12 +81,26 @@ pub fn Paper.load(questions: [Question]) -> Paper fails PaperError {
     every question in result.questions { questions.has(question) }
   }
 
+  // A paper is refused just if it has a fault, and the reason that's given is one of its faults.
+  claim if fails PaperError(fault) { has_fault(questions, fault) }
+  claim if succeeds {
+    every fault: PaperError { not has_fault(questions, fault) }
+  }
+
+  // However its questions are listed, a paper that could be settled in some order is accepted.
+  claim every ordered: List<Question> {
+    if can_be_settled_as(questions, ordered) { succeeds }
+  }
+
   order = settling_order(questions)
-  Paper { questions: order.map(at => questions[at]) }
+  paper = Paper { questions: order.map(at => questions[at]) }
+  prove can_be_settled_as(questions, paper.questions)
+  paper
 }
 
 // Returns the position of each question, with dependencies first.
 fn settling_order(questions: [Question]) -> List<u32> fails PaperError {
+  claim if fails PaperError(fault) { has_fault(questions, fault) }
   claim if succeeds { questions.all_distinct(question => question.id) }
   claim if succeeds { order_has_each_once(result, questions.size) }
   claim if succeeds {
@@ -102,12 +116,31 @@ fn settling_order(questions: [Question]) -> List<u32> fails PaperError {
   }
 
   order = needs.reverse_toposort() catch cycle {
-    circle = cycle.nodes.map(at => questions.get(at)?.id else panic("each node is a question"))
-    fail :circular(circle)
+    fail :circular(checked_circle(questions, cycle.nodes))
   }
 
   proof pigeonhole(range_list(0, questions.size), at => at, order.map(at => Int(at)))
   order
+}
+
+// Returns the ids of the questions at these positions. The graph library doesn't prove that a cycle
+// which it reports is one, so this checks each link, and panics sooner than give a false reason.
+fn checked_circle(questions: [Question], positions: [u32]) -> List<Text> {
+  claim is_circle(questions, result)
+
+  if positions.is_empty() { panic("a cycle has a node") }
+  ids = positions.map(at => questions.get(at)?.id else panic("each node is a question"))
+  for turn, at in positions {
+    invariant every done in 0..turn { depends_on(questions, ids[done], next_in_circle(ids, done)) }
+
+    next = ids.get(turn + 1) else ids[0]
+    question = questions.get(at) else panic("each node is a question")
+    if not question.depends_on.any(dependency => dependency.on == next) {
+      panic("each question in a cycle depends on the next")
+    }
+  }
+
+  ids
 }
 
 spec fn order_has_each_once(order: [u32], size: Int) -> Bool {
@@ -121,6 +154,7 @@ spec fn order_has_each_once(order: [u32], size: Int) -> Bool {
 
 // Returns an edge from each question's position to that of each one that it depends on.
 fn dependency_edges(questions: [Question]) -> List<(Int, Int)> fails PaperError {
+  claim if fails PaperError(fault) { has_fault(questions, fault) }
   claim if succeeds { questions.all_distinct(question => question.id) }
   claim if succeeds {
     every at, question in questions {
@@ -158,6 +192,11 @@ spec fn has_edge(
 }
 
 fn positions_by_id(questions: [Question]) -> Map<Text, Int> fails PaperError {
+  claim if fails PaperError(fault) { has_fault(questions, fault) }
+  claim if succeeds {
+    every question in questions { result.has(question.id) }
+  }
+
   claim succeeds == questions.all_distinct(question => question.id)
   claim if succeeds {
     every id, at in result { 0 <= at < questions.size and questions[at].id == id }

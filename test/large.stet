@@ -1,4 +1,5 @@
 // Settles papers that are far larger than a real one: a wide house, and a very long chain.
+// It also refuses a very long circle.
 import divisions { Dependency, Paper, Question, Vote }
 
 data WrongReport { questions: Int, members: Int }
@@ -31,7 +32,23 @@ fn settle_chain(questions: Size, members: Size) {
   if not is_right { fail WrongReport { questions, members } }
 }
 
+data WrongRefusal { questions: Int }
+
+// Each link of a circle is checked before it's named, which mustn't make a long one slow.
+fn refuse_circle(questions: Size) {
+  _ = Paper.load(List.filled_by(questions, at => Question {
+    id: "{at}",
+    depends_on: [Dependency { on: "{(at + 1) % questions}", put: :regardless }],
+  })) catch :circular(ids) {
+    if ids.size == questions { return }
+    fail WrongRefusal { questions }
+  }
+
+  fail WrongRefusal { questions }
+}
+
 fn main() {
   settle_chain(questions: 1_000, members: 3_000)
   settle_chain(questions: 200_000, members: 3)
+  refuse_circle(questions: 200_000)
 }

@@ -44,6 +44,13 @@ test "a circle is refused, and only the questions in it are named" {
   expect order_of(questions) fails :circular(["a", "b", "c"])
 }
 
+test "of several faults, a repeated id is given first, and a circle last" {
+  circle = question("c", ["c"])
+  unknown = question("u", ["x", "y"])
+  expect order_of([circle, unknown, question("a"), question("a")]) fails :repeated_question("a")
+  expect order_of([circle, unknown]) fails :unknown_dependency("u", "x")
+}
+
 test "a refusal says what to mend" {
   expect "{PaperError.repeated_question("a")}" == "question a is on the paper more than once"
   expect "{PaperError.unknown_dependency("b", "x")}"
@@ -66,10 +73,25 @@ fn has_circle(questions: [Question]) -> Bool {
   crossed_off.size < questions.size
 }
 
-test "of all papers with three questions, just those with a circle are refused" {
-  for links in 0..512 {
-    questions = List.filled_by(3, from => {
-      targets = [0, 1, 2].filter(to => (links >> (3 * from + to)) & 1 == 1)
+// Whether these are different questions, and each depends on the next, and the last on the first.
+fn is_circle(ids: [Text], questions: [Question]) -> Bool {
+  links = List.filled_by(ids.size, at => (ids[at], ids[(at + 1) % ids.size]))
+  not ids.is_empty() and Set.of(ids).size == ids.size and links.all(((from, to)) => {
+    questions.any(asked => asked.id == from and asked.depends_on.any(link => link.on == to))
+  })
+}
+
+// Returns the circle that the paper is refused for, if it is.
+fn circle_in(questions: [Question]) -> List<Text>? {
+  _ = Paper.load(questions) catch :circular(ids) { return ids }
+  none
+}
+
+// The graph library doesn't prove what it says about circles, so this stands in for that proof.
+test "of all papers with four questions, just those with a circle are refused, and it's named" {
+  for links in 0..65_536 {
+    questions = List.filled_by(4, from => {
+      targets = [0, 1, 2, 3].filter(to => (links >> (4 * from + to)) & 1 == 1)
       Question {
         id: "{from}",
         depends_on: targets.map(to => Dependency { on: "{to}", put: :regardless }),
@@ -77,9 +99,9 @@ test "of all papers with three questions, just those with a circle are refused" 
     })
 
     if has_circle(questions) {
-      expect order_of(questions) fails :circular(_)
+      expect circle_in(questions) is some(ids) and is_circle(ids, questions)
     } else {
-      expect order_of(questions).size == 3
+      expect order_of(questions).size == 4
     }
   }
 }

@@ -1,0 +1,85 @@
+// What it means for a paper to have a fault, or to be sound. Only proofs use this.
+
+part of divisions
+
+spec fn has_fault(questions: [Question], fault: PaperError) -> Bool {
+  opaque
+
+  match fault {
+    :repeated_question(id) => any later, question in questions {
+      question.id == id and any at in 0..later { questions[at].id == id }
+    }
+    :unknown_dependency(id, on) => depends_on(questions, id, on)
+      and every question in questions { question.id != on }
+    :circular(ids) => is_circle(questions, ids)
+  }
+}
+
+spec fn depends_on(questions: [Question], id: Str, on: Str) -> Bool {
+  any question in questions {
+    question.id == id and any dependency in question.depends_on { dependency.on == on }
+  }
+}
+
+spec fn is_circle(questions: [Question], ids: [Text]) -> Bool {
+  ids.size > 0 and every at, id in ids { depends_on(questions, id, next_in_circle(ids, at)) }
+}
+
+spec fn next_in_circle(ids: [Text], at: Int) -> Text { ids.get(at + 1) else ids.first() else "" }
+
+// `ordered` has the same questions, with no id repeated, and each after all that it depends on.
+spec fn can_be_settled_as(questions: [Question], ordered: [Question]) -> Bool {
+  opaque
+
+  questions.all_distinct(question => question.id)
+    and ordered.all_distinct(question => question.id)
+    and (every question in questions { ordered.has(question) })
+    and (every question in ordered { questions.has(question) })
+    and every at, question in ordered {
+      every dependency in question.depends_on {
+        any earlier in 0..at { ordered[earlier].id == dependency.on }
+      }
+    }
+}
+
+// The first question of a circle to be settled would have to come after another one of them.
+proof fn circle_is_never_reached(
+  questions: [Question],
+  ordered: [Question],
+  ids: [Text],
+  count: Int,
+) {
+  require can_be_settled_as(questions, ordered), is_circle(questions, ids)
+  require 0 <= count <= ordered.size
+  claim every at in 0..count {
+    every id in ids { ordered[at].id != id }
+  }
+
+  decreases count
+
+  if count > 0 {
+    circle_is_never_reached(questions, ordered, ids, count - 1)
+    last = ordered[count - 1]
+    prove every turn, id in ids { last.id != id } by {
+      next = next_in_circle(ids, turn)
+      prove ids.has(next)
+      prove depends_on(questions, id, next)
+      prove if last.id == id {
+        any dependency in last.depends_on { dependency.on == next }
+      }
+    }
+  }
+}
+
+proof fn sound_paper_has_no_fault(questions: [Question], ordered: [Question], fault: PaperError) {
+  about can_be_settled_as(questions, ordered), has_fault(questions, fault)
+
+  require can_be_settled_as(questions, ordered)
+
+  claim not has_fault(questions, fault)
+
+  if fault is :circular(ids) and is_circle(questions, ids) {
+    circle_is_never_reached(questions, ordered, ids, ordered.size)
+    prove depends_on(questions, ids[0], next_in_circle(ids, 0))
+  }
+}
