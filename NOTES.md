@@ -4,6 +4,7 @@
 - **What does a tie decide?** The spec doesn't say. A question is agreed only if it has more ayes than noes, so a tie is rejected, and so is a question with no counted votes. There's no quorum. A chair's casting vote has to be recorded as a member's vote.
 - **Does a lapse spread to the questions that depend on the lapsed one?** Only where the paper says so, since a main question is still put when an amendment to it lapses. Each dependency has a condition that says which results make its question moot.
 - **Who are the members?** A lookup can't list them, so the office also passes a roll. A vote by someone who isn't on it is never seen, and so is neither counted nor set aside.
+- **In what order are questions settled, when one brings several forward?** The spec only asks that they come before it. They're settled in the order that it names them, and not in the paper's: main, A, B, where main depends on B and then A, is settled B, A, main. No result depends on this, but the report's order does.
 
 ## Rules that must always hold
 1. No question is settled before every question that it depends on.

@@ -33,7 +33,7 @@ fn main() {
 demo/main.stet is a longer example, with an amendment to an amendment and a printed report.
 
 ## The paper
-`Paper.load` fails if an id is repeated, a dependency isn't on the paper, or the dependencies form a circle. Questions are settled as they're listed, except that one is brought forward if an earlier one depends on it.
+`Paper.load` fails if an id is repeated, a dependency isn't on the paper, or the dependencies form a circle. Questions are settled as they're listed, except that one is brought forward if an earlier one depends on it. If a question brings several forward, they're settled **in the order that it names them,** and not in the paper's. So a paper that lists main, A, B, where main depends on B and then A, is settled B, A, main. That affects the order of the report, and never a result.
 
 Each dependency says when its question is `put`. The question lapses if any of its conditions isn't met.
 

@@ -69,7 +69,8 @@ PaperError is Shown {
 }
 
 // Checks the questions, and puts them in order. They stay as they were listed, except that one is
-// brought forward if an earlier one depends on it.
+// brought forward if an earlier one depends on it. If a question brings several forward, they come
+// in the order of its `depends_on`.
 pub fn Paper.load(questions: [Question]) -> Paper fails PaperError {
   // No question is lost, changed or made up.
   claim if succeeds { result.questions.size == questions.size }

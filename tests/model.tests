@@ -15,9 +15,12 @@ fn links_of(drafts: [Draft], at: Int) -> List<(Int, Condition)> {
   if at == 0 { [] } else { drafts[at].links.map(((pick, put)) => (Int(pick) % at, put)) }
 }
 
+fn listing_of(drafts: [Draft]) -> List<Int> {
+  List.filled_by(drafts.size, at => at).sorted_by(at => drafts[at].place)
+}
+
 fn paper_of(drafts: [Draft]) -> Paper {
-  listed = List.filled_by(drafts.size, at => at).sorted_by(at => drafts[at].place)
-  Paper.load(listed.map(at => Question {
+  Paper.load(listing_of(drafts).map(at => Question {
     id: "{at}",
     depends_on: links_of(drafts, at).map(((on, put)) => Dependency { on: "{on}", put }),
   }))
@@ -109,4 +112,21 @@ test "the report is the model's, however the paper is listed" (
   expect has_just(report.totals(), expected.totals)
   expect has_just(report.lapsed(), expected.lapsed)
   expect has_just(report.set_aside(), expected.set_aside)
+}
+
+// Adds a question to the order unless it's there, after each that it names, as it names them.
+fn bring_forward(edit order: List<Text>, drafts: [Draft], at: Int) {
+  if order.has("{at}") { return }
+  for (on, _) in links_of(drafts, at) { bring_forward(edit order, drafts, on) }
+  order.push("{at}")
+}
+
+fn model_order(drafts: [Draft]) -> List<Text> {
+  var order = List<Text>()
+  for at in listing_of(drafts) { bring_forward(edit order, drafts, at) }
+  order
+}
+
+test "the questions are settled in the model's order" (drafts: List<Draft>) {
+  expect paper_of(drafts).questions.map(question => question.id) == model_order(drafts)
 }

@@ -20,6 +20,18 @@ test "an amendment to an amendment is settled first, and the main question last"
   expect order_of(questions) == ["1a", "1", "main", "other"]
 }
 
+test "questions that one brings forward are settled as it names them, and not as they're listed" {
+  expect order_of([question("main", ["B", "A"]), question("A"), question("B")])
+    == ["B", "A", "main"]
+  expect order_of([question("main", ["A", "B"]), question("B"), question("A")])
+    == ["A", "B", "main"]
+}
+
+test "a question that's brought forward brings its own dependencies, just before it" {
+  questions = [question("main", ["B", "A"]), question("A", ["a"]), question("a"), question("B")]
+  expect order_of(questions) == ["B", "a", "A", "main"]
+}
+
 test "a question may name the same dependency twice" {
   expect order_of([question("b", ["a", "a"]), question("a")]) == ["a", "b"]
 }
