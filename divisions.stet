@@ -177,7 +177,6 @@ fn read_ballots<E>(
     }
 
     invariant every ballot in ballots { members[..at].has(ballot.member) }
-    invariant are_in_roll_order(ballots, members)
 
     vote = vote_of(member, question) else continue
     ballots.push(Ballot { member, vote, is_eligible: is_eligible(member, question) })

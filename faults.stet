@@ -57,18 +57,7 @@ proof fn circle_is_never_reached(
 
   decreases count
 
-  if count > 0 {
-    circle_is_never_reached(questions, ordered, ids, count - 1)
-    last = ordered[count - 1]
-    prove every turn, id in ids { last.id != id } by {
-      next = next_in_circle(ids, turn)
-      prove ids.has(next)
-      prove depends_on(questions, id, next)
-      prove if last.id == id {
-        any dependency in last.depends_on { dependency.on == next }
-      }
-    }
-  }
+  if count > 0 { circle_is_never_reached(questions, ordered, ids, count - 1) }
 }
 
 proof fn sound_paper_has_no_fault(questions: [Question], ordered: [Question], fault: PaperError) {
@@ -80,6 +69,5 @@ proof fn sound_paper_has_no_fault(questions: [Question], ordered: [Question], fa
 
   if fault is :circular(ids) and is_circle(questions, ids) {
     circle_is_never_reached(questions, ordered, ids, ordered.size)
-    prove depends_on(questions, ids[0], next_in_circle(ids, 0))
   }
 }

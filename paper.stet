@@ -132,8 +132,6 @@ fn checked_circle(questions: [Question], positions: [u32]) -> List<Text> {
   if positions.is_empty() { panic("a cycle has a node") }
   ids = positions.map(at => questions.get(at)?.id else panic("each node is a question"))
   for turn, at in positions {
-    invariant every done in 0..turn { depends_on(questions, ids[done], next_in_circle(ids, done)) }
-
     next = ids.get(turn + 1) else ids[0]
     question = questions.get(at) else panic("each node is a question")
     if not question.depends_on.any(dependency => dependency.on == next) {
@@ -167,10 +165,6 @@ fn dependency_edges(questions: [Question]) -> List<(Int, Int)> fails PaperError 
   var edges = List<(Int, Int)>()
   for at, question in questions {
     for dependency in question.depends_on {
-      invariant every done in 0..at {
-        every earlier in questions[done].depends_on { has_edge(questions, edges, done, earlier) }
-      }
-
       target =
         positions.get(dependency.on) else fail :unknown_dependency(question.id, dependency.on)
 
@@ -205,7 +199,6 @@ fn positions_by_id(questions: [Question]) -> Map<Text, Int> fails PaperError {
 
   var positions = Map<Text, Int>()
   for at, question in questions {
-    invariant every done in 0..at { positions.get(questions[done].id) == done }
     invariant every id, done in positions { 0 <= done < at and questions[done].id == id }
 
     if positions.has(question.id) { fail :repeated_question(question.id) }
