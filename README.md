@@ -63,15 +63,34 @@ An amendment to an amendment is settled before its parent, so give it the condit
 | `divisions`, `get(id)` | Each question's full result, including whose votes were counted |
 
 ## What's proved
+About the paper:
 - A loaded paper has just the questions that were given, and each is settled once, after all those that it depends on.
+- A paper with a repeated id, an unknown dependency or a circle is never accepted.
+- If a paper is refused for a repeated id or an unknown dependency, it has the very fault that's named. Circles are covered under "Checked at run time".
+
+About the results:
 - A question lapses exactly when an earlier result doesn't meet one of its conditions. Otherwise it's agreed exactly when it has more ayes than noes.
+- `lapsed()` lists each lapsed question, with just the dependencies that weren't met, in the order that the question names them.
 - Nothing is counted on a lapsed question, and every vote on it by a member of the roll is in the set-aside record.
 - On any other question, each eligible member of the roll who voted is counted once, on the side that they chose, and nothing else is counted. An ineligible member's vote is set aside.
 - A question's ayes plus its noes equal its counted votes, and `totals()` gives those figures.
-- Each vote in the set-aside record was really recorded, and the reason that's given for it is true.
+- Each vote in the set-aside record was really recorded by a member of the roll, is there once, and has a true reason.
+- A question's counted votes are in the order of the roll, and so are its set-aside votes. `set_aside()` lists them question by question.
+- `get(id)` returns the result of the question with exactly that id, whether or not it lapsed, and none if there's no such question.
+- `settle` fails exactly when a lookup that it needs fails, and with that lookup's failure. It needs each member's vote on each question, and the eligibility of those who voted.
 
-These are proved for lookups that read a table of any answers, and may fail (proved.stet). The proofs rely on the claims of Stet's graph library.
+Where the proofs stop:
+- Those about `settle` are for lookups that read a table of any answers, where either may fail on any record (proved.stet).
+- They cover the calls that don't panic. A paper with over 2^30 questions or dependencies panics.
+- They rely on the claims of Stet's graph library, which orders the questions.
 
-These are only tested: lookups that use a port, which papers are refused and why, the order of questions that don't depend on each other, the order of the set-aside record, which dependencies a lapse names, and `get`. Reports on generated papers are also compared with a plain model.
+## Checked at run time
+The graph library doesn't prove that a circle which it reports is one. So `Paper.load` checks each link of a circle whenever it's about to name one, and would panic if a link were missing. With that check, it's proved that a circle that's named is real, and that a paper with no fault is never refused. That the check never panics is only tested, on every paper of four questions, on generated papers and on very long ones.
 
-A paper with over 2^30 questions or dependencies panics. One with 1,000 questions and 3,000 members is settled in under a second.
+## Only tested
+- Lookups that use a port, and that each is asked at most once about a member and a question.
+- That the compiler refuses a lookup that changes your records (test/misuse.sh).
+- The order of questions that don't depend on each other, including those that are brought forward together.
+- Which of several faults a paper is refused for, that a circle names no question twice, and the wording of a refusal.
+
+Reports on generated papers are also compared with a plain model. A paper with 1,000 questions and 3,000 members is settled in under a second.
