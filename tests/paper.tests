@@ -99,7 +99,22 @@ fn circle_in(questions: [Question]) -> List<Text>? {
   none
 }
 
-// The graph library doesn't prove what it says about circles, so this stands in for that proof.
+fn expect_refusal_just_for_a_circle(questions: [Question]) {
+  if has_circle(questions) {
+    expect circle_in(questions) is some(ids) and is_circle(ids, questions)
+  } else {
+    expect order_of(questions).size == questions.size
+  }
+}
+
+fn linked(id: Str, after: [Text]) -> Question { question(id, after.map(on => on[..])) }
+
+// Returns an id for each pick, from among the first `count` that have this prefix.
+fn picked(prefix: Str, count: Size, picks: [u8]) -> List<Text> {
+  if count == 0 { [] } else { picks.map(pick => "{prefix}{Int(pick) % count}") }
+}
+
+// The graph library doesn't prove what it says about circles, so these stand in for that proof.
 test "of all papers with four questions, just those with a circle are refused, and it's named" {
   for links in 0..65_536 {
     questions = List.filled_by(4, from => {
@@ -110,10 +125,46 @@ test "of all papers with four questions, just those with a circle are refused, a
       }
     })
 
-    if has_circle(questions) {
-      expect circle_in(questions) is some(ids) and is_circle(ids, questions)
-    } else {
-      expect order_of(questions).size == 4
-    }
+    expect_refusal_just_for_a_circle(questions)
   }
+}
+
+test "a paper with any links at all is refused just if it has a circle" (links: List<List<u8>>) {
+  expect_refusal_just_for_a_circle(List.filled_by(links.size, at => {
+    linked("q{at}", picked("q", links.size, links[at]))
+  }))
+}
+
+// A question to be. The paper lists its questions by `place`.
+data Draft { place: u8, picks_before: List<u8>, picks_after: List<u8> }
+
+// Links at random seldom make a long circle, so this builds one. The other questions are either
+// ones that it waits for, or ones that wait for it, so they make no second circle.
+test "a circle of any length is named in full, wherever it is among other questions" (
+  first: Draft,
+  rest: List<Draft>,
+  awaited: List<Draft>,
+  waiting: List<Draft>,
+) {
+  circle = [first] + rest
+  var placed = List<(u8, Question)>()
+  for at, draft in circle {
+    before = picked("awaited ", awaited.size, draft.picks_before)
+    after = picked("awaited ", awaited.size, draft.picks_after)
+    next: Text = "circle {(at + 1) % circle.size}"
+    placed.push((draft.place, linked("circle {at}", before + [next] + after)))
+  }
+
+  for at, draft in awaited {
+    placed.push((draft.place, linked("awaited {at}", picked("awaited ", at, draft.picks_before))))
+  }
+
+  for at, draft in waiting {
+    before = picked("waiting ", at, draft.picks_before)
+    after = picked("circle ", circle.size, draft.picks_after)
+    placed.push((draft.place, linked("waiting {at}", before + after)))
+  }
+
+  questions = placed.sorted_by(((place, _)) => place).map(((_, asked)) => asked)
+  expect circle_in(questions) is some(ids) and is_circle(ids, questions) and ids.size == circle.size
 }
