@@ -35,6 +35,7 @@ fn Records.check_readable(self, lookup: Lookup, member: Str, question: Str) fail
 
 pub fn settle_from(paper: Paper, roll: [Text], records: Records) -> Report fails Unreadable {
   // Unless a lookup fails, each question gets a result.
+  claim never panics
   claim if records.unreadable.is_empty() { succeeds }
   claim if succeeds {
     result.divisions.size == paper.questions.size
