@@ -3,7 +3,10 @@
 ## Open questions about the spec
 - **What does a tie decide?** The spec doesn't say. A question is agreed only if it has more ayes than noes, so a tie is rejected, and so is a question with no counted votes. There's no quorum. A chair's casting vote has to be recorded as a member's vote.
 - **Does a lapse spread to the questions that depend on the lapsed one?** Only where the paper says so, since a main question is still put when an amendment to it lapses. Each dependency has a condition that says which results make its question moot.
-- **Who are the members?** A lookup can't list them, so the office also passes a roll. A vote by someone who isn't on it is never seen, and so is neither counted nor set aside.
+- **Who are the members?** A lookup can't list them, so the office also passes a roll. A vote by someone who isn't on it is never seen, and so is neither counted nor set aside. Nothing warns of that, though it can change a result, and with an empty roll every question that's put is rejected. To catch it, the office would have to list its recorded votes, or say how many there are.
+- **Should an amendment to an amendment lapse with its parent?** It's settled first, so it can't depend on its parent: that's a circle. It lapses only if the paper repeats the parent's conditions on it, and otherwise it's put and its totals are published. The alternative is a way to name a parent, whose conditions it would inherit.
+- **Should a failed eligibility lookup on a lapsed question stop the report?** It does, although the answer wouldn't be used. The alternative is not to ask, which matters if the office keeps no eligibility for moot questions.
+- **Should a paper be refused if a question on it can never be put?** It's accepted. A question needs all of its conditions to be met, so one with both `:if_agreed` and `:if_rejected` on the same question always lapses. There's also no way to say "put if either A or B is agreed".
 - **In what order are questions settled, when one brings several forward?** The spec only asks that they come before it. They're settled in the order that it names them, and not in the paper's: main, A, B, where main depends on B and then A, is settled B, A, main. No result depends on this, but the report's order does.
 
 ## Rules that must always hold

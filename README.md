@@ -46,13 +46,14 @@ Each dependency says when its question is `put`. The question lapses if any of i
 | `:unless_rejected` | put | lapses | put | An amendment to a clause that the other confirms |
 | `:unless_lapsed` | put | put | lapses | A question that falls with the other |
 
-An amendment to an amendment is settled before its parent, so give it the conditions that would make its parent lapse, as the demo does.
+An amendment to an amendment is settled before its parent, so give it the conditions that would make its parent lapse, as the demo does. Without them, it's put and counted even though its parent lapses.
 
 ## The votes
 `paper.settle(roll, vote_of, is_eligible)` returns a Report.
-- The roll has to name **everyone who may have recorded a vote,** eligible or not, since nobody else is looked up. A name that's on it twice is one member.
+- The roll has to name **everyone who may have recorded a vote,** eligible or not, since nobody else is looked up. Anyone else's vote is left out with no warning. A name that's on it twice is one member.
 - `vote_of(member, question)` returns `:aye`, `:no`, or none if the member didn't vote. `is_eligible(member, question)` can differ from one question to the next.
 - The lookups may read your records, but the compiler refuses one that changes them. If one fails, `settle` fails with the same failure, and there's no report.
+- Each record is read once, as `settle` comes to it, so close the ballot first.
 - A question is agreed if it has more ayes than noes, so a tie is rejected.
 
 | The report's | Has |
@@ -77,20 +78,21 @@ About the results:
 - Each vote in the set-aside record was really recorded by a member of the roll, is there once, and has a true reason.
 - A question's counted votes are in the order of the roll, and so are its set-aside votes. `set_aside()` lists them question by question.
 - `get(id)` returns the result of the question with exactly that id, whether or not it lapsed, and none if there's no such question.
-- `settle` fails exactly when a lookup that it needs fails, and with that lookup's failure. It needs each member's vote on each question, and the eligibility of those who voted.
+- `settle` fails exactly when a lookup that it needs fails, and with that lookup's failure. It needs each member's vote on each question, and the eligibility of those who voted, even on a question that lapses.
+- `settle` never panics, however large the paper or the roll, unless it runs out of memory.
 
 Where the proofs stop:
 - Those about `settle` are for lookups that read a table of any answers, where either may fail on any record (proved.stet).
-- They cover the calls that don't panic. A paper with over 2^30 questions or dependencies panics.
+- Those about `Paper.load` cover the calls that don't panic. A paper with over 2^30 questions or dependencies panics.
 - They rely on the claims of Stet's graph library, which orders the questions.
 
 ## Checked at run time
-The graph library doesn't prove that a circle which it reports is one. So `Paper.load` checks each link of a circle whenever it's about to name one, and would panic if a link were missing. With that check, it's proved that a circle that's named is real, and that a paper with no fault is never refused. That the check never panics is only tested, on every paper of four questions, on generated papers and on very long ones.
+The graph library doesn't prove that a circle which it reports is one. So `Paper.load` checks each link of a circle whenever it's about to name one, and would panic if a link were missing. With that check, it's proved that a circle that's named is real, and that a paper with no fault is never refused. That the check never panics is only tested, on every paper of four questions, on generated papers with and without circles, and on very long ones.
 
 ## Only tested
-- Lookups that use a port, and that each is asked at most once about a member and a question.
+- Lookups that use a port, including one whose answers keep changing, and that each lookup is asked at most once about a member and a question.
 - That the compiler refuses a lookup that changes your records (test/misuse.sh).
 - The order of questions that don't depend on each other, including those that are brought forward together.
 - Which of several faults a paper is refused for, that a circle names no question twice, and the wording of a refusal.
 
-Reports on generated papers are also compared with a plain model. A paper with 1,000 questions and 3,000 members is settled in under a second.
+Reports on generated papers are also compared with a plain model. A paper with 1,000 questions and 3,000 members is settled in about a second.
