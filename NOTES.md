@@ -1,17 +1,11 @@
 # Notes
 
 ## Open questions about the spec
-- **What does a tie decide?** The spec doesn't say. A question is agreed only if it has more ayes than noes, so a tie is rejected, and so is a question with no counted votes. There's no quorum. A chair's casting vote has to be recorded as a member's vote.
-- **Does a lapse spread to the questions that depend on the lapsed one?** Only where the paper says so, since a main question is still put when an amendment to it lapses. Each dependency has a condition that says which results make its question moot.
-- **Who are the members?** A lookup can't list them, so the office also passes a roll. A vote by someone who isn't on it is never seen, and so is neither counted nor set aside. Nothing warns of that, though it can change a result, and with an empty roll every question that's put is rejected. To catch it, the office would have to list its recorded votes, or say how many there are.
-- **Should an amendment to an amendment lapse with its parent?** It's settled first, so it can't depend on its parent: that's a circle. It lapses only if the paper repeats the parent's conditions on it, and otherwise it's put and its totals are published. The alternative is a way to name a parent, whose conditions it would inherit.
-- **Should a failed eligibility lookup on a lapsed question stop the report?** It does, although the answer wouldn't be used. The alternative is not to ask, which matters if the office keeps no eligibility for moot questions.
-- **Should a paper be refused if a question on it can never be put?** It's accepted. A question needs all of its conditions to be met, so one with both `:if_agreed` and `:if_rejected` on the same question always lapses. There's also no way to say "put if either A or B is agreed".
-- **In what order are questions settled, when one brings several forward?** The spec only asks that they come before it. They're settled in the order that it names them, and not in the paper's: main, A, B, where main depends on B and then A, is settled B, A, main. No result depends on this, but the report's order does.
+There are none.
 
 ## Rules that must always hold
 1. No question is settled before every question that it depends on.
-2. A question lapses exactly when an earlier result has made it moot.
+2. A question lapses exactly when one of its conditions, its own or taken on, isn't met. A lapse spreads in no other way.
 3. A vote on a lapsed question is never added to any total, and each one appears in the set-aside record.
 4. Each eligible member who voted is counted once on each question that's put, on the side that they chose.
 5. An ineligible member is never counted.
@@ -19,10 +13,17 @@
 7. Every question on the paper gets one result.
 8. A paper with no fault is accepted, and the reason that's given for a refusal is true.
 9. A lapse names just the dependencies that weren't met.
+10. An amendment is settled before its parent, and lapses whenever its parent lapses.
 
 ## Other rules
 - Question ids and members' names are compared exactly, so "Ann" and "ann" are two members.
+- A question may name one parent, which it `amends`. Its result doesn't stop the parent being put.
+- An amendment takes on each of its parent's dependencies but the `regardless` ones, including those that the parent took on, unless it already has the same one. A lapse names its own unmet dependencies first, then its parent's, and so on upward.
+- A question waits for its dependencies, its own or taken on, and for its amendments. Those that it brings forward are taken in the paper's order, each after those that it waits for in turn.
+- A paper is refused if a parent isn't on it, or if questions wait for each other in a circle.
+- A paper is refused if a question's conditions on one other question, its own and taken on together, allow none of agreed, rejected and lapsed. The question that's named is one whose parent, if any, doesn't have this fault.
+- A paper with several faults is refused for one of them: a repeated id first, then an unknown dependency or parent, then a circle, and impossible conditions last.
+- A tie is rejected, even at 0 to 0. There's no quorum, and a chair's casting vote has to be recorded as a member's vote.
 - An ineligible member's vote on a lapsed question is set aside once, with the lapse as its reason.
-- Each lookup is asked at most once about a member and a question, and eligibility only if the member voted.
+- Each lookup is asked at most once about a member and a question, and eligibility only if the member voted. A failed eligibility lookup stops the report even on a lapsed question.
 - A report lists questions in the order that they were settled, and a question's votes in the order of the roll.
-- A paper with several faults is refused for one of them: a repeated id before an unknown dependency, and either before a circle.
