@@ -11,6 +11,8 @@ spec fn has_fault(questions: [Question], fault: PaperError) -> Bool {
     }
     :unknown_dependency(id, on) => depends_on(questions, id, on)
       and every question in questions { question.id != on }
+    :unknown_parent(id, parent) => amends(questions, id, parent)
+      and every question in questions { question.id != parent }
     :circular(ids) => is_circle(questions, ids)
   }
 }
@@ -21,13 +23,23 @@ spec fn depends_on(questions: [Question], id: Str, on: Str) -> Bool {
   }
 }
 
+spec fn amends(questions: [Question], id: Str, parent: Str) -> Bool {
+  any question in questions {
+    question.id == id and question.amends is some(named) and named == parent
+  }
+}
+
+spec fn waits_for(questions: [Question], id: Str, other: Str) -> Bool {
+  depends_on(questions, id, other) or amends(questions, other, id)
+}
+
 spec fn is_circle(questions: [Question], ids: [Text]) -> Bool {
-  ids.size > 0 and every at, id in ids { depends_on(questions, id, next_in_circle(ids, at)) }
+  ids.size > 0 and every at, id in ids { waits_for(questions, id, next_in_circle(ids, at)) }
 }
 
 spec fn next_in_circle(ids: [Text], at: Int) -> Text { ids.get(at + 1) else ids.first() else "" }
 
-// `ordered` has the same questions, with no id repeated, and each after all that it depends on.
+// `ordered` has the same questions, with no id repeated, and each after all that it waits for.
 spec fn can_be_settled_as(questions: [Question], ordered: [Question]) -> Bool {
   opaque
 
@@ -36,9 +48,12 @@ spec fn can_be_settled_as(questions: [Question], ordered: [Question]) -> Bool {
     and (every question in questions { ordered.has(question) })
     and (every question in ordered { questions.has(question) })
     and every at, question in ordered {
-      every dependency in question.depends_on {
+      (every dependency in question.depends_on {
         any earlier in 0..at { ordered[earlier].id == dependency.on }
-      }
+      })
+        and if question.amends is some(parent) {
+          any later in at + 1..ordered.size { ordered[later].id == parent }
+        }
     }
 }
 

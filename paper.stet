@@ -5,7 +5,12 @@ part of divisions
 import graph
 
 // Ids are compared exactly, so "A1" and "a1" are different questions.
-pub data Question { id: Text, depends_on: List<Dependency> = [] }
+pub data Question {
+  id: Text,
+  depends_on: List<Dependency> = [],
+  // Its parent, which it's settled before.
+  amends: Text? = none,
+}
 
 // Names a question that has to be settled first, and says which of its results let this one be put.
 pub data Dependency { on: Text, put: Condition }
@@ -51,11 +56,19 @@ pub type Paper { pub readonly questions: List<Question> }
       any earlier in 0..at { @questions[earlier].id == dependency.on }
     }
   }
+  // An amendment comes before its parent.
+  claim every at, question in @questions {
+    if question.amends is some(parent) {
+      any later in at + 1..@questions.size { @questions[later].id == parent }
+    }
+  }
 
-// In a circle, each question depends on the next, and the last depends on the first.
+// In a circle, each question waits for the next, and the last waits for the first. A question waits
+// for its dependencies and its amendments.
 pub type PaperError =
   | repeated_question(Text)
   | unknown_dependency(question: Text, on: Text)
+  | unknown_parent(question: Text, parent: Text)
   | circular(List<Text>)
 
 PaperError is Shown {
@@ -63,6 +76,7 @@ PaperError is Shown {
     match self {
       :repeated_question(id) => "question {id} is on the paper more than once"
       :unknown_dependency(id, on) => "question {id} depends on {on}, which isn't on the paper"
+      :unknown_parent(id, parent) => "question {id} amends {parent}, which isn't on the paper"
       :circular(ids) => "these questions depend on each other in a circle: {ids.join(", ")}"
     }
   }
@@ -112,12 +126,13 @@ fn settling_order(questions: [Question]) -> List<u32> fails PaperError {
     }
   }
 
-  needs = graph.Graph.from_edges(questions.size, dependency_edges(questions)) else {
+  edges = named_edges(questions)
+  needs = graph.Graph.from_edges(questions.size, edges) else {
     panic("a paper has at most 2^30 questions and 2^30 dependencies")
   }
 
   order = needs.reverse_toposort() catch cycle {
-    fail :circular(checked_circle(questions, cycle.nodes))
+    fail :circular(checked_circle(questions, edges, cycle.nodes))
   }
 
   proof pigeonhole(range_list(0, questions.size), at => at, order.map(at => Int(at)))
@@ -126,17 +141,16 @@ fn settling_order(questions: [Question]) -> List<u32> fails PaperError {
 
 // Returns the ids of the questions at these positions. The graph library doesn't prove that a cycle
 // which it reports is one, so this checks each link, and panics sooner than give a false reason.
-fn checked_circle(questions: [Question], positions: [u32]) -> List<Text> {
+fn checked_circle(questions: [Question], edges: [(Int, Int)], positions: [u32]) -> List<Text> {
+  proved require are_waits(questions, edges)
   claim is_circle(questions, result)
 
   if positions.is_empty() { panic("a cycle has a node") }
   ids = positions.map(at => questions.get(at)?.id else panic("each node is a question"))
+  links = Set.of(edges)
   for turn, at in positions {
-    next = ids.get(turn + 1) else ids[0]
-    question = questions.get(at) else panic("each node is a question")
-    if not question.depends_on.any(dependency => dependency.on == next) {
-      panic("each question in a cycle depends on the next")
-    }
+    next = positions.get(turn + 1) else positions[0]
+    if not links.has((Int(at), Int(next))) { panic("each node in a cycle leads to the next") }
   }
 
   ids
@@ -151,8 +165,9 @@ spec fn order_has_each_once(order: [u32], size: Int) -> Bool {
     }
 }
 
-// Returns an edge from each question's position to that of each one that it depends on.
-fn dependency_edges(questions: [Question]) -> List<(Int, Int)> fails PaperError {
+// Returns an edge from each question's position to that of each of its dependencies and amendments.
+fn named_edges(questions: [Question]) -> List<(Int, Int)> fails PaperError {
+  claim if succeeds { are_waits(questions, result) }
   claim if fails PaperError(fault) { has_fault(questions, fault) }
   claim if succeeds { questions.all_distinct(question => question.id) }
   claim if succeeds {
@@ -170,9 +185,23 @@ fn dependency_edges(questions: [Question]) -> List<(Int, Int)> fails PaperError 
 
       edges.push((at, target))
     }
+
+    if question.amends is some(parent) {
+      source = positions.get(parent) else fail :unknown_parent(question.id, parent)
+      edges.push((source, at))
+    }
   }
 
   edges
+}
+
+// Each edge leads from a question to one that it really waits for.
+spec fn are_waits(questions: [Question], edges: [(Int, Int)]) -> Bool {
+  every edge in edges {
+    0 <= edge.0 < questions.size
+      and 0 <= edge.1 < questions.size
+      and waits_for(questions, questions[edge.0].id, questions[edge.1].id)
+  }
 }
 
 spec fn has_edge(

@@ -4,6 +4,10 @@ fn question(id: Str, after: [Str] = []) -> Question {
   Question { id, depends_on: after.map(on => Dependency { on, put: :regardless }) }
 }
 
+fn amendment(id: Str, parent: Str, after: [Str] = []) -> Question {
+  Question { ..question(id, after), amends: parent }
+}
+
 fn order_of(questions: [Question]) -> List<Text> {
   Paper.load(questions).questions.map(loaded => loaded.id)
 }
@@ -56,17 +60,45 @@ test "a circle is refused, and only the questions in it are named" {
   expect order_of(questions) fails :circular(["a", "b", "c"])
 }
 
+test "an amendment is brought forward by the parent that it names" {
+  questions = [question("main"), question("other"), amendment("1", "main"), amendment("1a", "1")]
+  expect order_of(questions) == ["1a", "1", "main", "other"]
+}
+
+test "a parent may also depend on its amendment, regardless" {
+  expect order_of([question("main", ["1"]), amendment("1", "main")]) == ["1", "main"]
+}
+
+test "a parent that isn't on the paper is refused" {
+  expect order_of([question("main"), amendment("1", "mian")]) fails :unknown_parent("1", "mian")
+}
+
+test "an amendment can't amend itself or its own amendment, or depend on its parent" {
+  expect order_of([question("main"), amendment("1", "1")]) fails :circular(["1"])
+  expect order_of([question("main"), amendment("1", "main", ["main"])]) fails :circular([
+    "main", "1",
+  ])
+
+  // Each waits for the next, which is its amendment and not its parent.
+  expect order_of([amendment("a", "b"), amendment("b", "c"), amendment("c", "a")]) fails :circular([
+    "a", "c", "b",
+  ])
+}
+
 test "of several faults, a repeated id is given first, and a circle last" {
   circle = question("c", ["c"])
   unknown = question("u", ["x", "y"])
   expect order_of([circle, unknown, question("a"), question("a")]) fails :repeated_question("a")
   expect order_of([circle, unknown]) fails :unknown_dependency("u", "x")
+  expect order_of([circle, amendment("1", "x")]) fails :unknown_parent("1", "x")
+  expect order_of([amendment("1", "x"), circle, circle]) fails :repeated_question("c")
 }
 
 test "a refusal says what to mend" {
   expect "{PaperError.repeated_question("a")}" == "question a is on the paper more than once"
   expect "{PaperError.unknown_dependency("b", "x")}"
     == "question b depends on x, which isn't on the paper"
+  expect "{PaperError.unknown_parent("1", "x")}" == "question 1 amends x, which isn't on the paper"
   expect "{PaperError.circular(["a", "b"])}"
     == "these questions depend on each other in a circle: a, b"
 }
