@@ -5,7 +5,7 @@ pub module
 must be proved
 must only panic explicitly
 
-part paper, faults, roll, records, count, report
+part paper, conditions, faults, roll, records, count, report
 
 // Settles every question on the paper.
 //
@@ -20,10 +20,21 @@ pub fn Paper.settle<E>(
 ) -> Report fails E {
   // Each question gets one result, in the paper's order, and lapses just when it's moot.
   claim if succeeds { result.divisions.size == @questions.size }
-  claim if succeeds { follows_paper(result.divisions, @questions) }
+  claim if succeeds { follows_paper(result.divisions, self) }
+
+  // An amendment is settled before its parent, and never outlives it.
+  claim if succeeds {
+    every at, question in @questions {
+      every above, parent in result.divisions {
+        if question.amends == parent.question {
+          at < above and (parent.outcome != :lapsed or result.divisions[at].outcome == :lapsed)
+        }
+      }
+    }
+  }
 
   // A lapse names each dependency that wasn't met, and no other.
-  claim if succeeds { names_unmet(result.divisions, @questions) }
+  claim if succeeds { names_unmet(result.divisions, @conditions) }
 
   // A question's votes are in the order of the roll, so no member is listed twice.
   claim if succeeds {
@@ -64,23 +75,23 @@ pub fn Paper.settle<E>(
 fn Paper.divide(self, ballots: [List<Ballot>]) -> Report {
   require ballots.size == @questions.size
   proved require every cast in ballots { cast.all_distinct(ballot => ballot.member) }
-  claim result.divisions.size == @questions.size and follows_paper(result.divisions, @questions)
-  claim names_unmet(result.divisions, @questions)
+  claim result.divisions.size == @questions.size and follows_paper(result.divisions, self)
+  claim names_unmet(result.divisions, @conditions)
   claim every at, division in result.divisions { division.accounts_for(ballots[at]) }
   claim every at, division in result.divisions { division.keeps_order_of(ballots[at]) }
 
   var divisions = List<Division>(), outcomes = Map<Text, Outcome>()
   for at, question in @questions {
-    invariant divisions.size == at and follows_paper(divisions, @questions)
-    invariant names_unmet(divisions, @questions)
+    invariant divisions.size == at and follows_paper(divisions, self)
+    invariant names_unmet(divisions, @conditions)
     invariant every done in 0..at { divisions[done].accounts_for(ballots[done]) }
     invariant every done in 0..at { divisions[done].keeps_order_of(ballots[done]) }
     invariant every done in 0..at { outcomes.get(@questions[done].id) == divisions[done].outcome }
 
-    unmet = question.unmet_dependencies(outcomes)
-    prove unmet == unmet_after(question, divisions) by {
+    unmet = unmet_dependencies(@conditions[at], outcomes)
+    prove unmet == unmet_after(@conditions[at], divisions) by {
       filter_same(
-        question.depends_on,
+        @conditions[at],
         dependency => not dependency.put.allows(outcomes.get(dependency.on) else :lapsed),
         dependency => is_unmet(dependency, divisions),
       )
@@ -100,17 +111,17 @@ fn Paper.divide(self, ballots: [List<Ballot>]) -> Report {
 }
 
 // The divisions are those of the first questions, and each has lapsed if and only if it's moot.
-spec fn follows_paper(divisions: [Division], questions: [Question]) -> Bool {
-  divisions.size <= questions.size and every at, division in divisions {
-    division.question == questions[at].id
-      and (division.outcome == :lapsed) == is_moot(questions[at], divisions[..at])
+spec fn follows_paper(divisions: [Division], paper: Paper) -> Bool {
+  divisions.size <= paper.questions.size and every at, division in divisions {
+    division.question == paper.questions[at].id
+      and (division.outcome == :lapsed) == is_moot(paper.conditions[at], divisions[..at])
   }
 }
 
-spec fn is_moot(question: Question, earlier: [Division]) -> Bool {
+spec fn is_moot(conditions: [Dependency], earlier: [Division]) -> Bool {
   opaque
 
-  any dependency in question.depends_on {
+  any dependency in conditions {
     any division in earlier {
       division.question == dependency.on and not dependency.put.allows(division.outcome)
     }
@@ -118,17 +129,17 @@ spec fn is_moot(question: Question, earlier: [Division]) -> Bool {
 }
 
 // Each division's `unmet` has just the dependencies that an earlier result went against, in the
-// order that its question names them.
-spec fn names_unmet(divisions: [Division], questions: [Question]) -> Bool {
-  divisions.size <= questions.size and every at, division in divisions {
-    division.unmet == unmet_after(questions[at], divisions[..at])
+// order of its question's conditions.
+spec fn names_unmet(divisions: [Division], conditions: [List<Dependency>]) -> Bool {
+  divisions.size <= conditions.size and every at, division in divisions {
+    division.unmet == unmet_after(conditions[at], divisions[..at])
   }
 }
 
-spec fn unmet_after(question: Question, earlier: [Division]) -> [Dependency] {
+spec fn unmet_after(conditions: [Dependency], earlier: [Division]) -> [Dependency] {
   opaque
 
-  question.depends_on.filter(dependency => is_unmet(dependency, earlier))
+  conditions.filter(dependency => is_unmet(dependency, earlier))
 }
 
 spec fn is_unmet(dependency: Dependency, earlier: [Division]) -> Bool {
@@ -137,10 +148,10 @@ spec fn is_unmet(dependency: Dependency, earlier: [Division]) -> Bool {
   }
 }
 
-fn Question.unmet_dependencies(self, outcomes: Map<Text, Outcome>) -> List<Dependency> {
-  proved require every dependency in @depends_on { outcomes.has(dependency.on) }
+fn unmet_dependencies(conditions: [Dependency], outcomes: Map<Text, Outcome>) -> List<Dependency> {
+  proved require every dependency in conditions { outcomes.has(dependency.on) }
 
-  @depends_on.filter(dependency => not dependency.put.allows(outcomes[dependency.on]))
+  conditions.filter(dependency => not dependency.put.allows(outcomes[dependency.on]))
 }
 
 // Returns a ballot for each member who voted on the question.

@@ -30,7 +30,10 @@ spec fn amends(questions: [Question], id: Str, parent: Str) -> Bool {
 }
 
 spec fn waits_for(questions: [Question], id: Str, other: Str) -> Bool {
-  depends_on(questions, id, other) or amends(questions, other, id)
+  amends(questions, other, id) or any question in questions {
+    question.id == id
+      and any dependency in conditions_of(questions, question) { dependency.on == other }
+  }
 }
 
 spec fn is_circle(questions: [Question], ids: [Text]) -> Bool {
@@ -47,14 +50,7 @@ spec fn can_be_settled_as(questions: [Question], ordered: [Question]) -> Bool {
     and ordered.all_distinct(question => question.id)
     and (every question in questions { ordered.has(question) })
     and (every question in ordered { questions.has(question) })
-    and every at, question in ordered {
-      (every dependency in question.depends_on {
-        any earlier in 0..at { ordered[earlier].id == dependency.on }
-      })
-        and if question.amends is some(parent) {
-          any later in at + 1..ordered.size { ordered[later].id == parent }
-        }
-    }
+    and waits_are_met(ordered, ordered.map(question => conditions_of(questions, question)))
 }
 
 // The first question of a circle to be settled would have to come after another one of them.

@@ -8,7 +8,7 @@ import graph
 pub data Question {
   id: Text,
   depends_on: List<Dependency> = [],
-  // Its parent, which it's settled before.
+  // Its parent. It's settled before that, and takes on that question's conditions.
   amends: Text? = none,
 }
 
@@ -48,23 +48,40 @@ claim every earlier: Outcome {
 }
 
 // A paper that can be settled. Its questions are in the order that they will be.
-pub type Paper { pub readonly questions: List<Question> }
+pub type Paper {
+  pub readonly questions: List<Question>,
+  // For the question at the same position, its own dependencies and then those that it takes on.
+  pub readonly conditions: List<List<Dependency>>,
+}
+  claim @conditions.size == @questions.size
   claim @questions.all_distinct(question => question.id)
-  // Each question comes after all those that it depends on.
+  claim waits_are_met(@questions, @conditions)
+  // A question with no parent takes on nothing, and any other takes on its parent's conditions.
   claim every at, question in @questions {
-    every dependency in question.depends_on {
-      any earlier in 0..at { @questions[earlier].id == dependency.on }
-    }
+    if question.amends is none { @conditions[at] == question.depends_on }
   }
-  // An amendment comes before its parent.
   claim every at, question in @questions {
-    if question.amends is some(parent) {
-      any later in at + 1..@questions.size { @questions[later].id == parent }
+    every above, parent in @questions {
+      if question.amends == parent.id {
+        @conditions[at] == with_taken_on(question.depends_on, @conditions[above])
+      }
     }
   }
 
+// Each question comes after all those that its conditions name, and before its parent.
+spec fn waits_are_met(questions: [Question], conditions: [List<Dependency>]) -> Bool {
+  conditions.size == questions.size and every at, question in questions {
+    (every dependency in conditions[at] {
+      any earlier in 0..at { questions[earlier].id == dependency.on }
+    })
+      and if question.amends is some(parent) {
+        any later in at + 1..questions.size { questions[later].id == parent }
+      }
+  }
+}
+
 // In a circle, each question waits for the next, and the last waits for the first. A question waits
-// for its dependencies and its amendments.
+// for its dependencies, its own or taken on, and for its amendments.
 pub type PaperError =
   | repeated_question(Text)
   | unknown_dependency(question: Text, on: Text)
@@ -107,28 +124,38 @@ pub fn Paper.load(questions: [Question]) -> Paper fails PaperError {
     if can_be_settled_as(questions, ordered) { succeeds }
   }
 
-  order = settling_order(questions)
-  paper = Paper { questions: order.map(at => questions[at]) }
+  // What's taken on can't be worked out until the parents are known to form no circle. It then adds
+  // to what a question waits for, so the paper is ordered again.
+  positions = positions_by_id(questions)
+  named = named_edges(questions, positions)
+  conditions = all_conditions(questions, positions, settling_order(questions, named))
+  order = settling_order(questions, named + taken_on_edges(questions, positions, conditions))
+  paper = Paper {
+    questions: order.map(at => questions[at]),
+    conditions: order.map(at => conditions[at]),
+  }
+
   prove can_be_settled_as(questions, paper.questions)
   paper
 }
 
-// Returns the position of each question, with dependencies first.
-fn settling_order(questions: [Question]) -> List<u32> fails PaperError {
+// Returns the position of each question, after all those that it has an edge to.
+fn settling_order(questions: [Question], edges: [(Int, Int)]) -> List<u32> fails PaperError {
+  proved require are_waits(questions, edges)
   claim if fails PaperError(fault) { has_fault(questions, fault) }
-  claim if succeeds { questions.all_distinct(question => question.id) }
   claim if succeeds { order_has_each_once(result, questions.size) }
   claim if succeeds {
     every turn, at in result {
-      every dependency in questions[at].depends_on {
-        any earlier in 0..turn { questions[result[earlier]].id == dependency.on }
+      every edge in edges {
+        if edge.0 == at {
+          any earlier in 0..turn { result[earlier] == edge.1 }
+        }
       }
     }
   }
 
-  edges = named_edges(questions)
   needs = graph.Graph.from_edges(questions.size, edges) else {
-    panic("a paper has at most 2^30 questions and 2^30 dependencies")
+    panic("a paper has at most 2^30 questions, and 2^30 links between them")
   }
 
   order = needs.reverse_toposort() catch cycle {
@@ -166,17 +193,16 @@ spec fn order_has_each_once(order: [u32], size: Int) -> Bool {
 }
 
 // Returns an edge from each question's position to that of each of its dependencies and amendments.
-fn named_edges(questions: [Question]) -> List<(Int, Int)> fails PaperError {
+fn named_edges(questions: [Question], positions: Map<Text, Int>) -> List<(Int, Int)>
+    fails PaperError {
   claim if succeeds { are_waits(questions, result) }
   claim if fails PaperError(fault) { has_fault(questions, fault) }
-  claim if succeeds { questions.all_distinct(question => question.id) }
   claim if succeeds {
     every at, question in questions {
       every dependency in question.depends_on { has_edge(questions, result, at, dependency) }
     }
   }
 
-  positions = positions_by_id(questions)
   var edges = List<(Int, Int)>()
   for at, question in questions {
     for dependency in question.depends_on {
@@ -189,6 +215,22 @@ fn named_edges(questions: [Question]) -> List<(Int, Int)> fails PaperError {
     if question.amends is some(parent) {
       source = positions.get(parent) else fail :unknown_parent(question.id, parent)
       edges.push((source, at))
+    }
+  }
+
+  edges
+}
+
+// Returns an edge from each question's position to that of each dependency that it takes on.
+fn taken_on_edges(
+  questions: [Question],
+  positions: Map<Text, Int>,
+  conditions: [List<Dependency>],
+) -> List<(Int, Int)> {
+  var edges = List<(Int, Int)>()
+  for at, question in questions {
+    for dependency in conditions[at][question.depends_on.size..] {
+      edges.push((at, positions[dependency.on]))
     }
   }
 
