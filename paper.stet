@@ -100,8 +100,8 @@ PaperError is Shown {
 }
 
 // Checks the questions, and puts them in order. They stay as they were listed, except that one is
-// brought forward if an earlier one depends on it. If a question brings several forward, they come
-// in the order of its `depends_on`.
+// brought forward if an earlier one waits for it. If a question brings several forward, they come
+// in the paper's order, each after those that it waits for in turn.
 pub fn Paper.load(questions: [Question]) -> Paper fails PaperError {
   // No question is lost, changed or made up.
   claim if succeeds { result.questions.size == questions.size }
@@ -129,7 +129,11 @@ pub fn Paper.load(questions: [Question]) -> Paper fails PaperError {
   positions = positions_by_id(questions)
   named = named_edges(questions, positions)
   conditions = all_conditions(questions, positions, settling_order(questions, named))
-  order = settling_order(questions, named + taken_on_edges(questions, positions, conditions))
+
+  // A question's edges are followed in turn, so sorting them brings others forward as they're
+  // listed.
+  edges = (named + taken_on_edges(questions, positions, conditions)).sorted()
+  order = settling_order(questions, edges)
   paper = Paper {
     questions: order.map(at => questions[at]),
     conditions: order.map(at => conditions[at]),

@@ -99,6 +99,17 @@ test "a dependency that's regardless isn't taken on" {
   expect order_of(questions) == ["1", "S", "main"]
 }
 
+test "a dependency that's taken on is brought forward in the paper's order, like any other" {
+  questions = [
+    Question { id: "1", amends: "main", depends_on: [after("B", :if_agreed)] },
+    Question { id: "main", depends_on: [after("A", :if_agreed)] },
+    Question { id: "A" },
+    Question { id: "B" },
+  ]
+
+  expect order_of(questions) == ["A", "B", "1", "main"]
+}
+
 test "a parent with a condition on its own amendment makes that amendment wait for itself" {
   main = Question { id: "main", depends_on: [after("1", :unless_agreed)] }
   expect order_of([main, Question { id: "1", amends: "main" }]) fails :circular(["1"])

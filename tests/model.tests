@@ -45,10 +45,14 @@ fn results_that_make_moot(put: Condition) -> List<Outcome> {
   }
 }
 
-// Adds a question to the order unless it's there, after each that it names, as it names them.
+// Adds a question to the order unless it's there, after each that it names, in the paper's order.
 fn bring_forward(edit order: List<Text>, drafts: [Draft], at: Int) {
   if order.has("{at}") { return }
-  for (on, _) in links_of(drafts, at) { bring_forward(edit order, drafts, on) }
+  awaited = links_of(drafts, at).map(((on, _)) => on)
+  for other in listing_of(drafts) {
+    if awaited.has(other) { bring_forward(edit order, drafts, other) }
+  }
+
   order.push("{at}")
 }
 

@@ -24,16 +24,21 @@ test "an amendment to an amendment is settled first, and the main question last"
   expect order_of(questions) == ["1a", "1", "main", "other"]
 }
 
-test "questions that one brings forward are settled as it names them, and not as they're listed" {
+test "questions that one brings forward are settled as they're listed, and not as it names them" {
   expect order_of([question("main", ["B", "A"]), question("A"), question("B")])
-    == ["B", "A", "main"]
-  expect order_of([question("main", ["A", "B"]), question("B"), question("A")])
     == ["A", "B", "main"]
+  expect order_of([question("main", ["A", "B"]), question("B"), question("A")])
+    == ["B", "A", "main"]
 }
 
 test "a question that's brought forward brings its own dependencies, just before it" {
-  questions = [question("main", ["B", "A"]), question("A", ["a"]), question("a"), question("B")]
-  expect order_of(questions) == ["B", "a", "A", "main"]
+  questions = [question("main", ["B", "A"]), question("A", ["a"]), question("B"), question("a")]
+  expect order_of(questions) == ["a", "A", "B", "main"]
+}
+
+test "dependencies and amendments are brought forward together, as they're listed" {
+  questions = [question("main", ["B", "A"]), question("A"), amendment("1", "main"), question("B")]
+  expect order_of(questions) == ["A", "1", "B", "main"]
 }
 
 test "a question may name the same dependency twice" {
