@@ -9,22 +9,59 @@ type Member = ann | bob | cat | dan
 
 data Entry { vote: Vote?, is_eligible: Bool }
 
-// A question to be. Its id is its position, and it only depends on those before it, so there's no
-// circle. The paper lists the questions by `place`.
-data Draft { place: u8, links: List<(u8, Condition)>, entries: [Entry; 4] }
+// A question to be. Its id is its position. It only amends one that's after it, and only waits for
+// those before it, so there's no circle. The paper lists the questions by `place`.
+data Draft { place: u8, parent: u8?, links: List<(u8, Condition)>, entries: [Entry; 4] }
 
-fn links_of(drafts: [Draft], at: Int) -> List<(Int, Condition)> {
-  if at == 0 { [] } else { drafts[at].links.map(((pick, put)) => (Int(pick) % at, put)) }
+// A draft whose picks have been turned into positions.
+data Plan { parent: Int?, links: List<(Int, Condition)> }
+
+fn plans_of(drafts: [Draft]) -> List<Plan> {
+  // The first of each question and all the amendments under it, which its conditions have to
+  // precede.
+  var firsts = List.filled_by(drafts.size, at => at), plans = List<Plan>()
+  for at, draft in drafts {
+    var plan = Plan { parent: none, links: [] }
+    for (pick, put) in draft.links {
+      count = if put == :regardless { at } else { firsts[at] }
+      if count > 0 { plan.links.push((Int(pick) % count, put)) }
+    }
+
+    if draft.parent is some(pick) and at + 1 < drafts.size {
+      parent = at + 1 + Int(pick) % (drafts.size - at - 1)
+      plan.parent = parent
+      firsts[parent] = min(firsts[parent], firsts[at])
+    }
+
+    plans.push(plan)
+  }
+
+  plans
+}
+
+// A question's own dependencies, then those that it takes from its parent, and so on upward.
+fn model_conditions(plans: [Plan], at: Int) -> List<(Int, Condition)> {
+  var conditions = copy plans[at].links, above = plans[at].parent
+  while above is some(parent) {
+    for link in plans[parent].links {
+      if link.1 != :regardless { conditions.push_unique(link) }
+    }
+
+    above = plans[parent].parent
+  }
+
+  conditions
 }
 
 fn listing_of(drafts: [Draft]) -> List<Int> {
   List.filled_by(drafts.size, at => at).sorted_by(at => drafts[at].place)
 }
 
-fn paper_of(drafts: [Draft]) -> Paper {
+fn paper_of(drafts: [Draft], plans: [Plan]) -> Paper {
   Paper.load(listing_of(drafts).map(at => Question {
     id: "{at}",
-    depends_on: links_of(drafts, at).map(((on, put)) => Dependency { on: "{on}", put }),
+    depends_on: plans[at].links.map(((on, put)) => Dependency { on: "{on}", put }),
+    amends: plans[at].parent.map(parent => Text("{parent}")),
   }))
 }
 
@@ -45,20 +82,23 @@ fn results_that_make_moot(put: Condition) -> List<Outcome> {
   }
 }
 
-// Adds a question to the order unless it's there, after each that it names, in the paper's order.
-fn bring_forward(edit order: List<Text>, drafts: [Draft], at: Int) {
+// Adds a question to the order unless it's there, after each that it waits for, as they're listed.
+fn bring_forward(edit order: List<Text>, listing: [Int], plans: [Plan], at: Int) {
   if order.has("{at}") { return }
-  awaited = links_of(drafts, at).map(((on, _)) => on)
-  for other in listing_of(drafts) {
-    if awaited.has(other) { bring_forward(edit order, drafts, other) }
+  awaited = model_conditions(plans, at).map(((on, _)) => on)
+  for other in listing {
+    if awaited.has(other) or plans[other].parent == at {
+      bring_forward(edit order, listing, plans, other)
+    }
   }
 
   order.push("{at}")
 }
 
-fn model_order(drafts: [Draft]) -> List<Text> {
+fn model_order(drafts: [Draft], plans: [Plan]) -> List<Text> {
+  listing = listing_of(drafts)
   var order = List<Text>()
-  for at in listing_of(drafts) { bring_forward(edit order, drafts, at) }
+  for at in listing { bring_forward(edit order, listing, plans, at) }
   order
 }
 
@@ -71,14 +111,14 @@ data Expected {
 }
 
 // Returns what's expected of each question, by its id.
-fn model(drafts: [Draft], roll: [Member]) -> Map<Text, Expected> {
+fn model(drafts: [Draft], plans: [Plan], roll: [Member]) -> Map<Text, Expected> {
   var members = List<Member>()
   for member in roll { members.push_unique(member) }
 
   var results = Map<Text, Expected>(), outcomes = List<Outcome>()
   for at, draft in drafts {
     question = "{at}"
-    unmet = links_of(drafts, at)
+    unmet = model_conditions(plans, at)
       .filter(((on, put)) => results_that_make_moot(put).has(outcomes[on]))
       .map(((on, put)) => Dependency { on: "{on}", put })
     is_moot = not unmet.is_empty()
@@ -115,14 +155,15 @@ test "the report is the model's, in the same order, however the paper is listed"
   drafts: List<Draft>,
   roll: List<Member>,
 ) {
-  report = paper_of(drafts).settle(
+  plans = plans_of(drafts)
+  report = paper_of(drafts, plans).settle(
     roll.map(member => Text(member.name)),
     (member, question) => entry_of(drafts, member, question).vote,
     (member, question) => entry_of(drafts, member, question).is_eligible,
   )
 
-  expected = model(drafts, roll)
-  order = model_order(drafts)
+  expected = model(drafts, plans, roll)
+  order = model_order(drafts, plans)
   expect report.totals() == order.filter_map(id => expected[id].total)
   expect report.lapsed() == order.filter_map(id => expected[id].lapse)
   expect report.set_aside() == order.flat_map(id => expected[id].set_aside)
@@ -137,5 +178,7 @@ test "the report is the model's, in the same order, however the paper is listed"
 }
 
 test "the questions are settled in the model's order" (drafts: List<Draft>) {
-  expect paper_of(drafts).questions.map(question => question.id) == model_order(drafts)
+  plans = plans_of(drafts)
+  expect paper_of(drafts, plans).questions.map(question => question.id)
+    == model_order(drafts, plans)
 }

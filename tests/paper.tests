@@ -108,26 +108,45 @@ test "a refusal says what to mend" {
     == "these questions depend on each other in a circle: a, b"
 }
 
-// A plain way to look for a circle: keep crossing off the questions that wait for no others.
-fn has_circle(questions: [Question]) -> Bool {
-  var crossed_off = Set<Text>()
-  for _ in questions {
-    for asked in questions {
-      if asked.depends_on.all(dependency => crossed_off.has(dependency.on)) {
-        crossed_off.add(asked.id)
+// Returns a pair for each question and each one that it waits for.
+fn waits_in(questions: [Question]) -> List<(Text, Text)> {
+  var waits = List<(Text, Text)>()
+  for asked in questions {
+    for link in asked.depends_on { waits.push((asked.id, link.on)) }
+    if asked.amends is some(parent) { waits.push((parent, asked.id)) }
+
+    // The parents may form a circle, so this climbs no more levels than there are questions.
+    var above = asked.amends
+    for _ in questions {
+      id = above else break
+      parent = questions.first_where(other => other.id == id) else panic("parents are on the paper")
+      for link in parent.depends_on {
+        if link.put != :regardless { waits.push((asked.id, link.on)) }
       }
+
+      above = parent.amends
     }
   }
 
-  crossed_off.size < questions.size
+  waits
 }
 
-// Whether these are different questions, and each depends on the next, and the last on the first.
+// A plain way to look for a circle: keep crossing off the questions that wait for no others.
+fn has_circle(questions: [Question]) -> Bool {
+  var left = waits_in(questions)
+  for _ in questions {
+    waiting = Set.of(left.map(((from, _)) => from))
+    left.retain(((_, to)) => waiting.has(to))
+  }
+
+  not left.is_empty()
+}
+
+// Whether these are different questions, and each waits for the next, and the last for the first.
 fn is_circle(ids: [Text], questions: [Question]) -> Bool {
   links = List.filled_by(ids.size, at => (ids[at], ids[(at + 1) % ids.size]))
-  not ids.is_empty() and Set.of(ids).size == ids.size and links.all(((from, to)) => {
-    questions.any(asked => asked.id == from and asked.depends_on.any(link => link.on == to))
-  })
+  waits = waits_in(questions)
+  not ids.is_empty() and Set.of(ids).size == ids.size and links.all(link => waits.has(link))
 }
 
 // Returns the circle that the paper is refused for, if it is.
@@ -170,6 +189,27 @@ test "a paper with any links at all is refused just if it has a circle" (links: 
   expect_refusal_just_for_a_circle(List.filled_by(links.size, at => {
     linked("q{at}", picked("q", links.size, links[at]))
   }))
+}
+
+// Each question amends any of the three or none, and has no dependency on each of the other two, or
+// one that's regardless, or one that's taken on.
+test "of all papers with three questions and any parents, just those with a circle are refused" {
+  for parents in 0..64 {
+    for links in 0..729 {
+      expect_refusal_just_for_a_circle(List.filled_by(3, from => {
+        parent = (parents >> (2 * from)) & 3
+        var asked = Question { id: "{from}", amends: if parent < 3 { "{parent}" } else { none } }
+        for step in 0..2 {
+          on: Text = "{(from + 1 + step) % 3}"
+          kind = links / 3.pow(2 * from + step) % 3
+          if kind == 1 { asked.depends_on.push(Dependency { on, put: :regardless }) }
+          if kind == 2 { asked.depends_on.push(Dependency { on, put: :if_agreed }) }
+        }
+
+        asked
+      }))
+    }
+  }
 }
 
 // A question to be. The paper lists its questions by `place`.
