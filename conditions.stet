@@ -59,3 +59,30 @@ fn take_on(own: [Dependency], parents: [Dependency]) -> List<Dependency> {
 
   conditions
 }
+
+// An amendment takes on its parent's impossible conditions, so this goes backward, to meet the
+// parent first.
+fn Paper.check_conditions(self) fails PaperError {
+  for at, question in reverse @questions {
+    if impossible_on(@conditions[at]) is some(on) { fail :impossible_conditions(question.id, on) }
+  }
+}
+
+// Returns a question that can have no result which meets all of these conditions, if there's one.
+fn impossible_on(conditions: [Dependency]) -> Text? {
+  claim if result is some(on) { is_impossible(conditions, on) } else { are_possible(conditions) }
+
+  // Each condition allows some result, so it takes two to allow none.
+  if conditions.size < 2 { return none }
+
+  var ruled_out = Set<(Text, Outcome)>()
+  for dependency in conditions {
+    for outcome in Outcome.all {
+      if not dependency.put.allows(outcome) { ruled_out.add((dependency.on, outcome)) }
+    }
+
+    if Outcome.all.all(outcome => ruled_out.has((dependency.on, outcome))) { return dependency.on }
+  }
+
+  none
+}

@@ -14,6 +14,34 @@ spec fn has_fault(questions: [Question], fault: PaperError) -> Bool {
     :unknown_parent(id, parent) => amends(questions, id, parent)
       and every question in questions { question.id != parent }
     :circular(ids) => is_circle(questions, ids)
+    :impossible_conditions(id, on) => any question in questions {
+      question.id == id and is_impossible(conditions_of(questions, question), on)
+    }
+  }
+}
+
+// Whatever the result of `on`, it fails to meet one of these conditions.
+spec fn is_impossible(conditions: [Dependency], on: Str) -> Bool {
+  rules_out(conditions, on, :agreed)
+    and rules_out(conditions, on, :rejected)
+    and rules_out(conditions, on, :lapsed)
+}
+
+spec fn rules_out(conditions: [Dependency], on: Str, outcome: Outcome) -> Bool {
+  any dependency in conditions { dependency.on == on and not dependency.put.allows(outcome) }
+}
+
+spec fn are_possible(conditions: [Dependency]) -> Bool {
+  every dependency in conditions { not is_impossible(conditions, dependency.on) }
+}
+
+spec fn can_all_be_put(questions: [Question]) -> Bool {
+  every question in questions { are_possible(conditions_of(questions, question)) }
+}
+
+spec fn has_possible_parent(questions: [Question], id: Str) -> Bool {
+  every parent in questions {
+    if amends(questions, id, parent.id) { are_possible(conditions_of(questions, parent)) }
   }
 }
 
@@ -76,7 +104,7 @@ proof fn sound_paper_has_no_fault(questions: [Question], ordered: [Question], fa
 
   require can_be_settled_as(questions, ordered)
 
-  claim not has_fault(questions, fault)
+  claim fault is :impossible_conditions(_, _) or not has_fault(questions, fault)
 
   if fault is :circular(ids) and is_circle(questions, ids) {
     circle_is_never_reached(questions, ordered, ids, ordered.size)

@@ -87,6 +87,7 @@ pub type PaperError =
   | unknown_dependency(question: Text, on: Text)
   | unknown_parent(question: Text, parent: Text)
   | circular(List<Text>)
+  | impossible_conditions(question: Text, on: Text)
 
 PaperError is Shown {
   fn text(self) -> Text {
@@ -95,6 +96,8 @@ PaperError is Shown {
       :unknown_dependency(id, on) => "question {id} depends on {on}, which isn't on the paper"
       :unknown_parent(id, parent) => "question {id} amends {parent}, which isn't on the paper"
       :circular(ids) => "these questions depend on each other in a circle: {ids.join(", ")}"
+      :impossible_conditions(id, on) =>
+        "question {id} can never be put, since no result of {on} meets all of its conditions"
     }
   }
 }
@@ -119,9 +122,20 @@ pub fn Paper.load(questions: [Question]) -> Paper fails PaperError {
     every fault: PaperError { not has_fault(questions, fault) }
   }
 
-  // However its questions are listed, a paper that could be settled in some order is accepted.
+  // Impossible conditions are put down to the question that brings them in, and not to one that
+  // only takes them on. They're reported only if the paper has no other kind of fault.
+  claim if fails PaperError(fault) {
+    if fault is :impossible_conditions(id, _) {
+      has_possible_parent(questions, id) and every other: PaperError {
+        other is :impossible_conditions(_, _) or not has_fault(questions, other)
+      }
+    }
+  }
+
+  // However its questions are listed, a paper that could be settled in some order is accepted,
+  // unless it has impossible conditions.
   claim every ordered: List<Question> {
-    if can_be_settled_as(questions, ordered) { succeeds }
+    if can_be_settled_as(questions, ordered) and can_all_be_put(questions) { succeeds }
   }
 
   // What's taken on can't be worked out until the parents are known to form no circle. It then adds
@@ -139,6 +153,7 @@ pub fn Paper.load(questions: [Question]) -> Paper fails PaperError {
     conditions: order.map(at => conditions[at]),
   }
 
+  paper.check_conditions()
   prove can_be_settled_as(questions, paper.questions)
   paper
 }

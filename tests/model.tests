@@ -82,6 +82,27 @@ fn results_that_make_moot(put: Condition) -> List<Outcome> {
   }
 }
 
+// Returns each question on which this one's conditions allow no result at all.
+fn model_clashes(plans: [Plan], at: Int) -> List<Int> {
+  conditions = model_conditions(plans, at)
+  conditions.map(((on, _)) => on).filter(other => Outcome.all.all(outcome => {
+    conditions.any(((on, put)) => on == other and results_that_make_moot(put).has(outcome))
+  }))
+}
+
+// Leaves out just the links that would get the paper refused, starting with the parents'.
+fn possible_plans_of(drafts: [Draft]) -> List<Plan> {
+  var plans = plans_of(drafts)
+  for at in reverse 0..plans.size {
+    for link in replace(edit plans[at].links, []) {
+      plans[at].links.push(link)
+      if not model_clashes(plans, at).is_empty() { _ = plans[at].links.pop() }
+    }
+  }
+
+  plans
+}
+
 // Adds a question to the order unless it's there, after each that it waits for, as they're listed.
 fn bring_forward(edit order: List<Text>, listing: [Int], plans: [Plan], at: Int) {
   if order.has("{at}") { return }
@@ -155,7 +176,7 @@ test "the report is the model's, in the same order, however the paper is listed"
   drafts: List<Draft>,
   roll: List<Member>,
 ) {
-  plans = plans_of(drafts)
+  plans = possible_plans_of(drafts)
   report = paper_of(drafts, plans).settle(
     roll.map(member => Text(member.name)),
     (member, question) => entry_of(drafts, member, question).vote,
@@ -178,7 +199,21 @@ test "the report is the model's, in the same order, however the paper is listed"
 }
 
 test "the questions are settled in the model's order" (drafts: List<Draft>) {
-  plans = plans_of(drafts)
+  plans = possible_plans_of(drafts)
   expect paper_of(drafts, plans).questions.map(question => question.id)
     == model_order(drafts, plans)
+}
+
+test "a paper is refused just if the model finds impossible conditions, where they begin" (
+  drafts: List<Draft>,
+) {
+  plans = plans_of(drafts)
+  _ = paper_of(drafts, plans) catch :impossible_conditions(id, on) {
+    at = id.to_int() else panic("only questions are named")
+    expect model_clashes(plans, at).any(other => "{other}" == on)
+    if plans[at].parent is some(parent) { expect model_clashes(plans, parent).is_empty() }
+    return
+  }
+
+  for at in 0..plans.size { expect model_clashes(plans, at).is_empty() }
 }

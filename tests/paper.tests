@@ -90,7 +90,7 @@ test "an amendment can't amend itself or its own amendment, or depend on its par
   ])
 }
 
-test "of several faults, a repeated id is given first, and a circle last" {
+test "of several faults, a repeated id is given first, and an unknown id before a circle" {
   circle = question("c", ["c"])
   unknown = question("u", ["x", "y"])
   expect order_of([circle, unknown, question("a"), question("a")]) fails :repeated_question("a")
@@ -106,6 +106,8 @@ test "a refusal says what to mend" {
   expect "{PaperError.unknown_parent("1", "x")}" == "question 1 amends x, which isn't on the paper"
   expect "{PaperError.circular(["a", "b"])}"
     == "these questions depend on each other in a circle: a, b"
+  expect "{PaperError.impossible_conditions("b", "a")}"
+    == "question b can never be put, since no result of a meets all of its conditions"
 }
 
 // Returns a pair for each question and each one that it waits for.
