@@ -4,27 +4,17 @@ import divisions { Dependency, Paper, Question, Report, Vote }
 // The questions as they're printed on the ballot paper.
 fn todays_paper() -> Paper {
   Paper.load([
-    Question {
-      id: "Main question",
-      depends_on: [
-        Dependency { on: "Amendment 1", put: :regardless },
-        Dependency { on: "Amendment 2", put: :regardless },
-      ],
-    },
+    Question { id: "Main question" },
     // This leaves out the motion's last sentence.
-    Question { id: "Amendment 1" },
-    // This rewords that sentence, and 2a changes the new wording. Both need it to be still there.
+    Question { id: "Amendment 1", amends: "Main question" },
+    // This rewords that sentence, so it needs it to be still there.
     Question {
       id: "Amendment 2",
-      depends_on: [
-        Dependency { on: "Amendment 1", put: :unless_agreed },
-        Dependency { on: "Amendment 2a", put: :regardless },
-      ],
-    },
-    Question {
-      id: "Amendment 2a",
+      amends: "Main question",
       depends_on: [Dependency { on: "Amendment 1", put: :unless_agreed }],
     },
+    // This changes the new wording, and falls with it.
+    Question { id: "Amendment 2a", amends: "Amendment 2" },
   ])
 }
 
