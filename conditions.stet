@@ -75,14 +75,17 @@ fn impossible_on(conditions: [Dependency]) -> Text? {
   // Each condition allows some result, so it takes two to allow none.
   if conditions.size < 2 { return none }
 
-  var ruled_out = Set<(Text, Outcome)>()
+  var allowed = Map<Text, Allowed>()
   for dependency in conditions {
-    for outcome in Outcome.all {
-      if not dependency.put.allows(outcome) { ruled_out.add((dependency.on, outcome)) }
-    }
-
-    if Outcome.all.all(outcome => ruled_out.has((dependency.on, outcome))) { return dependency.on }
+    edit left = allowed.get_or_insert(dependency.on, Allowed {})
+    left.agreed = left.agreed and dependency.put.allows(:agreed)
+    left.rejected = left.rejected and dependency.put.allows(:rejected)
+    left.lapsed = left.lapsed and dependency.put.allows(:lapsed)
+    if not (left.agreed or left.rejected or left.lapsed) { return dependency.on }
   }
 
   none
 }
+
+// The results of one question that some conditions on it still allow.
+data Allowed { agreed: Bool = true, rejected: Bool = true, lapsed: Bool = true }
