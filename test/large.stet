@@ -1,5 +1,5 @@
 // Settles papers that are far larger than a real one: a wide house, and a very long chain.
-// It also refuses a very long circle.
+// It also refuses a very long circle, and takes conditions down long chains of amendments.
 import divisions { Dependency, Paper, Question, Vote }
 
 data WrongReport { questions: Int, members: Int }
@@ -32,6 +32,30 @@ fn settle_chain(questions: Size, members: Size) {
   if not is_right { fail WrongReport { questions, members } }
 }
 
+// Each question amends the one before it. The first `conditional` of them are each put only if a
+// question of their own is agreed, and none of those is, so the whole chain lapses.
+fn settle_amendments(questions: Size, conditional: Size) {
+  gates = List.filled_by(conditional, at => Question { id: "gate {at}" })
+  chain = List.filled_by(questions, at => Question {
+    id: "{at}",
+    depends_on: if at < conditional {
+      [Dependency { on: "gate {at}", put: :if_agreed }]
+    } else {
+      []
+    },
+    amends: if at > 0 { "{at - 1}" } else { none },
+  })
+
+  lapses = Paper.load(chain + gates).settle(["ann"], (_, _) => Vote.no, (_, _) => true).lapsed()
+  if lapses.size != questions { fail WrongReport { questions, members: 1 } }
+  for turn, lapse in lapses {
+    at = questions - 1 - turn
+    if lapse.question != "{at}" or lapse.unmet.size != min(at + 1, conditional) {
+      fail WrongReport { questions, members: 1 }
+    }
+  }
+}
+
 data WrongRefusal { questions: Int }
 
 // Each link of a circle is checked before it's named, which mustn't make a long one slow.
@@ -47,8 +71,35 @@ fn refuse_circle(questions: Size) {
   fail WrongRefusal { questions }
 }
 
+// An amendment takes on a very long list of conditions, and contradicts the last of them.
+fn refuse_contradiction(questions: Size) {
+  gates = List.filled_by(questions, at => Question { id: "{at}" })
+  last = "{questions - 1}"
+  _ = Paper.load(
+    gates + [
+      Question {
+        id: "main",
+        depends_on: gates.map(gate => Dependency { on: gate.id, put: :if_agreed }),
+      },
+      Question {
+        id: "amendment",
+        amends: "main",
+        depends_on: [Dependency { on: last, put: :if_rejected }],
+      },
+    ]
+  ) catch :impossible_conditions(id, on) {
+    if id == "amendment" and on == last { return }
+    fail WrongRefusal { questions }
+  }
+
+  fail WrongRefusal { questions }
+}
+
 fn main() {
   settle_chain(questions: 1_000, members: 3_000)
   settle_chain(questions: 200_000, members: 3)
+  settle_amendments(questions: 200_000, conditional: 2)
+  settle_amendments(questions: 1_000, conditional: 1_000)
   refuse_circle(questions: 200_000)
+  refuse_contradiction(questions: 200_000)
 }
