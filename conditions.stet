@@ -18,6 +18,16 @@ spec fn conditions_of(questions: [Question], question: Question) -> [Dependency]
   conditions_within(questions, question, questions.size)
 }
 
+// `conditions` has those of each question that's listed.
+spec fn are_conditions(
+  questions: [Question],
+  listed: [Question],
+  conditions: [List<Dependency>],
+) -> Bool {
+  conditions.size == listed.size
+    and every at, question in listed { conditions[at] == conditions_of(questions, question) }
+}
+
 // `own`, and then each of the parent's that isn't `regardless` and isn't there yet.
 spec fn with_taken_on(own: [Dependency], parents: [Dependency]) -> [Dependency] {
   claim own.is_prefix_of(result)
@@ -38,9 +48,24 @@ fn all_conditions(
   positions: Map<Text, Int>,
   order: [u32],
 ) -> List<List<Dependency>> {
+  proved require are_positions(questions, positions), names_are_known(questions, positions)
+  proved require order_has_each_once(order, questions.size), amendments_are_first(questions, order)
+  claim are_conditions(questions, questions, result)
+
   var conditions = questions.map(question => question.depends_on)
-  for at in reverse order {
+  for turn, at in reverse order {
+    invariant conditions.size == questions.size
+    invariant every done in turn..order.size {
+      conditions[order[done]] == conditions_of(questions, questions[order[done]])
+    }
+
+    invariant every other, question in questions {
+      if question.amends is none { conditions[other] == question.depends_on }
+    }
+
     parent = questions[at].amends else continue
+    proof parent_is_taken_on(questions, order, at, positions[parent])
+    prove conditions[positions[parent]] == conditions_of(questions, questions[positions[parent]])
     conditions[at] = take_on(questions[at].depends_on, conditions[positions[parent]])
   }
 
@@ -51,7 +76,10 @@ fn take_on(own: [Dependency], parents: [Dependency]) -> List<Dependency> {
   claim result == with_taken_on(own, parents)
 
   var conditions = copy own, held = Set.of(own)
-  for dependency in parents {
+  for at, dependency in parents {
+    invariant conditions == with_taken_on(own, parents[..at])
+    invariant every other: Dependency { held.has(other) == conditions.has(other) }
+
     if dependency.put == :regardless or held.has(dependency) { continue }
     held.add(dependency)
     conditions.push(dependency)
@@ -63,7 +91,18 @@ fn take_on(own: [Dependency], parents: [Dependency]) -> List<Dependency> {
 // An amendment takes on its parent's impossible conditions, so this goes backward, to meet the
 // parent first.
 fn Paper.check_conditions(self) fails PaperError {
+  claim succeeds == every conditions in @conditions { are_possible(conditions) }
+  claim if fails PaperError(fault) {
+    fault is :impossible_conditions(id, on) and any at, question in @questions {
+      question.id == id
+        and is_impossible(@conditions[at], on)
+        and every later in at + 1..@questions.size { are_possible(@conditions[later]) }
+    }
+  }
+
   for at, question in reverse @questions {
+    invariant every later in at..@questions.size { are_possible(@conditions[later]) }
+
     if impossible_on(@conditions[at]) is some(on) { fail :impossible_conditions(question.id, on) }
   }
 }
@@ -76,7 +115,15 @@ fn impossible_on(conditions: [Dependency]) -> Text? {
   if conditions.size < 2 { return none }
 
   var allowed = Map<Text, Allowed>()
-  for dependency in conditions {
+  for at, dependency in conditions {
+    invariant every done in conditions[..at] { allowed.has(done.on) }
+    invariant every on, results in allowed {
+      results.agreed != rules_out(conditions[..at], on, :agreed)
+        and results.rejected != rules_out(conditions[..at], on, :rejected)
+        and results.lapsed != rules_out(conditions[..at], on, :lapsed)
+        and (results.agreed or results.rejected or results.lapsed)
+    }
+
     edit left = allowed.get_or_insert(dependency.on, Allowed {})
     left.agreed = left.agreed and dependency.put.allows(:agreed)
     left.rejected = left.rejected and dependency.put.allows(:rejected)

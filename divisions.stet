@@ -5,7 +5,7 @@ pub module
 must be proved
 must only panic explicitly
 
-part paper, conditions, faults, roll, records, count, report
+part paper, conditions, faults, edges, roll, records, count, report
 
 // Settles every question on the paper.
 //
@@ -23,15 +23,7 @@ pub fn Paper.settle<E>(
   claim if succeeds { follows_paper(result.divisions, self) }
 
   // An amendment is settled before its parent, and never outlives it.
-  claim if succeeds {
-    every at, question in @questions {
-      every above, parent in result.divisions {
-        if question.amends == parent.question {
-          at < above and (parent.outcome != :lapsed or result.divisions[at].outcome == :lapsed)
-        }
-      }
-    }
-  }
+  claim if succeeds { amendments_fall_with_parents(result.divisions, @questions) }
 
   // A lapse names each dependency that wasn't met, and no other.
   claim if succeeds { names_unmet(result.divisions, @conditions) }
@@ -68,6 +60,7 @@ pub fn Paper.settle<E>(
     roll_order_is_kept(division, ballots[at], roll)
   }
 
+  proof lapses_reach_amendments(report.divisions, self)
   report
 }
 
@@ -125,6 +118,52 @@ spec fn is_moot(conditions: [Dependency], earlier: [Division]) -> Bool {
     any division in earlier {
       division.question == dependency.on and not dependency.put.allows(division.outcome)
     }
+  }
+}
+
+spec fn amendments_fall_with_parents(divisions: [Division], questions: [Question]) -> Bool {
+  opaque
+
+  divisions.size == questions.size and every at, question in questions {
+    every above, parent in divisions {
+      if question.amends == parent.question {
+        at < above and (parent.outcome != :lapsed or divisions[at].outcome == :lapsed)
+      }
+    }
+  }
+}
+
+proof fn lapses_reach_amendments(divisions: [Division], paper: Paper) {
+  require divisions.size == paper.questions.size, follows_paper(divisions, paper)
+  claim amendments_fall_with_parents(divisions, paper.questions)
+
+  prove every at, question in paper.questions {
+    every above, parent in divisions {
+      if question.amends == parent.question {
+        at < above and (parent.outcome != :lapsed or divisions[at].outcome == :lapsed)
+      }
+    }
+  } by {
+    lapse_reaches_amendment(divisions, paper, at, above)
+  }
+}
+
+// The condition that the parent didn't meet is the amendment's too, so it's on an earlier question.
+proof fn lapse_reaches_amendment(divisions: [Division], paper: Paper, at: Int, above: Int) {
+  require divisions.size == paper.questions.size, follows_paper(divisions, paper)
+  require 0 <= at < divisions.size, 0 <= above < divisions.size
+  require paper.questions[at].amends == divisions[above].question
+  claim at < above
+  claim divisions[above].outcome != :lapsed or divisions[at].outcome == :lapsed
+
+  prove paper.conditions[at]
+    == with_taken_on(paper.questions[at].depends_on, paper.conditions[above])
+
+  if paper.conditions[above].first_where(dependency => is_unmet(dependency, divisions[..above]))
+      is some(unmet) {
+    prove paper.conditions[at].has(unmet)
+    prove is_unmet(unmet, divisions[..at])
+    prove is_moot(paper.conditions[at], divisions[..at])
   }
 }
 

@@ -58,6 +58,8 @@ spec fn amends(questions: [Question], id: Str, parent: Str) -> Bool {
 }
 
 spec fn waits_for(questions: [Question], id: Str, other: Str) -> Bool {
+  opaque
+
   amends(questions, other, id) or any question in questions {
     question.id == id
       and any dependency in conditions_of(questions, question) { dependency.on == other }

@@ -138,40 +138,50 @@ pub fn Paper.load(questions: [Question]) -> Paper fails PaperError {
     if can_be_settled_as(questions, ordered) and can_all_be_put(questions) { succeeds }
   }
 
+  paper = Paper.in_order(questions)
+  prove can_be_settled_as(questions, paper.questions)
+  paper.check_conditions()
+  paper
+}
+
+// Puts the questions in order, with their conditions, which may yet be impossible.
+fn Paper.in_order(questions: [Question]) -> Paper fails PaperError {
+  claim if fails PaperError(fault) {
+    has_fault(questions, fault) and fault is not :impossible_conditions(_, _)
+  }
+
+  claim if succeeds { result.questions.size == questions.size }
+  claim if succeeds { can_be_settled_as(questions, result.questions) }
+  claim if succeeds {
+    are_conditions(questions, result.questions, result.conditions)
+  }
+
   // What's taken on can't be worked out until the parents are known to form no circle. It then adds
   // to what a question waits for, so the paper is ordered again.
   positions = positions_by_id(questions)
   named = named_edges(questions, positions)
-  conditions = all_conditions(questions, positions, settling_order(questions, named))
+  first_order = settling_order(questions, named)
+  proof edges_put_amendments_first(questions, named, first_order)
+  conditions = all_conditions(questions, positions, first_order)
 
-  // A question's edges are followed in turn, so sorting them brings others forward as they're
-  // listed.
-  edges = (named + taken_on_edges(questions, positions, conditions)).sorted()
+  edges = all_edges(questions, positions, conditions, named)
   order = settling_order(questions, edges)
-  paper = Paper {
-    questions: order.map(at => questions[at]),
-    conditions: order.map(at => conditions[at]),
-  }
+  proof edges_put_amendments_first(questions, edges, order)
 
-  paper.check_conditions()
-  prove can_be_settled_as(questions, paper.questions)
-  paper
+  ordered = order.map(at => questions[at])
+  ordered_conditions = order.map(at => conditions[at])
+  proof order_keeps_questions(questions, order, ordered)
+  proof order_meets_waits(questions, conditions, edges, order, ordered, ordered_conditions)
+  proof order_keeps_conditions(questions, conditions, order, ordered, ordered_conditions)
+  Paper { questions: ordered, conditions: ordered_conditions }
 }
 
 // Returns the position of each question, after all those that it has an edge to.
 fn settling_order(questions: [Question], edges: [(Int, Int)]) -> List<u32> fails PaperError {
   proved require are_waits(questions, edges)
-  claim if fails PaperError(fault) { has_fault(questions, fault) }
+  claim if fails PaperError(fault) { has_fault(questions, fault) and fault is :circular(_) }
   claim if succeeds { order_has_each_once(result, questions.size) }
-  claim if succeeds {
-    every turn, at in result {
-      every edge in edges {
-        if edge.0 == at {
-          any earlier in 0..turn { result[earlier] == edge.1 }
-        }
-      }
-    }
-  }
+  claim if succeeds { follows_edges(result, edges) }
 
   needs = graph.Graph.from_edges(questions.size, edges) else {
     panic("a paper has at most 2^30 questions, and 2^30 links between them")
@@ -202,37 +212,50 @@ fn checked_circle(questions: [Question], edges: [(Int, Int)], positions: [u32]) 
   ids
 }
 
-spec fn order_has_each_once(order: [u32], size: Int) -> Bool {
-  order.size == size
-    and order.all_distinct(at => at)
-    and (every at in order { at < size })
-    and every wanted in 0..size {
-      any at in order { at == wanted }
-    }
-}
-
 // Returns an edge from each question's position to that of each of its dependencies and amendments.
 fn named_edges(questions: [Question], positions: Map<Text, Int>) -> List<(Int, Int)>
     fails PaperError {
-  claim if succeeds { are_waits(questions, result) }
-  claim if fails PaperError(fault) { has_fault(questions, fault) }
-  claim if succeeds {
-    every at, question in questions {
-      every dependency in question.depends_on { has_edge(questions, result, at, dependency) }
-    }
+  proved require are_positions(questions, positions)
+  claim if fails PaperError(fault) {
+    has_fault(questions, fault) and fault is not :impossible_conditions(_, _)
   }
+
+  claim if succeeds { are_waits(questions, result) }
+  claim if succeeds { names_are_known(questions, positions) }
+  claim if succeeds { has_named_edges(questions, result) }
 
   var edges = List<(Int, Int)>()
   for at, question in questions {
-    for dependency in question.depends_on {
+    invariant are_waits(questions, edges)
+    invariant names_are_known(questions[..at], positions)
+    invariant every done in 0..at { has_parent_edge(questions, edges, done) }
+    invariant every done in 0..at {
+      every dependency in questions[done].depends_on {
+        has_edge(questions, edges, done, dependency)
+      }
+    }
+
+    for nth, dependency in question.depends_on {
+      invariant are_waits(questions, edges)
+      invariant every done in 0..at { has_parent_edge(questions, edges, done) }
+      invariant every done in 0..at {
+        every other in questions[done].depends_on { has_edge(questions, edges, done, other) }
+      }
+
+      invariant every other in question.depends_on[..nth] {
+        positions.has(other.on) and has_edge(questions, edges, at, other)
+      }
+
       target =
         positions.get(dependency.on) else fail :unknown_dependency(question.id, dependency.on)
 
+      proof dependency_is_awaited(questions, at, dependency)
       edges.push((at, target))
     }
 
     if question.amends is some(parent) {
       source = positions.get(parent) else fail :unknown_parent(question.id, parent)
+      prove waits_for(questions, questions[source].id, question.id)
       edges.push((source, at))
     }
   }
@@ -240,52 +263,55 @@ fn named_edges(questions: [Question], positions: Map<Text, Int>) -> List<(Int, I
   edges
 }
 
-// Returns an edge from each question's position to that of each dependency that it takes on.
-fn taken_on_edges(
+// Returns the named edges, and one for each dependency that's taken on. A question's edges are
+// followed in turn, so they're sorted, to bring others forward in the paper's order.
+fn all_edges(
   questions: [Question],
   positions: Map<Text, Int>,
   conditions: [List<Dependency>],
+  named: [(Int, Int)],
 ) -> List<(Int, Int)> {
-  var edges = List<(Int, Int)>()
+  proved require are_positions(questions, positions), names_are_known(questions, positions)
+  proved require are_conditions(questions, questions, conditions)
+  proved require are_waits(questions, named), has_named_edges(questions, named)
+  claim are_waits(questions, result), has_named_edges(questions, result)
+  claim has_condition_edges(questions, conditions, result)
+
+  var edges = copy named
   for at, question in questions {
-    for dependency in conditions[at][question.depends_on.size..] {
+    invariant are_waits(questions, edges), named.is_prefix_of(edges)
+    invariant has_condition_edges(questions, conditions[..at], edges)
+
+    prove conditions[at] == conditions_of(questions, question)
+    prove every dependency in question.depends_on { has_edge(questions, named, at, dependency) }
+    prove every dependency in question.depends_on { has_edge(questions, edges, at, dependency) }
+    for nth in question.depends_on.size..conditions[at].size {
+      invariant are_waits(questions, edges), named.is_prefix_of(edges)
+      invariant has_condition_edges(questions, conditions[..at], edges)
+      invariant every done in 0..nth { has_edge(questions, edges, at, conditions[at][done]) }
+
+      dependency = conditions[at][nth]
+      proof dependency_is_awaited(questions, at, dependency)
+      proof condition_is_named(questions, at, questions.size, dependency)
       edges.push((at, positions[dependency.on]))
     }
   }
 
+  spec unsorted = edges
+  edges.sort()
+  prove every edge in edges { unsorted.has(edge) }
+  prove every edge in unsorted { edges.has(edge) }
+  prove every edge in named { edges.has(edge) }
   edges
 }
 
-// Each edge leads from a question to one that it really waits for.
-spec fn are_waits(questions: [Question], edges: [(Int, Int)]) -> Bool {
-  every edge in edges {
-    0 <= edge.0 < questions.size
-      and 0 <= edge.1 < questions.size
-      and waits_for(questions, questions[edge.0].id, questions[edge.1].id)
-  }
-}
-
-spec fn has_edge(
-  questions: [Question],
-  edges: [(Int, Int)],
-  from: Int,
-  dependency: Dependency,
-) -> Bool {
-  any edge in edges {
-    edge.0 == from and 0 <= edge.1 < questions.size and questions[edge.1].id == dependency.on
-  }
-}
-
 fn positions_by_id(questions: [Question]) -> Map<Text, Int> fails PaperError {
-  claim if fails PaperError(fault) { has_fault(questions, fault) }
-  claim if succeeds {
-    every question in questions { result.has(question.id) }
+  claim if fails PaperError(fault) {
+    has_fault(questions, fault) and fault is :repeated_question(_)
   }
 
   claim succeeds == questions.all_distinct(question => question.id)
-  claim if succeeds {
-    every id, at in result { 0 <= at < questions.size and questions[at].id == id }
-  }
+  claim if succeeds { are_positions(questions, result) }
 
   var positions = Map<Text, Int>()
   for at, question in questions {
