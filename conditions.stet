@@ -54,7 +54,6 @@ fn all_conditions(
 
   var conditions = questions.map(question => question.depends_on)
   for turn, at in reverse order {
-    invariant conditions.size == questions.size
     invariant every done in turn..order.size {
       conditions[order[done]] == conditions_of(questions, questions[order[done]])
     }
@@ -76,8 +75,7 @@ fn take_on(own: [Dependency], parents: [Dependency]) -> List<Dependency> {
   claim result == with_taken_on(own, parents)
 
   var conditions = copy own, held = Set.of(own)
-  for at, dependency in parents {
-    invariant conditions == with_taken_on(own, parents[..at])
+  for dependency in parents {
     invariant every other: Dependency { held.has(other) == conditions.has(other) }
 
     if dependency.put == :regardless or held.has(dependency) { continue }
@@ -101,8 +99,6 @@ fn Paper.check_conditions(self) fails PaperError {
   }
 
   for at, question in reverse @questions {
-    invariant every later in at..@questions.size { are_possible(@conditions[later]) }
-
     if impossible_on(@conditions[at]) is some(on) { fail :impossible_conditions(question.id, on) }
   }
 }

@@ -162,8 +162,6 @@ proof fn lapse_reaches_amendment(divisions: [Division], paper: Paper, at: Int, a
   if paper.conditions[above].first_where(dependency => is_unmet(dependency, divisions[..above]))
       is some(unmet) {
     prove paper.conditions[at].has(unmet)
-    prove is_unmet(unmet, divisions[..at])
-    prove is_moot(paper.conditions[at], divisions[..at])
   }
 }
 

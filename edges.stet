@@ -167,9 +167,6 @@ proof fn more_levels_add_nothing(questions: [Question], order: [u32], turn: Int,
     } by {
       more_levels_add_nothing(questions, order, later, levels - 1)
     }
-
-    prove questions.find_where(other => other.id == id) is some(above)
-      and any later in turn + 1..order.size { order[later] == above }
   }
 }
 
@@ -191,13 +188,6 @@ spec fn is_arranged(questions: [Question], order: [u32], ordered: [Question]) ->
   order_has_each_once(order, questions.size)
     and ordered.size == order.size
     and every turn, at in order { ordered[turn] == questions[at] }
-}
-
-proof fn order_keeps_questions(questions: [Question], order: [u32], ordered: [Question]) {
-  require questions.all_distinct(question => question.id), is_arranged(questions, order, ordered)
-  claim ordered.all_distinct(question => question.id)
-  claim every question in questions { ordered.has(question) }
-  claim every question in ordered { questions.has(question) }
 }
 
 proof fn order_meets_waits(

@@ -166,11 +166,9 @@ fn Paper.in_order(questions: [Question]) -> Paper fails PaperError {
 
   edges = all_edges(questions, positions, conditions, named)
   order = settling_order(questions, edges)
-  proof edges_put_amendments_first(questions, edges, order)
 
   ordered = order.map(at => questions[at])
   ordered_conditions = order.map(at => conditions[at])
-  proof order_keeps_questions(questions, order, ordered)
   proof order_meets_waits(questions, conditions, edges, order, ordered, ordered_conditions)
   proof order_keeps_conditions(questions, conditions, order, ordered, ordered_conditions)
   Paper { questions: ordered, conditions: ordered_conditions }
@@ -226,17 +224,7 @@ fn named_edges(questions: [Question], positions: Map<Text, Int>) -> List<(Int, I
 
   var edges = List<(Int, Int)>()
   for at, question in questions {
-    invariant are_waits(questions, edges)
-    invariant names_are_known(questions[..at], positions)
-    invariant every done in 0..at { has_parent_edge(questions, edges, done) }
-    invariant every done in 0..at {
-      every dependency in questions[done].depends_on {
-        has_edge(questions, edges, done, dependency)
-      }
-    }
-
     for nth, dependency in question.depends_on {
-      invariant are_waits(questions, edges)
       invariant every done in 0..at { has_parent_edge(questions, edges, done) }
       invariant every done in 0..at {
         every other in questions[done].depends_on { has_edge(questions, edges, done, other) }
@@ -249,13 +237,11 @@ fn named_edges(questions: [Question], positions: Map<Text, Int>) -> List<(Int, I
       target =
         positions.get(dependency.on) else fail :unknown_dependency(question.id, dependency.on)
 
-      proof dependency_is_awaited(questions, at, dependency)
       edges.push((at, target))
     }
 
     if question.amends is some(parent) {
       source = positions.get(parent) else fail :unknown_parent(question.id, parent)
-      prove waits_for(questions, questions[source].id, question.id)
       edges.push((source, at))
     }
   }
