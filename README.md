@@ -33,24 +33,52 @@ fn main() {
 demo/main.stet is a longer example, with an amendment to an amendment and a printed report.
 
 ## The paper
-`Paper.load` fails if an id is repeated, a dependency isn't on the paper, or the dependencies form a circle. Questions are settled as they're listed, except that one is brought forward if an earlier one depends on it. If a question brings several forward, they're settled **in the order that it names them,** and not in the paper's. So a paper that lists main, A, B, where main depends on B and then A, is settled B, A, main. That affects the order of the report, and never a result.
+Questions are settled as they're listed, except that one is brought forward if an earlier one waits for it. A question waits for its dependencies and its amendments. If it brings several forward, they're settled **in the paper's order,** each after those that it waits for in turn. So a paper that lists main, A, B, where main depends on B and then A, is settled A, B, main.
 
 Each dependency says when its question is `put`. The question lapses if any of its conditions isn't met.
 
 | `put` | The other was agreed | It was rejected | It lapsed | For example |
 |-|-|-|-|-|
-| `:regardless` | put | put | put | A main question, after its amendments |
+| `:regardless` | put | put | put | A question that only has to follow the other |
 | `:if_agreed` | put | lapses | lapses | A consequential amendment |
 | `:if_rejected` | lapses | put | lapses | A fallback |
 | `:unless_agreed` | lapses | put | put | An amendment to words that the other removes |
 | `:unless_rejected` | put | lapses | put | An amendment to a clause that the other confirms |
 | `:unless_lapsed` | put | put | lapses | A question that falls with the other |
 
-An amendment to an amendment is settled before its parent, so give it the conditions that would make its parent lapse, as the demo does. Without them, it's put and counted even though its parent lapses.
+### Amendments
+A question may name one parent, which it `amends`. Here, if 1 is agreed, then 2 lapses and so does 2a.
+
+```stet
+Paper.load([
+  Question { id: "main" },
+  Question { id: "1", amends: "main" },
+  Question { id: "2", amends: "main", depends_on: [Dependency { on: "1", put: :unless_agreed }] },
+  Question { id: "2a", amends: "2" },
+])
+```
+
+- An amendment is settled before its parent, and its result doesn't stop the parent being put.
+- It takes on each of its parent's dependencies but the `:regardless` ones, including those that the parent took on, unless it already has the same one. They work like its own, so it lapses whenever its parent does. A question that names no parent takes on nothing.
+- A lapse names its own unmet dependencies first, then its parent's, and so on upward. `paper.conditions` has that whole list for each of `paper.questions`.
+- **A parent can't have a condition on its own amendment,** other than `:regardless`. The amendment would take it on and wait for itself, so the paper is refused for a circle, which may name just the amendment.
+- **An amendment that would wreck its parent names no parent,** and the parent depends on it, as with `Dependency { on: "wrecker", put: :unless_agreed }`.
+
+### Refusals
+`Paper.load` fails with a PaperError. Of several faults, it gives one from the first row that applies.
+
+| PaperError | The fault |
+|-|-|
+| `:repeated_question(id)` | An id is on the paper more than once |
+| `:unknown_dependency(question, on)`, `:unknown_parent(question, parent)` | A dependency or a parent isn't on the paper |
+| `:circular(ids)` | Each of these waits for the next, and the last for the first |
+| `:impossible_conditions(question, on)` | The question's conditions on one other, its own and taken on together, allow none of agreed, rejected and lapsed. The one that's named has no parent with this fault |
+
+**An impossibility that runs through several other questions isn't looked for.** If B is put only if A is agreed, and C only if A is rejected and B is agreed, the paper is accepted, and C always lapses.
 
 ## The votes
 `paper.settle(roll, vote_of, is_eligible)` returns a Report.
-- The roll has to name **everyone who may have recorded a vote,** eligible or not, since nobody else is looked up. Anyone else's vote is left out with no warning. A name that's on it twice is one member.
+- The roll has to name **everyone who may have recorded a vote,** eligible or not, since nobody else is looked up. Anyone else's vote is left out with no warning, so check for that as shown below. A name that's on it twice is one member.
 - `vote_of(member, question)` returns `:aye`, `:no`, or none if the member didn't vote. `is_eligible(member, question)` can differ from one question to the next.
 - The lookups may read your records, but the compiler refuses one that changes them. If one fails, `settle` fails with the same failure, and there's no report.
 - Each record is read once, as `settle` comes to it, so close the ballot first.
@@ -63,15 +91,29 @@ An amendment to an amendment is settled before its parent, so give it the condit
 | `set_aside()` | Each vote that wasn't counted, because its question lapsed or its member was ineligible |
 | `divisions`, `get(id)` | Each question's full result, including whose votes were counted |
 
+To notice a member who was missed from the roll, compare your own count of each question's recorded votes with those that were counted and set aside. With the first example's records:
+
+```stet
+for division in report.divisions {
+  recorded = votes.count(((_, question), _) => question == division.question)
+  if recorded != division.counted.size + division.set_aside.size {
+    Console.print("someone who voted on {division.question} isn't on the roll")
+  }
+}
+```
+
 ## What's proved
 About the paper:
-- A loaded paper has just the questions that were given, and each is settled once, after all those that it depends on.
-- A paper with a repeated id, an unknown dependency or a circle is never accepted.
-- If a paper is refused for a repeated id or an unknown dependency, it has the very fault that's named. Circles are covered under "Checked at run time".
+- A loaded paper has just the questions that were given. Each is settled once, after all those that it depends on, by its own dependencies or those taken on, and before its parent.
+- A question's conditions are its own dependencies and then just those that it takes on, in the order given under "Amendments".
+- A paper with a repeated id, an unknown dependency or parent, a circle or impossible conditions is never accepted.
+- If a paper is refused for anything but a circle, it has the very fault that's named. Circles are covered under "Checked at run time".
+- A paper is refused for impossible conditions only if it has no other kind of fault, and the parent of the question that's named doesn't have that fault.
 
 About the results:
-- A question lapses exactly when an earlier result doesn't meet one of its conditions. Otherwise it's agreed exactly when it has more ayes than noes.
-- `lapsed()` lists each lapsed question, with just the dependencies that weren't met, in the order that the question names them.
+- A question lapses exactly when an earlier result doesn't meet one of its conditions, its own or taken on. Otherwise it's agreed exactly when it has more ayes than noes.
+- An amendment lapses whenever its parent lapses.
+- `lapsed()` lists each lapsed question, with just the dependencies that weren't met, in the order of its conditions.
 - Nothing is counted on a lapsed question, and every vote on it by a member of the roll is in the set-aside record.
 - On any other question, each eligible member of the roll who voted is counted once, on the side that they chose, and nothing else is counted. An ineligible member's vote is set aside.
 - A question's ayes plus its noes equal its counted votes, and `totals()` gives those figures.
@@ -83,16 +125,16 @@ About the results:
 
 Where the proofs stop:
 - Those about `settle` are for lookups that read a table of any answers, where either may fail on any record (proved.stet).
-- Those about `Paper.load` cover the calls that don't panic. A paper with over 2^30 questions or dependencies panics.
+- Those about `Paper.load` cover the calls that don't panic. A paper panics if it has over 2^30 questions, or over 2^30 parents and dependencies in all, counting those taken on.
 - They rely on the claims of Stet's graph library, which orders the questions.
 
 ## Checked at run time
-The graph library doesn't prove that a circle which it reports is one. So `Paper.load` checks each link of a circle whenever it's about to name one, and would panic if a link were missing. With that check, it's proved that a circle that's named is real, and that a paper with no fault is never refused. That the check never panics is only tested, on every paper of four questions, on generated papers with and without circles, and on very long ones.
+The graph library doesn't prove that a circle which it reports is one. So `Paper.load` checks each link of a circle whenever it's about to name one, and would panic if a link were missing. With that check, it's proved that a circle that's named is real, and that a paper with no fault is never refused. That the check never panics is only tested, on every way for four questions to depend on each other, on three questions with every choice of parents, on generated papers with and without circles, and on very long ones.
 
 ## Only tested
 - Lookups that use a port, including one whose answers keep changing, and that each lookup is asked at most once about a member and a question.
 - That the compiler refuses a lookup that changes your records (test/misuse.sh).
-- The order of questions that don't depend on each other, including those that are brought forward together.
-- Which of several faults a paper is refused for, that a circle names no question twice, and the wording of a refusal.
+- The order of questions that don't wait for each other, including those that are brought forward together.
+- Which of several faults a paper is refused for, except that impossible conditions come last. Also that a circle names no question twice, and the wording of a refusal.
 
-Reports on generated papers are also compared with a plain model. A paper with 1,000 questions and 3,000 members is settled in about a second.
+Reports on generated papers are also compared with a plain model. A paper with 1,000 questions and 3,000 members is settled in about a second. Each amendment keeps a copy of the conditions that it takes on, so a chain of amendments that each add one takes time and memory by the square of its length. A chain of 1,000 takes under half a second.

@@ -59,3 +59,31 @@ test "get finds a lapsed question, with the votes that were set aside" {
   expect report.get("reword")?.outcome == :lapsed
   expect report.get("reword")?.set_aside.size == 1
 }
+
+// README.md gives this check.
+test "an office notices a member who was left off the roll, by its own count of the votes" {
+  words_stay = Dependency { on: "remove", put: :unless_agreed }
+  paper =
+    Paper.load([Question { id: "remove" }, Question { id: "reword", depends_on: [words_stay] }])
+  votes = Map<(Text, Text), Vote>.of_pairs([
+    (("ann", "remove"), :aye),
+    (("barred", "remove"), :no),
+    (("ann", "reword"), :aye),
+    (("bob", "reword"), :no),
+  ])
+
+  has_bob = each(true, false)
+  roll: List<Text> = if has_bob { ["ann", "barred", "bob"] } else { ["ann", "barred"] }
+  report = paper.settle(
+    roll,
+    (member, question) => votes.get((member, question)),
+    (member, _) => member != "barred",
+  )
+
+  short = report.divisions.filter(division => {
+    recorded = votes.count(((_, question), _) => question == division.question)
+    recorded != division.counted.size + division.set_aside.size
+  })
+
+  expect short.map(division => division.question) == if has_bob { [] } else { ["reword"] }
+}
