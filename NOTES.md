@@ -1,29 +1,37 @@
 # Notes
 
 ## Open questions about the spec
-There are none.
+- **Does a report have to be saved between sittings?** Nothing says so, and the package has no format for one, so a report is resumed from memory. An office whose program has stopped in between has to settle the earlier sittings again from their records, and then resume.
 
 ## Rules that must always hold
-1. No question is settled before every question that it depends on.
-2. A question lapses exactly when one of its conditions, its own or taken on, isn't met. A lapse spreads in no other way.
-3. A vote on a lapsed question is never added to any total, and each one appears in the set-aside record.
-4. Each eligible member who voted is counted once on each question that's put, on the side that they chose.
+1. No question is settled before every question that it depends on, and none is final while one that it waits for is open.
+2. A question is held exactly when one that it waits for is open. Otherwise it lapses exactly when one of its conditions, its own or taken on, isn't met. A lapse spreads in no other way.
+3. A vote on a lapsed or held question is never added to any total, and each one appears in that sitting's set-aside record.
+4. Each eligible member who voted, other than the chair, is counted once on each question that's put, on the side that they chose.
 5. An ineligible member is never counted.
 6. Each question's ayes plus noes equals the number of counted votes on it.
-7. Every question on the paper gets one result.
+7. Every question on the paper gets one result in each report.
 8. A paper with no fault is accepted, and the reason that's given for a refusal is true.
-9. A lapse names just the dependencies that weren't met.
+9. A lapse names just the dependencies that weren't met, and a hold just the open questions that it directly waits for.
 10. An amendment is settled before its parent, and lapses whenever its parent lapses.
+11. Resuming never changes a final result.
+12. A question is agreed exactly when it's put and has its quorum and its majority.
+13. Each vote that's looked up is counted once or set aside with a true reason, and the chair's is counted only to break a tie.
 
 ## Other rules
-- Question ids and members' names are compared exactly, so "Ann" and "ann" are two members.
-- A question may name one parent, which it `amends`. Its result doesn't stop the parent being put.
+- Question ids and members' names are compared exactly, so "Ann" and "ann" are two members. That goes for the chair too.
+- A question may name one parent, which it `amends`. Its final result doesn't stop the parent being put.
 - An amendment takes on each of its parent's dependencies but the `regardless` ones, including those that the parent took on, unless it already has the same one. A lapse names its own unmet dependencies first, then its parent's, and so on upward.
 - A question waits for its dependencies, its own or taken on, and for its amendments. Those that it brings forward are taken in the paper's order, each after those that it waits for in turn.
 - A paper is refused if a parent isn't on it, or if questions wait for each other in a circle.
 - A paper is refused if a question's conditions on one other question, its own and taken on together, allow none of agreed, rejected and lapsed. The question that's named is one whose parent, if any, doesn't have this fault.
-- A paper with several faults is refused for one of them: a repeated id first, then an unknown dependency or parent, then a circle, and impossible conditions last.
-- A tie is rejected, even at 0 to 0. There's no quorum, and a chair's casting vote has to be recorded as a member's vote.
-- An ineligible member's vote on a lapsed question is set aside once, with the lapse as its reason.
-- Each lookup is asked at most once about a member and a question, and eligibility only if the member voted. A failed eligibility lookup stops the report even on a lapsed question.
-- A report lists questions in the order that they were settled, and a question's votes in the order of the roll.
+- A paper is refused unless each share a/b has 0 < a ≤ b. A negative quorum or number of ayes can't be written.
+- A paper with several faults is refused for one of them: a repeated id first, then an invalid share, then an unknown dependency or parent, then a circle, and impossible conditions last.
+- A majority is more ayes than noes, and any least number of ayes and least share that the question itself names, all judged after any casting vote. A tie with no casting vote is rejected, even at 0 to 0.
+- A question that's put is inquorate if fewer votes are counted than the quorum, leaving out the chair's. Its totals are still published.
+- An eligible chair's vote is counted just if the question is put, has its quorum and is tied without it, even at 0 to 0. A chair who isn't on the roll is refused before anything is looked up.
+- Agreed, rejected and lapsed are final, and inquorate and held are open. A hold lists the open questions once each, in the report's order.
+- A vote is set aside once, for the first reason that applies: the hold or the lapse, then ineligibility, and then that the chair's vote wasn't needed.
+- Resuming looks up nothing about a final question, and takes each open one afresh, by that day's votes, roll, quorum and chair alone.
+- At a sitting, each lookup is asked at most once about a member and a question, and eligibility only if the member voted. A failed eligibility lookup stops the report even on a lapsed or held question.
+- A report lists questions in the order that they were settled, which resuming doesn't change, and a question's votes in the order of the roll of the sitting that took it.
