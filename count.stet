@@ -34,12 +34,13 @@ pub type Division {
   // Nothing is counted on a lapsed question.
   claim if @outcome == :lapsed { @counted.size == 0 }
   // It takes a majority to agree to a question.
-  claim (@outcome == :agreed) == (@ayes > @noes)
+  claim if @outcome == :agreed { @ayes > @noes }
 
-fn Division.put(question: Str, ballots: [Ballot]) -> Division {
+fn Division.put(question: Question, ballots: [Ballot]) -> Division {
   proved require ballots.all_distinct(ballot => ballot.member)
-  claim result.question == question and result.outcome != :lapsed and result.accounts_for(ballots)
-  claim result.keeps_order_of(ballots)
+  claim result.question == question.id and result.outcome != :lapsed
+  claim (result.outcome == :agreed) == is_majority(question, result.ayes, result.noes)
+  claim result.accounts_for(ballots), result.keeps_order_of(ballots)
 
   counted = ballots.filter(ballot => ballot.is_eligible)
   ayes = counted.count(ballot => ballot.vote == :aye)
@@ -47,13 +48,13 @@ fn Division.put(question: Str, ballots: [Ballot]) -> Division {
   refused = ballots.filter(ballot => not ballot.is_eligible)
 
   Division {
-    question,
-    outcome: if ayes > noes { :agreed } else { :rejected },
+    question: question.id,
+    outcome: if question.is_carried_by(ayes, noes) { :agreed } else { :rejected },
     unmet: [],
     ayes,
     noes,
     counted,
-    set_aside: refused.map(ballot => ballot.set_aside(question, :member_ineligible)),
+    set_aside: refused.map(ballot => ballot.set_aside(question.id, :member_ineligible)),
   }
 }
 

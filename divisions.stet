@@ -5,7 +5,7 @@ pub module
 must be proved
 must only panic explicitly
 
-part paper, conditions, faults, edges, roll, records, count, report
+part paper, conditions, majority, faults, edges, roll, records, count, report
 
 // Settles every question on the paper.
 //
@@ -91,7 +91,7 @@ fn Paper.divide(self, ballots: [List<Ballot>]) -> Report {
     }
 
     division = if unmet.is_empty() {
-      Division.put(question.id, ballots[at])
+      Division.put(question, ballots[at])
     } else {
       Division.lapse(question.id, unmet, ballots[at])
     }

@@ -17,7 +17,18 @@ spec fn has_fault(questions: [Question], fault: PaperError) -> Bool {
     :impossible_conditions(id, on) => any question in questions {
       question.id == id and is_impossible(conditions_of(questions, question), on)
     }
+    :invalid_share(id) => any question in questions {
+      question.id == id and has_invalid_share(question)
+    }
   }
+}
+
+spec fn has_invalid_share(question: Question) -> Bool {
+  question.least_share is some(share) and (share.ayes <= 0 or share.ayes > share.of)
+}
+
+spec fn shares_are_valid(questions: [Question]) -> Bool {
+  every question in questions { not has_invalid_share(question) }
 }
 
 // Whatever the result of `on`, it fails to meet one of these conditions.
@@ -106,7 +117,7 @@ proof fn sound_paper_has_no_fault(questions: [Question], ordered: [Question], fa
 
   require can_be_settled_as(questions, ordered)
 
-  claim fault is :impossible_conditions(_, _) or not has_fault(questions, fault)
+  claim fault is :impossible_conditions(_, _) | :invalid_share(_) or not has_fault(questions, fault)
 
   if fault is :circular(ids) and is_circle(questions, ids) {
     circle_is_never_reached(questions, ordered, ids, ordered.size)

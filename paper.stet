@@ -10,6 +10,9 @@ pub data Question {
   depends_on: List<Dependency> = [],
   // Its parent. It's settled before that, and takes on that question's conditions.
   amends: Text? = none,
+  // What it needs besides more ayes than noes. Its amendments don't take these on.
+  least_ayes: Size = 0,
+  least_share: Share? = none,
 }
 
 // Names a question that has to be settled first, and says which of its results let this one be put.
@@ -88,6 +91,7 @@ pub type PaperError =
   | unknown_parent(question: Text, parent: Text)
   | circular(List<Text>)
   | impossible_conditions(question: Text, on: Text)
+  | invalid_share(question: Text)
 
 PaperError is Shown {
   fn text(self) -> Text {
@@ -98,6 +102,8 @@ PaperError is Shown {
       :circular(ids) => "these questions depend on each other in a circle: {ids.join(", ")}"
       :impossible_conditions(id, on) =>
         "question {id} can never be put, since no result of {on} meets all of its conditions"
+      :invalid_share(id) =>
+        "question {id} needs an invalid share of the votes: a/b has to have 0 < a <= b"
     }
   }
 }
@@ -132,10 +138,19 @@ pub fn Paper.load(questions: [Question]) -> Paper fails PaperError {
     }
   }
 
+  // Only a repeated id is reported before an invalid share.
+  claim if fails PaperError(fault) {
+    shares_are_valid(questions) or fault is :repeated_question(_) | :invalid_share(_)
+  }
+
   // However its questions are listed, a paper that could be settled in some order is accepted,
-  // unless it has impossible conditions.
+  // unless it has an invalid share or impossible conditions.
   claim every ordered: List<Question> {
-    if can_be_settled_as(questions, ordered) and can_all_be_put(questions) { succeeds }
+    if can_be_settled_as(questions, ordered)
+        and shares_are_valid(questions)
+        and can_all_be_put(questions) {
+      succeeds
+    }
   }
 
   paper = Paper.in_order(questions)
@@ -150,15 +165,24 @@ fn Paper.in_order(questions: [Question]) -> Paper fails PaperError {
     has_fault(questions, fault) and fault is not :impossible_conditions(_, _)
   }
 
-  claim if succeeds { result.questions.size == questions.size }
+  claim if fails PaperError(fault) {
+    shares_are_valid(questions) or fault is :repeated_question(_) | :invalid_share(_)
+  }
+
+  claim if succeeds {
+    result.questions.size == questions.size and shares_are_valid(questions)
+  }
+
   claim if succeeds { can_be_settled_as(questions, result.questions) }
   claim if succeeds {
     are_conditions(questions, result.questions, result.conditions)
   }
 
+  positions = positions_by_id(questions)
+  check_shares(questions)
+
   // What's taken on can't be worked out until the parents are known to form no circle. It then adds
   // to what a question waits for, so the paper is ordered again.
-  positions = positions_by_id(questions)
   named = named_edges(questions, positions)
   first_order = settling_order(questions, named)
   proof edges_put_amendments_first(questions, named, first_order)

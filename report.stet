@@ -28,7 +28,7 @@ pub fn Report.totals(self) -> List<Total> {
     total.question == put[at].question
       and total.ayes == put[at].ayes
       and total.noes == put[at].noes
-      and total.is_agreed == (total.ayes > total.noes)
+      and total.is_agreed == (put[at].outcome == :agreed)
   }
 
   @divisions.filter(division => division.outcome != :lapsed).map(division => Total {

@@ -108,6 +108,8 @@ test "a refusal says what to mend" {
     == "these questions depend on each other in a circle: a, b"
   expect "{PaperError.impossible_conditions("b", "a")}"
     == "question b can never be put, since no result of a meets all of its conditions"
+  expect "{PaperError.invalid_share("a")}"
+    == "question a needs an invalid share of the votes: a/b has to have 0 < a <= b"
 }
 
 // Returns a pair for each question and each one that it waits for.
