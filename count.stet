@@ -7,8 +7,9 @@ pub type Vote = aye | no
 // A vote that a member recorded, and whether they were eligible to vote on that question.
 pub data Ballot { member: Text, vote: Vote, is_eligible: Bool }
 
-// On a lapsed question, the reason is always the lapse, even for an ineligible member's vote.
-pub type Reason = question_lapsed | member_ineligible
+// On a lapsed question, the reason is always the lapse, even for an ineligible member's vote. An
+// ineligible chair's vote is set aside like any other ineligible member's.
+pub type Reason = question_lapsed | member_ineligible | casting_vote_not_needed
 
 // A recorded vote that wasn't counted.
 pub data SetAside { question: Text, member: Text, vote: Vote, reason: Reason }
@@ -21,6 +22,8 @@ pub type Division {
   pub readonly unmet: List<Dependency>,
   pub readonly ayes: Size,
   pub readonly noes: Size,
+  // Whether the chair's vote is among those that were counted.
+  pub readonly has_casting_vote: Bool,
   pub readonly counted: List<Ballot>,
   pub readonly set_aside: List<SetAside>,
 }
@@ -36,16 +39,21 @@ pub type Division {
   // It takes a majority to agree to a question.
   claim if @outcome == :agreed { @ayes > @noes }
 
-fn Division.put(question: Question, ballots: [Ballot]) -> Division {
+fn Division.put(question: Question, sitting: Sitting, ballots: [Ballot]) -> Division {
   proved require ballots.all_distinct(ballot => ballot.member)
   claim result.question == question.id and result.outcome != :lapsed
   claim (result.outcome == :agreed) == is_majority(question, result.ayes, result.noes)
-  claim result.accounts_for(ballots), result.keeps_order_of(ballots)
+  claim result.accounts_for(ballots, sitting), result.keeps_order_of(ballots)
 
-  counted = ballots.filter(ballot => ballot.is_eligible)
+  // The floor is everyone but the chair.
+  floor = ballots.count(ballot => ballot.is_from_floor(sitting))
+  floor_ayes = ballots.count(ballot => ballot.is_from_floor(sitting) and ballot.vote == :aye)
+  may_cast = floor_ayes == floor - floor_ayes
+
+  counted = ballots.filter(ballot => ballot.is_counted(sitting, may_cast))
   ayes = counted.count(ballot => ballot.vote == :aye)
   noes = counted.size - ayes
-  refused = ballots.filter(ballot => not ballot.is_eligible)
+  refused = ballots.filter(ballot => not ballot.is_counted(sitting, may_cast))
 
   Division {
     question: question.id,
@@ -53,64 +61,111 @@ fn Division.put(question: Question, ballots: [Ballot]) -> Division {
     unmet: [],
     ayes,
     noes,
+    has_casting_vote: counted.size > floor,
     counted,
-    set_aside: refused.map(ballot => ballot.set_aside(question.id, :member_ineligible)),
+    set_aside: refused.map(
+      ballot => ballot.set_aside(
+        question.id,
+        if ballot.is_eligible { :casting_vote_not_needed } else { :member_ineligible },
+      )
+    ),
   }
 }
 
 fn Division.lapse(question: Str, take unmet: List<Dependency>, ballots: [Ballot]) -> Division {
   proved require unmet.size > 0
-  claim result.question == question and result.unmet == unmet and result.accounts_for(ballots)
+  claim result.question == question and result.unmet == unmet
+  claim every sitting: Sitting { result.accounts_for(ballots, sitting) }
   claim result.keeps_order_of(ballots)
 
   set_aside = ballots.map(ballot => ballot.set_aside(question, :question_lapsed))
-  Division { question, outcome: :lapsed, unmet, ayes: 0, noes: 0, counted: [], set_aside }
+  Division {
+    question,
+    outcome: :lapsed,
+    unmet,
+    ayes: 0,
+    noes: 0,
+    has_casting_vote: false,
+    counted: [],
+    set_aside,
+  }
+}
+
+fn Ballot.is_from_floor(self, sitting: Sitting) -> Bool {
+  @is_eligible and not sitting.is_chair(@member)
+}
+
+fn Ballot.is_counted(self, sitting: Sitting, may_cast: Bool) -> Bool {
+  @is_eligible and (may_cast or not sitting.is_chair(@member))
 }
 
 fn Ballot.set_aside(self, question: Str, reason: Reason) -> SetAside {
   SetAside { question, member: @member, vote: @vote, reason }
 }
 
+// The counted votes of everyone but the chair that are on this side.
+spec fn Division.floor_votes(self, sitting: Sitting, side: Vote) -> Int {
+  @counted.count(ballot => sitting.chair != ballot.member and ballot.vote == side)
+}
+
+spec fn Division.needs_casting_vote(self, sitting: Sitting) -> Bool {
+  @floor_votes(sitting, :aye) == @floor_votes(sitting, :no)
+}
+
+// Whether this member's vote has to be counted, if they're eligible.
+spec fn Division.admits(self, member: Text, sitting: Sitting) -> Bool {
+  @outcome != :lapsed and (sitting.chair != member or @needs_casting_vote(sitting))
+}
+
+spec fn Division.is_true_reason(
+  self,
+  entry: SetAside,
+  is_eligible: Bool,
+  sitting: Sitting,
+) -> Bool {
+  match entry.reason {
+    :question_lapsed => @outcome == :lapsed
+    :member_ineligible => @outcome != :lapsed and not is_eligible
+    :casting_vote_not_needed => @outcome != :lapsed
+      and is_eligible
+      and sitting.chair == entry.member
+      and not @needs_casting_vote(sitting)
+  }
+}
+
 // Each ballot is either counted or set aside for the right reason, and nothing else is.
-spec fn Division.accounts_for(self, ballots: [Ballot]) -> Bool {
+spec fn Division.accounts_for(self, ballots: [Ballot], sitting: Sitting) -> Bool {
   @counted.size + @set_aside.size == ballots.size
-    and (every ballot in @counted { ballots.has(ballot) })
+    and (every ballot in @counted { ballots.has(ballot) and @admits(ballot.member, sitting) })
     and (every entry in @set_aside {
-      any ballot in ballots { @sets_aside(ballot, entry) }
+      any ballot in ballots { @sets_aside(ballot, entry, sitting) }
     })
     and every ballot in ballots {
-      if @outcome != :lapsed and ballot.is_eligible {
+      if ballot.is_eligible and @admits(ballot.member, sitting) {
         @counted.has(ballot)
       } else {
-        any entry in @set_aside { @sets_aside(ballot, entry) }
+        any entry in @set_aside { @sets_aside(ballot, entry, sitting) }
       }
     }
 }
 
 // The ballot mustn't be counted, and this is its entry in the set-aside record.
-spec fn Division.sets_aside(self, ballot: Ballot, entry: SetAside) -> Bool {
+spec fn Division.sets_aside(self, ballot: Ballot, entry: SetAside, sitting: Sitting) -> Bool {
   opaque
 
   entry.question == @question
     and entry.member == ballot.member
     and entry.vote == ballot.vote
-    and match entry.reason {
-      :question_lapsed => @outcome == :lapsed
-      :member_ineligible => @outcome != :lapsed and not ballot.is_eligible
-    }
+    and @is_true_reason(entry, ballot.is_eligible, sitting)
 }
 
 // The counted votes are in the same order as the ballots, and so are those that were set aside.
 spec fn Division.keeps_order_of(self, ballots: [Ballot]) -> Bool {
   opaque
 
-  refused = if @outcome == :lapsed {
-    ballots
-  } else {
-    ballots.filter(ballot => not ballot.is_eligible)
-  }
+  refused = ballots.filter(ballot => not @counted.has(ballot))
 
-  (@outcome == :lapsed or @counted == ballots.filter(ballot => ballot.is_eligible))
+  @counted == ballots.filter(ballot => @counted.has(ballot))
     and @set_aside.size == refused.size
     and every at, entry in @set_aside { entry.member == refused[at].member }
 }

@@ -5,9 +5,9 @@ pub module
 must be proved
 must only panic explicitly
 
-part paper, conditions, majority, faults, edges, roll, records, count, report
+part paper, conditions, majority, faults, edges, sitting, roll, records, count, report
 
-// Settles every question on the paper.
+// Settles every question on the paper, at a sitting with no chair.
 //
 // The roll has to name everyone who may have recorded a vote, whether or not they're eligible. A
 // name that's on it twice is one member. Each lookup is asked at most once about a member and a
@@ -15,6 +15,30 @@ part paper, conditions, majority, faults, edges, roll, records, count, report
 pub fn Paper.settle<E>(
   self,
   roll: [Text],
+  vote_of: readonly fn(member: Str, question: Str) -> Vote? fails E,
+  is_eligible: readonly fn(member: Str, question: Str) -> Bool fails E,
+) -> Report fails E {
+  claim if succeeds { result.divisions.size == @questions.size }
+  claim if succeeds { follows_paper(result.divisions, self) }
+  claim if succeeds { amendments_fall_with_parents(result.divisions, @questions) }
+  claim if succeeds { names_unmet(result.divisions, @conditions) }
+  claim if succeeds {
+    every division in result.divisions { division.follows_roll(roll) }
+  }
+
+  claim if succeeds {
+    every division in result.divisions {
+      division.matches_records(Sitting.plain(roll), vote_of, is_eligible)
+    }
+  }
+
+  @settle_at(Sitting.plain(roll), vote_of, is_eligible)
+}
+
+// Settles the paper by a sitting's rules. The lookups are used as they are by `settle`.
+pub fn Paper.settle_at<E>(
+  self,
+  sitting: Sitting,
   vote_of: readonly fn(member: Str, question: Str) -> Vote? fails E,
   is_eligible: readonly fn(member: Str, question: Str) -> Bool fails E,
 ) -> Report fails E {
@@ -30,14 +54,15 @@ pub fn Paper.settle<E>(
 
   // A question's votes are in the order of the roll, so no member is listed twice.
   claim if succeeds {
-    every division in result.divisions { division.follows_roll(roll) }
+    every division in result.divisions { division.follows_roll(sitting.roll) }
   }
 
   // Each recorded vote is counted or set aside, as the rules say, and nothing else is.
   claim if succeeds {
-    every division in result.divisions { division.matches_records(roll, vote_of, is_eligible) }
+    every division in result.divisions { division.matches_records(sitting, vote_of, is_eligible) }
   }
 
+  roll = sitting.roll
   members = Set.of(roll).into_list()
   prove lists_in_order(members, roll)
   ballots = @questions.map(question => read_ballots(question.id, members, vote_of, is_eligible))
@@ -49,11 +74,11 @@ pub fn Paper.settle<E>(
     are_recorded(cast, @questions[at].id, roll, vote_of, is_eligible)
   }
 
-  report = @divide(ballots)
+  report = @divide(sitting, ballots)
   prove every at, division in report.divisions {
-    division.matches_records(roll, vote_of, is_eligible)
+    division.matches_records(sitting, vote_of, is_eligible)
   } by {
-    records_are_kept(division, ballots[at], roll, vote_of, is_eligible)
+    records_are_kept(division, ballots[at], sitting, vote_of, is_eligible)
   }
 
   prove every at, division in report.divisions { division.follows_roll(roll) } by {
@@ -65,19 +90,19 @@ pub fn Paper.settle<E>(
 }
 
 // Settles each question from the ballots at the same position.
-fn Paper.divide(self, ballots: [List<Ballot>]) -> Report {
+fn Paper.divide(self, sitting: Sitting, ballots: [List<Ballot>]) -> Report {
   require ballots.size == @questions.size
   proved require every cast in ballots { cast.all_distinct(ballot => ballot.member) }
   claim result.divisions.size == @questions.size and follows_paper(result.divisions, self)
   claim names_unmet(result.divisions, @conditions)
-  claim every at, division in result.divisions { division.accounts_for(ballots[at]) }
+  claim every at, division in result.divisions { division.accounts_for(ballots[at], sitting) }
   claim every at, division in result.divisions { division.keeps_order_of(ballots[at]) }
 
   var divisions = List<Division>(), outcomes = Map<Text, Outcome>()
   for at, question in @questions {
     invariant divisions.size == at and follows_paper(divisions, self)
     invariant names_unmet(divisions, @conditions)
-    invariant every done in 0..at { divisions[done].accounts_for(ballots[done]) }
+    invariant every done in 0..at { divisions[done].accounts_for(ballots[done], sitting) }
     invariant every done in 0..at { divisions[done].keeps_order_of(ballots[done]) }
     invariant every done in 0..at { outcomes.get(@questions[done].id) == divisions[done].outcome }
 
@@ -91,7 +116,7 @@ fn Paper.divide(self, ballots: [List<Ballot>]) -> Report {
     }
 
     division = if unmet.is_empty() {
-      Division.put(question, ballots[at])
+      Division.put(question, sitting, ballots[at])
     } else {
       Division.lapse(question.id, unmet, ballots[at])
     }

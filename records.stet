@@ -26,25 +26,24 @@ spec fn are_recorded<E>(
 // The division has just the votes that the roll's members recorded, each in its right place.
 spec fn Division.matches_records<E>(
   self,
-  roll: [Text],
+  sitting: Sitting,
   vote_of: readonly fn(member: Str, question: Str) -> Vote? fails E,
   is_eligible: readonly fn(member: Str, question: Str) -> Bool fails E,
 ) -> Bool {
   (every ballot in @counted {
-    roll.has(ballot.member)
+    sitting.roll.has(ballot.member)
+      and @admits(ballot.member, sitting)
       and (vote_of(ballot.member, @question) returns vote and vote == ballot.vote)
       and (is_eligible(ballot.member, @question) returns answer and answer)
   })
     and (every entry in @set_aside {
       entry.question == @question
-        and roll.has(entry.member)
+        and sitting.roll.has(entry.member)
         and (vote_of(entry.member, @question) returns vote and vote == entry.vote)
-        and (is_eligible(entry.member, @question) returns answer and match entry.reason {
-          :question_lapsed => @outcome == :lapsed
-          :member_ineligible => @outcome != :lapsed and not answer
-        })
+        and (is_eligible(entry.member, @question) returns answer
+          and @is_true_reason(entry, answer, sitting))
     })
-    and every member in roll {
+    and every member in sitting.roll {
       vote_of(member, @question) returns vote and (vote is none or @lists(member))
     }
 }
@@ -57,11 +56,11 @@ spec fn Division.lists(self, member: Str) -> Bool {
 proof fn records_are_kept<E>(
   division: Division,
   ballots: [Ballot],
-  roll: [Text],
+  sitting: Sitting,
   vote_of: readonly fn(member: Str, question: Str) -> Vote? fails E,
   is_eligible: readonly fn(member: Str, question: Str) -> Bool fails E,
 ) {
-  require are_recorded(ballots, division.question, roll, vote_of, is_eligible)
-  require division.accounts_for(ballots)
-  claim division.matches_records(roll, vote_of, is_eligible)
+  require are_recorded(ballots, division.question, sitting.roll, vote_of, is_eligible)
+  require division.accounts_for(ballots, sitting)
+  claim division.matches_records(sitting, vote_of, is_eligible)
 }

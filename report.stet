@@ -6,7 +6,14 @@ part of divisions
 pub type Report { pub readonly divisions: List<Division> }
   claim @divisions.all_distinct(division => division.question)
 
-pub data Total { question: Text, ayes: Size, noes: Size, is_agreed: Bool }
+pub data Total {
+  question: Text,
+  ayes: Size,
+  noes: Size,
+  is_agreed: Bool,
+  // Whether the ayes or the noes include the chair's vote.
+  has_casting_vote: Bool = false,
+}
 
 // A question that wasn't put, and the dependencies whose conditions weren't met.
 pub data Lapse { question: Text, unmet: List<Dependency> }
@@ -29,6 +36,7 @@ pub fn Report.totals(self) -> List<Total> {
       and total.ayes == put[at].ayes
       and total.noes == put[at].noes
       and total.is_agreed == (put[at].outcome == :agreed)
+      and total.has_casting_vote == put[at].has_casting_vote
   }
 
   @divisions.filter(division => division.outcome != :lapsed).map(division => Total {
@@ -36,6 +44,7 @@ pub fn Report.totals(self) -> List<Total> {
     ayes: division.ayes,
     noes: division.noes,
     is_agreed: division.outcome == :agreed,
+    has_casting_vote: division.has_casting_vote,
   })
 }
 

@@ -1,0 +1,31 @@
+// A day's sitting: who may have voted, and the House's rules for that day.
+
+part of divisions
+
+pub type Sitting {
+  // Everyone who may have recorded a vote, whether or not they're eligible.
+  pub readonly roll: List<Text>,
+  // The chair's vote is counted only as a casting vote.
+  pub readonly chair: Text?,
+}
+  claim if @chair is some(chair) { @roll.has(chair) }
+
+pub data UnknownChair { chair: Text }
+
+UnknownChair is Shown {
+  fn text(self) -> Text { "the chair, {@chair}, isn't on the roll" }
+}
+
+// A name that's on the roll twice is one member. A chair who isn't on it is refused here, so that
+// settling a paper can only fail as its lookups do.
+pub fn Sitting.new(roll: [Text], take chair: Text? = none) -> Sitting fails UnknownChair {
+  claim fails == (chair is some(name) and not roll.has(name))
+  claim if succeeds { result.roll == roll and result.chair == chair }
+
+  if chair is some(name) and not roll.has(name) { fail UnknownChair { chair: name } }
+  Sitting { roll, chair }
+}
+
+fn Sitting.plain(roll: [Text]) -> Sitting { Sitting { roll, chair: none } }
+
+fn Sitting.is_chair(self, member: Str) -> Bool { @chair is some(chair) and chair == member }
