@@ -7,9 +7,9 @@ pub type Vote = aye | no
 // A vote that a member recorded, and whether they were eligible to vote on that question.
 pub data Ballot { member: Text, vote: Vote, is_eligible: Bool }
 
-// On a lapsed question, the reason is always the lapse, even for an ineligible member's vote. An
-// ineligible chair's vote is set aside like any other ineligible member's.
-pub type Reason = question_lapsed | member_ineligible | casting_vote_not_needed
+// On a lapsed or held question, the reason is always the lapse or the hold, even for an ineligible
+// member's vote. An ineligible chair's vote is set aside like any other ineligible member's.
+pub type Reason = question_lapsed | member_ineligible | question_held | casting_vote_not_needed
 
 // A recorded vote that wasn't counted.
 pub data SetAside { question: Text, member: Text, vote: Vote, reason: Reason }
@@ -18,8 +18,10 @@ pub data SetAside { question: Text, member: Text, vote: Vote, reason: Reason }
 pub type Division {
   pub readonly question: Text,
   pub readonly outcome: Outcome,
-  // The dependencies whose conditions weren't met.
+  // If it lapsed, the dependencies whose conditions weren't met.
   pub readonly unmet: List<Dependency>,
+  // If it's held, the open questions that it directly waits for, in the report's order.
+  pub readonly held_for: List<Text>,
   pub readonly ayes: Size,
   pub readonly noes: Size,
   // Whether the chair's vote is among those that were counted.
@@ -34,21 +36,25 @@ pub type Division {
   claim @counted.all_distinct(ballot => ballot.member)
   claim every ballot in @counted { ballot.is_eligible }
   claim (@outcome == :lapsed) == (@unmet.size > 0)
-  // Nothing is counted on a lapsed question.
-  claim if @outcome == :lapsed { @counted.size == 0 }
+  claim (@outcome == :held) == (@held_for.size > 0)
+  // Nothing is counted on a lapsed or held question.
+  claim if not @outcome.is_put { @counted.size == 0 }
   // It takes a majority to agree to a question.
   claim if @outcome == :agreed { @ayes > @noes }
 
 fn Division.put(question: Question, sitting: Sitting, ballots: [Ballot]) -> Division {
   proved require ballots.all_distinct(ballot => ballot.member)
-  claim result.question == question.id and result.outcome != :lapsed
-  claim (result.outcome == :agreed) == is_majority(question, result.ayes, result.noes)
+  claim result.question == question.id and result.outcome.is_put
+  claim (result.outcome == :inquorate) == not result.has_quorum(sitting)
+  claim (result.outcome == :agreed)
+    == (result.has_quorum(sitting) and is_majority(question, result.ayes, result.noes))
   claim result.accounts_for(ballots, sitting), result.keeps_order_of(ballots)
 
   // The floor is everyone but the chair.
   floor = ballots.count(ballot => ballot.is_from_floor(sitting))
   floor_ayes = ballots.count(ballot => ballot.is_from_floor(sitting) and ballot.vote == :aye)
-  may_cast = floor_ayes == floor - floor_ayes
+  has_quorum = floor >= sitting.quorum
+  may_cast = has_quorum and floor_ayes == floor - floor_ayes
 
   counted = ballots.filter(ballot => ballot.is_counted(sitting, may_cast))
   ayes = counted.count(ballot => ballot.vote == :aye)
@@ -57,8 +63,15 @@ fn Division.put(question: Question, sitting: Sitting, ballots: [Ballot]) -> Divi
 
   Division {
     question: question.id,
-    outcome: if question.is_carried_by(ayes, noes) { :agreed } else { :rejected },
+    outcome: if not has_quorum {
+      :inquorate
+    } else if question.is_carried_by(ayes, noes) {
+      :agreed
+    } else {
+      :rejected
+    },
     unmet: [],
+    held_for: [],
     ayes,
     noes,
     has_casting_vote: counted.size > floor,
@@ -83,6 +96,27 @@ fn Division.lapse(question: Str, take unmet: List<Dependency>, ballots: [Ballot]
     question,
     outcome: :lapsed,
     unmet,
+    held_for: [],
+    ayes: 0,
+    noes: 0,
+    has_casting_vote: false,
+    counted: [],
+    set_aside,
+  }
+}
+
+fn Division.hold(question: Str, take held_for: List<Text>, ballots: [Ballot]) -> Division {
+  proved require held_for.size > 0
+  claim result.question == question and result.held_for == held_for
+  claim every sitting: Sitting { result.accounts_for(ballots, sitting) }
+  claim result.keeps_order_of(ballots)
+
+  set_aside = ballots.map(ballot => ballot.set_aside(question, :question_held))
+  Division {
+    question,
+    outcome: :held,
+    unmet: [],
+    held_for,
     ayes: 0,
     noes: 0,
     has_casting_vote: false,
@@ -108,13 +142,17 @@ spec fn Division.floor_votes(self, sitting: Sitting, side: Vote) -> Int {
   @counted.count(ballot => sitting.chair != ballot.member and ballot.vote == side)
 }
 
+spec fn Division.has_quorum(self, sitting: Sitting) -> Bool {
+  @floor_votes(sitting, :aye) + @floor_votes(sitting, :no) >= sitting.quorum
+}
+
 spec fn Division.needs_casting_vote(self, sitting: Sitting) -> Bool {
-  @floor_votes(sitting, :aye) == @floor_votes(sitting, :no)
+  @has_quorum(sitting) and @floor_votes(sitting, :aye) == @floor_votes(sitting, :no)
 }
 
 // Whether this member's vote has to be counted, if they're eligible.
 spec fn Division.admits(self, member: Text, sitting: Sitting) -> Bool {
-  @outcome != :lapsed and (sitting.chair != member or @needs_casting_vote(sitting))
+  @outcome.is_put and (sitting.chair != member or @needs_casting_vote(sitting))
 }
 
 spec fn Division.is_true_reason(
@@ -125,8 +163,9 @@ spec fn Division.is_true_reason(
 ) -> Bool {
   match entry.reason {
     :question_lapsed => @outcome == :lapsed
-    :member_ineligible => @outcome != :lapsed and not is_eligible
-    :casting_vote_not_needed => @outcome != :lapsed
+    :question_held => @outcome == :held
+    :member_ineligible => @outcome.is_put and not is_eligible
+    :casting_vote_not_needed => @outcome.is_put
       and is_eligible
       and sitting.chair == entry.member
       and not @needs_casting_vote(sitting)

@@ -5,9 +5,9 @@ pub module
 must be proved
 must only panic explicitly
 
-part paper, conditions, majority, faults, edges, sitting, roll, records, count, report
+part paper, conditions, majority, faults, edges, sitting, roll, records, count, holds, report
 
-// Settles every question on the paper, at a sitting with no chair.
+// Settles every question on the paper, at a sitting with no quorum and no chair.
 //
 // The roll has to name everyone who may have recorded a vote, whether or not they're eligible. A
 // name that's on it twice is one member. Each lookup is asked at most once about a member and a
@@ -98,7 +98,7 @@ fn Paper.divide(self, sitting: Sitting, ballots: [List<Ballot>]) -> Report {
   claim every at, division in result.divisions { division.accounts_for(ballots[at], sitting) }
   claim every at, division in result.divisions { division.keeps_order_of(ballots[at]) }
 
-  var divisions = List<Division>(), outcomes = Map<Text, Outcome>()
+  var divisions = List<Division>(), outcomes = Map<Text, Outcome>(), open = OpenQuestions {}
   for at, question in @questions {
     invariant divisions.size == at and follows_paper(divisions, self)
     invariant names_unmet(divisions, @conditions)
@@ -115,24 +115,30 @@ fn Paper.divide(self, sitting: Sitting, ballots: [List<Ballot>]) -> Report {
       )
     }
 
-    division = if unmet.is_empty() {
+    held_for = open.awaited_by(question.id, @conditions[at]).map(other => @questions[other].id)
+    division = if not held_for.is_empty() {
+      Division.hold(question.id, held_for, ballots[at])
+    } else if unmet.is_empty() {
       Division.put(question, sitting, ballots[at])
     } else {
       Division.lapse(question.id, unmet, ballots[at])
     }
 
     outcomes[question.id] = division.outcome
+    if not division.outcome.is_final { open.add(question, at) }
     divisions.push(division)
   }
 
   Report { divisions }
 }
 
-// The divisions are those of the first questions, and each has lapsed if and only if it's moot.
+// The divisions are those of the first questions, and each that isn't held lapses just if it's
+// moot.
 spec fn follows_paper(divisions: [Division], paper: Paper) -> Bool {
   divisions.size <= paper.questions.size and every at, division in divisions {
     division.question == paper.questions[at].id
-      and (division.outcome == :lapsed) == is_moot(paper.conditions[at], divisions[..at])
+      and (division.outcome == :held
+        or (division.outcome == :lapsed) == is_moot(paper.conditions[at], divisions[..at]))
   }
 }
 
@@ -194,7 +200,7 @@ proof fn lapse_reaches_amendment(divisions: [Division], paper: Paper, at: Int, a
 // order of its question's conditions.
 spec fn names_unmet(divisions: [Division], conditions: [List<Dependency>]) -> Bool {
   divisions.size <= conditions.size and every at, division in divisions {
-    division.unmet == unmet_after(conditions[at], divisions[..at])
+    division.outcome == :held or division.unmet == unmet_after(conditions[at], divisions[..at])
   }
 }
 

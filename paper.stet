@@ -18,7 +18,14 @@ pub data Question {
 // Names a question that has to be settled first, and says which of its results let this one be put.
 pub data Dependency { on: Text, put: Condition }
 
-pub type Outcome = agreed | rejected | lapsed
+// A result that isn't final is open, and is taken afresh if the report is resumed.
+pub table Outcome | is_put: Bool | is_final: Bool {
+  agreed          | true         | true
+  rejected        | true         | true
+  lapsed          | false        | true
+  inquorate       | true         | false
+  held            | false        | false
+}
 
 // When a question is put, given the result of one that it depends on.
 pub type Condition =
@@ -29,8 +36,10 @@ pub type Condition =
   | unless_rejected
   | unless_lapsed
 
-// Whether a question with this condition can still be put after that result.
+// Whether a question with this condition can still be put after that result. After an open one
+// it can't be put yet, and is held.
 pub table Condition.allows(self, earlier: Outcome) -> Bool {
+  _                | :inquorate or :held  => false
   :regardless      | _                    => true
   :if_agreed       | :agreed              => true
   :if_rejected     | :rejected            => true
@@ -42,12 +51,16 @@ pub table Condition.allows(self, earlier: Outcome) -> Bool {
 
 // Each condition means what its name says.
 claim every earlier: Outcome {
-  Condition.regardless.allows(earlier)
-    and Condition.if_agreed.allows(earlier) == (earlier == :agreed)
-    and Condition.if_rejected.allows(earlier) == (earlier == :rejected)
-    and Condition.unless_agreed.allows(earlier) == (earlier != :agreed)
-    and Condition.unless_rejected.allows(earlier) == (earlier != :rejected)
-    and Condition.unless_lapsed.allows(earlier) == (earlier != :lapsed)
+  if earlier.is_final {
+    Condition.regardless.allows(earlier)
+      and Condition.if_agreed.allows(earlier) == (earlier == :agreed)
+      and Condition.if_rejected.allows(earlier) == (earlier == :rejected)
+      and Condition.unless_agreed.allows(earlier) == (earlier != :agreed)
+      and Condition.unless_rejected.allows(earlier) == (earlier != :rejected)
+      and Condition.unless_lapsed.allows(earlier) == (earlier != :lapsed)
+  } else {
+    every put: Condition { not put.allows(earlier) }
+  }
 }
 
 // A paper that can be settled. Its questions are in the order that they will be.

@@ -99,7 +99,7 @@ pub fn settle_from(paper: Paper, roll: [Text], records: Records) -> Report fails
             :question_lapsed => division.outcome == :lapsed
             :member_ineligible =>
               division.outcome != :lapsed and not records.is_eligible(entry.member, entry.question)
-            :casting_vote_not_needed => false
+            :question_held | :casting_vote_not_needed => false
           }
       }
     }

@@ -6,17 +6,22 @@ part of divisions
 pub type Report { pub readonly divisions: List<Division> }
   claim @divisions.all_distinct(division => division.question)
 
+// A question that was put was rejected if it's neither agreed nor inquorate.
 pub data Total {
   question: Text,
   ayes: Size,
   noes: Size,
   is_agreed: Bool,
+  is_inquorate: Bool = false,
   // Whether the ayes or the noes include the chair's vote.
   has_casting_vote: Bool = false,
 }
 
 // A question that wasn't put, and the dependencies whose conditions weren't met.
 pub data Lapse { question: Text, unmet: List<Dependency> }
+
+// A question that can't be taken yet, and the open ones that it directly waits for.
+pub data Hold { question: Text, held_for: List<Text> }
 
 // Returns the result of a question, or none if it wasn't on the paper.
 pub fn Report.get(self, question: Str) -> read Division? {
@@ -27,23 +32,25 @@ pub fn Report.get(self, question: Str) -> read Division? {
   @divisions.first_where(division => division.question == question)
 }
 
-// Returns the totals of the questions that were put. A lapsed question has none.
+// Returns the totals of the questions that were put. A lapsed or held question has none.
 pub fn Report.totals(self) -> List<Total> {
-  spec put = @divisions.filter(division => division.outcome != :lapsed)
+  spec put = @divisions.filter(division => division.outcome.is_put)
 
   claim result.size == put.size and every at, total in result {
     total.question == put[at].question
       and total.ayes == put[at].ayes
       and total.noes == put[at].noes
       and total.is_agreed == (put[at].outcome == :agreed)
+      and total.is_inquorate == (put[at].outcome == :inquorate)
       and total.has_casting_vote == put[at].has_casting_vote
   }
 
-  @divisions.filter(division => division.outcome != :lapsed).map(division => Total {
+  @divisions.filter(division => division.outcome.is_put).map(division => Total {
     question: division.question,
     ayes: division.ayes,
     noes: division.noes,
     is_agreed: division.outcome == :agreed,
+    is_inquorate: division.outcome == :inquorate,
     has_casting_vote: division.has_casting_vote,
   })
 }
@@ -58,6 +65,18 @@ pub fn Report.lapsed(self) -> List<Lapse> {
   @divisions
     .filter(division => division.outcome == :lapsed)
     .map(division => Lapse { question: division.question, unmet: division.unmet })
+}
+
+pub fn Report.held(self) -> List<Hold> {
+  spec waiting = @divisions.filter(division => division.outcome == :held)
+
+  claim result.size == waiting.size and every at, hold in result {
+    hold.question == waiting[at].question and hold.held_for == waiting[at].held_for
+  }
+
+  @divisions
+    .filter(division => division.outcome == :held)
+    .map(division => Hold { question: division.question, held_for: division.held_for })
 }
 
 // Returns every vote that wasn't counted, by question and then in the order of the roll.

@@ -5,6 +5,8 @@ part of divisions
 pub type Sitting {
   // Everyone who may have recorded a vote, whether or not they're eligible.
   pub readonly roll: List<Text>,
+  // The fewest counted votes that can decide a question, leaving out the chair's.
+  pub readonly quorum: Size,
   // The chair's vote is counted only as a casting vote.
   pub readonly chair: Text?,
 }
@@ -18,14 +20,17 @@ UnknownChair is Shown {
 
 // A name that's on the roll twice is one member. A chair who isn't on it is refused here, so that
 // settling a paper can only fail as its lookups do.
-pub fn Sitting.new(roll: [Text], take chair: Text? = none) -> Sitting fails UnknownChair {
+pub fn Sitting.new(roll: [Text], quorum: Size = 0, take chair: Text? = none) -> Sitting
+    fails UnknownChair {
   claim fails == (chair is some(name) and not roll.has(name))
-  claim if succeeds { result.roll == roll and result.chair == chair }
+  claim if succeeds {
+    result.roll == roll and result.quorum == quorum and result.chair == chair
+  }
 
   if chair is some(name) and not roll.has(name) { fail UnknownChair { chair: name } }
-  Sitting { roll, chair }
+  Sitting { roll, quorum, chair }
 }
 
-fn Sitting.plain(roll: [Text]) -> Sitting { Sitting { roll, chair: none } }
+fn Sitting.plain(roll: [Text]) -> Sitting { Sitting { roll, quorum: 0, chair: none } }
 
 fn Sitting.is_chair(self, member: Str) -> Bool { @chair is some(chair) and chair == member }

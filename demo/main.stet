@@ -47,6 +47,7 @@ fn print_report(report: Report) {
     reason = match entry.reason {
       :question_lapsed => "the question lapsed"
       :member_ineligible => "the member was ineligible"
+      :question_held => "the question was held"
       :casting_vote_not_needed => "no casting vote was needed"
     }
 

@@ -1,6 +1,6 @@
 // Helpers for the tests of sittings, in a house of five.
 
-import divisions { Paper, Question, Report, Sitting, Vote }
+import divisions { Dependency, Paper, Question, Report, Sitting, Total, Vote }
 
 pub const roll: List<Text> = ["Ann", "Bob", "Cat", "Dan", "Eve"]
 
@@ -27,6 +27,34 @@ pub fn settle(questions: [Question], sitting: Sitting, records: [Recorded]) -> R
     (member, question) => vote_in(records, member, question),
     (member, question) => is_eligible_in(records, member, question),
   )
+}
+
+// Settles a paper whose first amendment is one vote short of its quorum.
+pub fn first_sitting() -> Report {
+  paper = [
+    Question { id: "main" },
+    Question { id: "1", amends: "main" },
+    Question { id: "2", amends: "main", depends_on: [Dependency { on: "1", put: :unless_agreed }] },
+    Question { id: "2a", amends: "2" },
+    Question { id: "other" },
+  ]
+
+  settle(
+    paper,
+    Sitting(roll, quorum: 2),
+    paper.map(question => Recorded {
+      on: question.id,
+      ayes: if question.id == "1" { ["Ann"] } else { ["Ann", "Bob"] },
+    }),
+  )
+}
+
+pub fn inquorate(question: Str, ayes: Size, noes: Size) -> Total {
+  Total { question, ayes, noes, is_agreed: false, is_inquorate: true }
+}
+
+pub fn outcomes(report: Report) -> List<Text> {
+  report.divisions.map(division => "{division.question} {division.outcome.name}")
 }
 
 // Describes each vote that was set aside, as in "A Eve aye member_ineligible".

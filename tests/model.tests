@@ -85,9 +85,11 @@ fn results_that_make_moot(put: Condition) -> List<Outcome> {
 // Returns each question on which this one's conditions allow no result at all.
 fn model_clashes(plans: [Plan], at: Int) -> List<Int> {
   conditions = model_conditions(plans, at)
-  conditions.map(((on, _)) => on).filter(other => Outcome.all.all(outcome => {
-    conditions.any(((on, put)) => on == other and results_that_make_moot(put).has(outcome))
-  }))
+  conditions
+    .map(((on, _)) => on)
+    .filter(other => [Outcome.agreed, :rejected, :lapsed].all(outcome => {
+      conditions.any(((on, put)) => on == other and results_that_make_moot(put).has(outcome))
+    }))
 }
 
 // Leaves out just the links that would get the paper refused, starting with the parents'.

@@ -1,0 +1,56 @@
+import divisions { Question, Sitting, Total, UnknownChair }
+import ./house { Recorded, inquorate, roll, set_aside, settle }
+
+test "a question needs its quorum, which an ineligible member doesn't help to make" {
+  (paper, sitting) = ([Question { id: "A" }], Sitting(roll, quorum: 3))
+  votes = Recorded { on: "A", ayes: ["Ann", "Bob"], noes: ["Cat"] }
+  expect settle(paper, sitting, [votes]).totals()
+    == [Total { question: "A", ayes: 2, noes: 1, is_agreed: true }]
+
+  report = settle(paper, sitting, [Recorded { ..votes, ineligible: ["Cat"] }])
+  expect report.totals() == [inquorate("A", 2, 0)]
+  expect report.get("A")?.outcome == :inquorate
+  expect set_aside(report) == ["A Cat no member_ineligible"]
+}
+
+test "the chair doesn't help to make a quorum, and casts a vote only on a tie" {
+  paper = ["A", "B", "C", "D"].map(id => Question { id })
+  report = settle(paper, Sitting(roll, quorum: 2, chair: "Eve"), [
+    Recorded { on: "A", ayes: ["Ann", "Eve"], noes: ["Bob"] },
+    Recorded { on: "B", ayes: ["Ann", "Bob"], noes: ["Eve"] },
+    Recorded { on: "C", ayes: ["Ann", "Eve"] },
+    Recorded { on: "D", ayes: ["Ann", "Eve"], noes: ["Bob"], ineligible: ["Eve"] },
+  ])
+
+  expect report.totals() == [
+    Total { question: "A", ayes: 2, noes: 1, is_agreed: true, has_casting_vote: true },
+    Total { question: "B", ayes: 2, noes: 0, is_agreed: true },
+    inquorate("C", 1, 0),
+    Total { question: "D", ayes: 1, noes: 1, is_agreed: false },
+  ]
+
+  expect set_aside(report) == [
+    "B Eve no casting_vote_not_needed",
+    "C Eve aye casting_vote_not_needed",
+    "D Eve aye member_ineligible",
+  ]
+
+  expect Sitting(roll, quorum: 2, chair: "Eva") fails UnknownChair { chair: "Eva" }
+}
+
+test "a tie that's one short of the quorum gets no casting vote" {
+  report = settle([Question { id: "A" }], Sitting(roll, quorum: 3, chair: "Eve"), [
+    Recorded { on: "A", ayes: ["Ann", "Eve"], noes: ["Bob"] },
+  ])
+
+  expect report.totals() == [inquorate("A", 1, 1)]
+  expect set_aside(report) == ["A Eve aye casting_vote_not_needed"]
+}
+
+test "a member who is on the roll twice is one toward the quorum" {
+  report = settle([Question { id: "A" }], Sitting(["Ann", "Ann"], quorum: 2), [
+    Recorded { on: "A", ayes: ["Ann"] },
+  ])
+
+  expect report.totals() == [inquorate("A", 1, 0)]
+}
