@@ -62,10 +62,40 @@ pub fn Paper.settle_at<E>(
     every division in result.divisions { division.matches_records(sitting, vote_of, is_eligible) }
   }
 
+  @take_up([], sitting, vote_of, is_eligible)
+}
+
+// Returns a new report of the whole paper. Final results stand, and nothing about them is looked
+// up. Open questions are taken afresh, from this sitting's votes alone.
+pub fn Report.resume<E>(
+  self,
+  sitting: Sitting,
+  vote_of: readonly fn(member: Str, question: Str) -> Vote? fails E,
+  is_eligible: readonly fn(member: Str, question: Str) -> Bool fails E,
+) -> Report fails E {
+  paper = @unfinished else return self
+  paper.take_up(@divisions, sitting, vote_of, is_eligible)
+}
+
+// Takes each question that has no final result in `earlier`, which is empty at the first sitting.
+fn Paper.take_up<E>(
+  self,
+  earlier: [Division],
+  sitting: Sitting,
+  vote_of: readonly fn(member: Str, question: Str) -> Vote? fails E,
+  is_eligible: readonly fn(member: Str, question: Str) -> Bool fails E,
+) -> Report fails E {
   roll = sitting.roll
   members = Set.of(roll).into_list()
   prove lists_in_order(members, roll)
-  ballots = @questions.map(question => read_ballots(question.id, members, vote_of, is_eligible))
+  ballots = List.filled_by(@questions.size, at => {
+    if stands(earlier, at) {
+      []
+    } else {
+      read_ballots(@questions[at].id, members, vote_of, is_eligible)
+    }
+  })
+
   prove every cast in ballots { are_in_roll_order(cast, roll) } by {
     order_carries_over(cast, members, roll)
   }
@@ -74,7 +104,7 @@ pub fn Paper.settle_at<E>(
     are_recorded(cast, @questions[at].id, roll, vote_of, is_eligible)
   }
 
-  report = @divide(sitting, ballots)
+  report = @divide(earlier, sitting, ballots)
   prove every at, division in report.divisions {
     division.matches_records(sitting, vote_of, is_eligible)
   } by {
@@ -89,8 +119,12 @@ pub fn Paper.settle_at<E>(
   report
 }
 
-// Settles each question from the ballots at the same position.
-fn Paper.divide(self, sitting: Sitting, ballots: [List<Ballot>]) -> Report {
+fn stands(earlier: [Division], at: Int) -> Bool {
+  earlier.get(at) is some(division) and division.outcome.is_final
+}
+
+// Settles each question from the ballots at the same position, unless its earlier result stands.
+fn Paper.divide(self, earlier: [Division], sitting: Sitting, ballots: [List<Ballot>]) -> Report {
   require ballots.size == @questions.size
   proved require every cast in ballots { cast.all_distinct(ballot => ballot.member) }
   claim result.divisions.size == @questions.size and follows_paper(result.divisions, self)
@@ -116,7 +150,9 @@ fn Paper.divide(self, sitting: Sitting, ballots: [List<Ballot>]) -> Report {
     }
 
     held_for = open.awaited_by(question.id, @conditions[at]).map(other => @questions[other].id)
-    division = if not held_for.is_empty() {
+    division = if stands(earlier, at) {
+      earlier[at]
+    } else if not held_for.is_empty() {
       Division.hold(question.id, held_for, ballots[at])
     } else if unmet.is_empty() {
       Division.put(question, sitting, ballots[at])
@@ -129,7 +165,7 @@ fn Paper.divide(self, sitting: Sitting, ballots: [List<Ballot>]) -> Report {
     divisions.push(division)
   }
 
-  Report { divisions }
+  Report { divisions, unfinished: if open.by_id.is_empty() { none } else { self } }
 }
 
 // The divisions are those of the first questions, and each that isn't held lapses just if it's

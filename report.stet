@@ -3,7 +3,11 @@
 part of divisions
 
 // The result of each question on a paper, in the order that they were settled.
-pub type Report { pub readonly divisions: List<Division> }
+pub type Report {
+  pub readonly divisions: List<Division>,
+  // The whole paper, for resuming, if any question is open. A finished report is just its results.
+  pub readonly unfinished: Paper?,
+}
   claim @divisions.all_distinct(division => division.question)
 
 // A question that was put was rejected if it's neither agreed nor inquorate.

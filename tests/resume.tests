@@ -1,0 +1,112 @@
+import divisions { Dependency, Hold, Lapse, Paper, Question, Report, Share, Sitting, Total, Vote }
+import ./house {
+  Recorded, first_sitting, inquorate, is_eligible_in, outcomes, roll, set_aside, settle, vote_in,
+}
+
+data Closed { question: Text }
+
+// Any lookup about a question that's `closed` fails.
+fn resume(report: Report, sitting: Sitting, records: [Recorded], closed: [Str] = []) -> Report {
+  report.resume(
+    sitting,
+    (member, question) => {
+      if closed.has(question) { fail Closed { question } }
+      vote_in(records, member, question)
+    },
+    (member, question) => {
+      if closed.has(question) { fail Closed { question } }
+      is_eligible_in(records, member, question)
+    },
+  )
+}
+
+fn counted_on(report: Report, question: Str) -> List<Text>? {
+  report.get(question).map(division => division.counted.map(ballot => ballot.member))
+}
+
+test "a second sitting takes the open questions afresh, and doesn't look up the final ones" {
+  records = [
+    Recorded { on: "1", ayes: ["Bob", "Cat"] },
+    Recorded { on: "main", ayes: ["Bob", "Cat"] },
+    Recorded { on: "2", ayes: ["Cat"] },
+  ]
+
+  report = resume(first_sitting(), Sitting(roll, quorum: 2), records, closed: ["other"])
+  expect outcomes(report) == ["1 agreed", "2a lapsed", "2 lapsed", "main agreed", "other agreed"]
+  expect report.totals()
+    == ["1", "main", "other"].map(question => Total { question, ayes: 2, noes: 0, is_agreed: true })
+  expect counted_on(report, "1") == ["Bob", "Cat"] and counted_on(report, "other") == ["Ann", "Bob"]
+
+  unmet: List<Dependency> = [Dependency { on: "1", put: :unless_agreed }]
+  expect report.lapsed() == [Lapse { question: "2a", unmet }, Lapse { question: "2", unmet }]
+  expect report.held().is_empty() and report.unfinished is none
+  expect set_aside(report) == ["2 Cat aye question_lapsed"]
+}
+
+test "a question whose condition has failed is held until all that it waits for are final" {
+  if_x = Dependency { on: "X", put: :if_agreed }
+  paper = [
+    Question { id: "X" },
+    Question { id: "Y" },
+    Question { id: "Z", depends_on: [if_x, Dependency { on: "Y", put: :regardless }] },
+  ]
+
+  sitting = Sitting(roll, quorum: 1)
+  first = settle(paper, sitting, [
+    Recorded { on: "X", noes: ["Ann"] },
+    Recorded { on: "Z", ayes: ["Ann"] },
+  ])
+  second = resume(first, sitting, [])
+  for report in [first, second] {
+    expect report.totals()
+      == [Total { question: "X", ayes: 0, noes: 1, is_agreed: false }, inquorate("Y", 0, 0)]
+    expect report.held() == [Hold { question: "Z", held_for: ["Y"] }]
+    expect report.lapsed().is_empty()
+  }
+
+  expect set_aside(first) == ["Z Ann aye question_held"] and set_aside(second).is_empty()
+
+  third = resume(second, sitting, [Recorded { on: "Y", noes: ["Ann"] }])
+  expect outcomes(third) == ["X rejected", "Y rejected", "Z lapsed"]
+  expect third.lapsed() == [Lapse { question: "Z", unmet: [if_x] }]
+}
+
+test "final results keep their votes under a new roll, quorum and chair, and open ones follow those" {
+  paper = [
+    Question { id: "A" },
+    Question { id: "B", depends_on: [Dependency { on: "A", put: :if_rejected }] },
+    Question { id: "C", least_share: Share { ayes: 2, of: 3 } },
+  ]
+
+  first = settle(paper, Sitting(roll, quorum: 2, chair: "Eve"), [
+    Recorded { on: "A", ayes: ["Ann", "Dan", "Eve"], noes: ["Bob"], ineligible: ["Dan"] },
+    Recorded { on: "B", ayes: ["Cat"] },
+  ])
+
+  sitting = Sitting(["Fay", "Eve", "Cat", "Bob", "Ann"], quorum: 4, chair: "Ann")
+  votes = Recorded { on: "C", ayes: ["Ann", "Eve", "Fay"], noes: ["Bob", "Cat", "Dan"] }
+  second = resume(first, sitting, [votes], closed: ["A", "B"])
+  expect second.divisions[..2] == first.divisions[..2]
+  expect set_aside(second) == ["A Dan aye member_ineligible", "B Cat aye question_lapsed"]
+  expect counted_on(second, "C") == ["Fay", "Eve", "Cat", "Bob", "Ann"]
+  expect second.totals()[1]
+    == Total { question: "C", ayes: 3, noes: 2, is_agreed: false, has_casting_vote: true }
+}
+
+test "a lookup that fails on an open question stops the resumption, even if it's still held" {
+  expect resume(first_sitting(), Sitting(roll, quorum: 2), [], closed: ["main"]) fails Closed {
+    question: "main",
+  }
+}
+
+test "resuming a finished report gives the same one, and looks nothing up" {
+  report = settle([Question { id: "A" }], Sitting(roll), [Recorded { on: "A", ayes: ["Ann"] }])
+  expect resume(report, Sitting([], quorum: 9), [], closed: ["A"]) == report
+}
+
+test "finished reports with the same results are equal, however their papers were written" {
+  named = [Question { id: "main" }, Question { id: "1", amends: "main" }]
+  listed = [Question { id: "1" }, Question { id: "main" }]
+  expect Paper.load(named).settle(roll, (_, _) => Vote.aye, (_, _) => true)
+    == Paper.load(listed).settle(roll, (_, _) => Vote.aye, (_, _) => true)
+}
