@@ -1,7 +1,8 @@
 // Compares the package with a slow model that's written from the spec, and shares no code with it.
 
 import divisions {
-  Ballot, Condition, Dependency, Lapse, Outcome, Paper, Question, SetAside, Total, Vote,
+  Ballot, Condition, Dependency, Hold, Lapse, Outcome, Paper, Question, Reason, Report, SetAside,
+  Share, Sitting, Total, Vote,
 }
 
 // With so few members, a roll often repeats one, or leaves one out.
@@ -9,9 +10,30 @@ type Member = ann | bob | cat | dan
 
 data Entry { vote: Vote?, is_eligible: Bool }
 
+// Enough to be out of reach, with four members.
+type Few = Int where 0 <= it <= 4
+
+// Odds of (a, n) ask for a + 1 ayes to every n noes, which is always a valid share.
+data Needs { ayes: Few, odds: (Few, Few)? }
+
 // A question to be. Its id is its position. It only amends one that's after it, and only waits for
 // those before it, so there's no circle. The paper lists the questions by `place`.
-data Draft { place: u8, parent: u8?, links: List<(u8, Condition)>, entries: [Entry; 4] }
+data Draft {
+  place: u8,
+  parent: u8?,
+  links: List<(u8, Condition)>,
+  needs: Needs?,
+  entries: [Entry; 4],
+}
+
+// A sitting to be. The chair is picked from the roll, and `entries` replaces the first drafts'
+// votes.
+data Day { roll: List<Member>, quorum: Few = 0, chair: u8? = none, entries: List<[Entry; 4]> = [] }
+
+fn Day.chair_of(self) -> Member? {
+  pick = try @chair
+  if @roll.is_empty() { none } else { @roll[Int(pick) % @roll.size] }
+}
 
 // A draft whose picks have been turned into positions.
 data Plan { parent: Int?, links: List<(Int, Condition)> }
@@ -62,13 +84,18 @@ fn paper_of(drafts: [Draft], plans: [Plan]) -> Paper {
     id: "{at}",
     depends_on: plans[at].links.map(((on, put)) => Dependency { on: "{on}", put }),
     amends: plans[at].parent.map(parent => Text("{parent}")),
+    least_ayes: drafts[at].needs?.ayes else 0,
+    least_share: drafts[at].needs?.odds.map(((ayes, noes)) => Share {
+      ayes: ayes + 1,
+      of: ayes + 1 + noes,
+    }),
   }))
 }
 
-fn entry_of(drafts: [Draft], member: Str, question: Str) -> Entry {
+fn entry_of(drafts: [Draft], day: Day, member: Str, question: Str) -> Entry {
   who = Member.from_name(member) else panic("only members are looked up")
   at = question.to_int() else panic("only questions are looked up")
-  drafts[at].entries[Int(who)]
+  (day.entries.get(at) else drafts[at].entries)[Int(who)]
 }
 
 fn results_that_make_moot(put: Condition) -> List<Outcome> {
@@ -127,51 +154,125 @@ fn model_order(drafts: [Draft], plans: [Plan]) -> List<Text> {
 
 // What the report should say about one question.
 data Expected {
+  outcome: Outcome,
   total: Total? = none,
   lapse: Lapse? = none,
+  hold: Hold? = none,
   counted: List<Ballot> = [],
   set_aside: List<SetAside> = [],
 }
 
-// Returns what's expected of each question, by its id.
-fn model(drafts: [Draft], plans: [Plan], roll: [Member]) -> Map<Text, Expected> {
+fn Expected.is_open(self) -> Bool { @outcome is :inquorate | :held }
+
+fn model_ballots(drafts: [Draft], day: Day, question: Str) -> List<Ballot> {
   var members = List<Member>()
-  for member in roll { members.push_unique(member) }
+  for member in day.roll { members.push_unique(member) }
+  members.filter_map(who => {
+    entry = entry_of(drafts, day, who.name, question)
+    entry.vote.map(vote => Ballot { member: who.name, vote, is_eligible: entry.is_eligible })
+  })
+}
 
-  var results = Map<Text, Expected>(), outcomes = List<Outcome>()
-  for at, draft in drafts {
-    question = "{at}"
-    unmet = model_conditions(plans, at)
-      .filter(((on, put)) => results_that_make_moot(put).has(outcomes[on]))
-      .map(((on, put)) => Dependency { on: "{on}", put })
-    is_moot = not unmet.is_empty()
-    var expected = Expected {}, ayes = 0, noes = 0
-    for who in members {
-      entry = draft.entries[Int(who)]
-      vote = entry.vote else continue
-      member = who.name
-      if is_moot {
-        expected.set_aside.push(SetAside { question, member, vote, reason: :question_lapsed })
-      } else if not entry.is_eligible {
-        expected.set_aside.push(SetAside { question, member, vote, reason: :member_ineligible })
-      } else {
-        expected.counted.push(Ballot { member, vote, is_eligible: true })
-        if vote == :aye { ayes += 1 } else { noes += 1 }
-      }
-    }
+fn model_not_put(question: Str, ballots: [Ballot], outcome: Outcome, reason: Reason) -> Expected {
+  Expected {
+    outcome,
+    set_aside: ballots.map(ballot => SetAside {
+      question,
+      member: ballot.member,
+      vote: ballot.vote,
+      reason,
+    }),
+  }
+}
 
-    if is_moot {
-      expected.lapse = Lapse { question, unmet }
-      outcomes.push(:lapsed)
+fn model_carries(needs: Needs?, ayes: Int, noes: Int) -> Bool {
+  if ayes <= noes { return false }
+  special = needs else return true
+  if special.odds is some((a, n)) and ayes * n < noes * (a + 1) { return false }
+  ayes >= special.ayes
+}
+
+fn model_put(question: Str, needs: Needs?, ballots: [Ballot], day: Day) -> Expected {
+  chair = day.chair_of().map(who => Text(who.name))
+  others = ballots.filter(ballot => ballot.is_eligible and chair != ballot.member)
+  var ayes = others.count(ballot => ballot.vote == :aye)
+  var noes = others.count(ballot => ballot.vote == :no)
+  is_inquorate = others.size < day.quorum
+  is_tied = ayes == noes
+
+  var expected = Expected { outcome: :rejected }, has_casting_vote = false
+  for ballot in ballots {
+    (member, vote) = (ballot.member, ballot.vote)
+    if not ballot.is_eligible {
+      expected.set_aside.push(SetAside { question, member, vote, reason: :member_ineligible })
+    } else if chair != member {
+      expected.counted.push(ballot)
+    } else if is_tied and not is_inquorate {
+      expected.counted.push(ballot)
+      has_casting_vote = true
+      if vote == :aye { ayes += 1 } else { noes += 1 }
     } else {
-      expected.total = Total { question, ayes, noes, is_agreed: ayes > noes }
-      outcomes.push(if ayes > noes { :agreed } else { :rejected })
+      expected.set_aside.push(SetAside { question, member, vote, reason: :casting_vote_not_needed })
     }
-
-    results[question] = expected
   }
 
-  results
+  is_agreed = not is_inquorate and model_carries(needs, ayes, noes)
+  if is_inquorate { expected.outcome = :inquorate }
+  if is_agreed { expected.outcome = :agreed }
+  expected.total = Total { question, ayes, noes, is_agreed, is_inquorate, has_casting_vote }
+  expected
+}
+
+// Brings what's expected of each question, by its id, up to the end of another sitting.
+fn model_sitting(
+  edit results: Map<Text, Expected>,
+  drafts: [Draft],
+  plans: [Plan],
+  order: [Text],
+  day: Day,
+) {
+  for at, draft in drafts {
+    question = "{at}"
+    if results.get(question) is some(earlier) and not earlier.is_open() { continue }
+
+    conditions = model_conditions(plans, at).map(((on, put)) => Dependency { on: "{on}", put })
+    amendments = List.filled_by(at, other => other).filter(other => plans[other].parent == at)
+    awaited = conditions.map(dependency => dependency.on) + amendments.map(other => "{other}")
+    held_for = order.filter(id => awaited.has(id) and results[id].is_open())
+    unmet = conditions.filter(dependency => {
+      results_that_make_moot(dependency.put).has(results[dependency.on].outcome)
+    })
+
+    ballots = model_ballots(drafts, day, question)
+    results[question] = if not held_for.is_empty() {
+      Expected {
+        ..model_not_put(question, ballots, :held, :question_held),
+        hold: Hold { question, held_for },
+      }
+    } else if not unmet.is_empty() {
+      Expected {
+        ..model_not_put(question, ballots, :lapsed, :question_lapsed),
+        lapse: Lapse { question, unmet },
+      }
+    } else {
+      model_put(question, draft.needs, ballots, day)
+    }
+  }
+}
+
+fn expect_report(report: Report, expected: Map<Text, Expected>, order: [Text]) {
+  expect report.totals() == order.filter_map(id => expected[id].total)
+  expect report.lapsed() == order.filter_map(id => expected[id].lapse)
+  expect report.held() == order.filter_map(id => expected[id].hold)
+  expect report.set_aside() == order.flat_map(id => expected[id].set_aside)
+  for id in order {
+    division = report.get(id) else panic("each question has a result")
+    expect division.question == id and division.outcome == expected[id].outcome
+    expect division.counted == expected[id].counted
+    expect division.set_aside == expected[id].set_aside
+  }
+
+  expect report.get("{order.size}") is none
 }
 
 test "the report is the model's, in the same order, however the paper is listed" (
@@ -179,25 +280,67 @@ test "the report is the model's, in the same order, however the paper is listed"
   roll: List<Member>,
 ) {
   plans = possible_plans_of(drafts)
+  day = Day { roll }
   report = paper_of(drafts, plans).settle(
     roll.map(member => Text(member.name)),
-    (member, question) => entry_of(drafts, member, question).vote,
-    (member, question) => entry_of(drafts, member, question).is_eligible,
+    (member, question) => entry_of(drafts, day, member, question).vote,
+    (member, question) => entry_of(drafts, day, member, question).is_eligible,
   )
 
-  expected = model(drafts, plans, roll)
   order = model_order(drafts, plans)
-  expect report.totals() == order.filter_map(id => expected[id].total)
-  expect report.lapsed() == order.filter_map(id => expected[id].lapse)
-  expect report.set_aside() == order.flat_map(id => expected[id].set_aside)
-  for id in order {
-    division = report.get(id) else panic("each question has a result")
-    expect division.question == id
-    expect division.counted == expected[id].counted
-    expect division.set_aside == expected[id].set_aside
-  }
+  var expected = Map<Text, Expected>()
+  model_sitting(edit expected, drafts, plans, order, day)
+  expect_report(report, expected, order)
+}
 
-  expect report.get("{drafts.size}") is none
+fn sitting_of(day: Day) -> Sitting {
+  Sitting(
+    day.roll.map(member => Text(member.name)),
+    day.quorum,
+    day.chair_of().map(who => Text(who.name)),
+  )
+}
+
+type LaterDays = List<Day> where it.size <= 5
+
+test "each sitting's report is the model's, and only open questions are looked up again" (
+  drafts: List<Draft>,
+  first: Day,
+  later: LaterDays,
+) {
+  plans = possible_plans_of(drafts)
+  var report = paper_of(drafts, plans).settle_at(
+    sitting_of(first),
+    (member, question) => entry_of(drafts, first, member, question).vote,
+    (member, question) => entry_of(drafts, first, member, question).is_eligible,
+  )
+
+  order = model_order(drafts, plans)
+  var expected = Map<Text, Expected>()
+  model_sitting(edit expected, drafts, plans, order, first)
+  expect_report(report, expected, order)
+
+  for day in later {
+    report = report.resume(
+      sitting_of(day),
+      (member, question) => open_entry(expected, drafts, day, member, question).vote,
+      (member, question) => open_entry(expected, drafts, day, member, question).is_eligible,
+    )
+
+    model_sitting(edit expected, drafts, plans, order, day)
+    expect_report(report, expected, order)
+  }
+}
+
+fn open_entry(
+  earlier: Map<Text, Expected>,
+  drafts: [Draft],
+  day: Day,
+  member: Str,
+  question: Str,
+) -> Entry {
+  if not earlier[question].is_open() { panic("only open questions are looked up again") }
+  entry_of(drafts, day, member, question)
 }
 
 test "the questions are settled in the model's order" (drafts: List<Draft>) {
