@@ -1,6 +1,7 @@
 // Settles papers that are far larger than a real one: a wide house, and a very long chain.
 // It also refuses a very long circle, and takes conditions down long chains of amendments.
-import divisions { Dependency, Paper, Question, Vote }
+// And it holds and resumes a long chain, and a question with a great many amendments.
+import divisions { Dependency, Paper, Question, Share, Sitting, Vote }
 
 data WrongReport { questions: Int, members: Int }
 
@@ -56,6 +57,35 @@ fn settle_amendments(questions: Size, conditional: Size) {
   }
 }
 
+// Each question amends the one that `parent_of` gives, but the first. At the first sitting they're
+// all one vote short of the quorum or held, and at the second all are carried by the casting vote.
+fn hold_and_resume(questions: Size, pairs: Size, parent_of: fn(Int) -> Int) {
+  paper = Paper.load(List.filled_by(questions, at => Question {
+    id: "{at}",
+    amends: if at > 0 { "{parent_of(at)}" } else { none },
+    least_share: Share { ayes: 1, of: 2 },
+  }))
+
+  roll = List.filled_by(2 * pairs + 1, at => Text("member {at}"))
+  opposed = Set.of(roll[..pairs])
+  chair = roll[2 * pairs]
+  first = paper.settle_at(
+    Sitting(roll, quorum: roll.size, chair: chair),
+    (_, _) => Vote.aye,
+    (_, _) => true,
+  )
+  second = first.resume(
+    Sitting(roll, quorum: 2 * pairs, chair: chair),
+    (member, _) => if opposed.has(member) { Vote.no } else { Vote.aye },
+    (_, _) => true,
+  )
+
+  is_right = first.totals().all(total => total.is_inquorate)
+    and first.held().sum(hold => hold.held_for.size) == questions - 1
+    and second.totals().count(total => total.is_agreed and total.has_casting_vote) == questions
+  if not is_right { fail WrongReport { questions, members: roll.size } }
+}
+
 data WrongRefusal { questions: Int }
 
 // Each link of a circle is checked before it's named, which mustn't make a long one slow.
@@ -100,6 +130,9 @@ fn main() {
   settle_chain(questions: 200_000, members: 3)
   settle_amendments(questions: 200_000, conditional: 2)
   settle_amendments(questions: 1_000, conditional: 1_000)
+  hold_and_resume(questions: 1_000, pairs: 1_500, parent_of: at => at / 2)
+  hold_and_resume(questions: 200_000, pairs: 1, parent_of: at => at - 1)
+  hold_and_resume(questions: 200_000, pairs: 1, parent_of: _ => 0)
   refuse_circle(questions: 200_000)
   refuse_contradiction(questions: 200_000)
 }
