@@ -45,9 +45,7 @@ pub type Division {
 fn Division.put(question: Question, sitting: Sitting, ballots: [Ballot]) -> Division {
   proved require ballots.all_distinct(ballot => ballot.member)
   claim result.question == question.id and result.outcome.is_put
-  claim (result.outcome == :inquorate) == not result.has_quorum(sitting)
-  claim (result.outcome == :agreed)
-    == (result.has_quorum(sitting) and is_majority(question, result.ayes, result.noes))
+  claim result.is_decided_by(question, sitting)
   claim result.accounts_for(ballots, sitting), result.keeps_order_of(ballots)
 
   // The floor is everyone but the chair.
@@ -60,8 +58,9 @@ fn Division.put(question: Question, sitting: Sitting, ballots: [Ballot]) -> Divi
   ayes = counted.count(ballot => ballot.vote == :aye)
   noes = counted.size - ayes
   refused = ballots.filter(ballot => not ballot.is_counted(sitting, may_cast))
+  proof floor_is_counted(ballots, sitting, may_cast, counted)
 
-  Division {
+  division = Division {
     question: question.id,
     outcome: if not has_quorum {
       :inquorate
@@ -83,11 +82,31 @@ fn Division.put(question: Question, sitting: Sitting, ballots: [Ballot]) -> Divi
       )
     ),
   }
+
+  prove division.floor_votes(sitting, :aye) == floor_ayes
+  prove division.floor_votes(sitting, :no) == floor - floor_ayes
+  prove division.needs_casting_vote(sitting) == may_cast
+  prove every ballot in ballots {
+    division.counted.has(ballot) == ballot.is_counted(sitting, may_cast)
+  }
+
+  proof filter_same(
+    ballots,
+    ballot => division.counted.has(ballot),
+    ballot => ballot.is_counted(sitting, may_cast),
+  )
+  proof filter_same(
+    ballots,
+    ballot => not division.counted.has(ballot),
+    ballot => not ballot.is_counted(sitting, may_cast),
+  )
+  prove every at, ballot in refused { division.sets_aside(ballot, division.set_aside[at], sitting) }
+  division
 }
 
 fn Division.lapse(question: Str, take unmet: List<Dependency>, ballots: [Ballot]) -> Division {
   proved require unmet.size > 0
-  claim result.question == question and result.unmet == unmet
+  claim result.question == question and result.unmet == unmet and not result.has_casting_vote
   claim every sitting: Sitting { result.accounts_for(ballots, sitting) }
   claim result.keeps_order_of(ballots)
 
@@ -107,7 +126,7 @@ fn Division.lapse(question: Str, take unmet: List<Dependency>, ballots: [Ballot]
 
 fn Division.hold(question: Str, take held_for: List<Text>, ballots: [Ballot]) -> Division {
   proved require held_for.size > 0
-  claim result.question == question and result.held_for == held_for
+  claim result.question == question and result.held_for == held_for and not result.has_casting_vote
   claim every sitting: Sitting { result.accounts_for(ballots, sitting) }
   claim result.keeps_order_of(ballots)
 
@@ -150,6 +169,16 @@ spec fn Division.needs_casting_vote(self, sitting: Sitting) -> Bool {
   @has_quorum(sitting) and @floor_votes(sitting, :aye) == @floor_votes(sitting, :no)
 }
 
+// It's agreed just if it's put and has its quorum and its majority, and the chair is counted only
+// to break a tie.
+spec fn Division.is_decided_by(self, question: Question, sitting: Sitting) -> Bool {
+  (@outcome == :inquorate) == (@outcome.is_put and not @has_quorum(sitting))
+    and (@outcome == :agreed)
+      == (@outcome.is_put and @has_quorum(sitting) and is_majority(question, @ayes, @noes))
+    and @has_casting_vote == (any ballot in @counted { sitting.chair == ballot.member })
+    and if @has_casting_vote { @needs_casting_vote(sitting) }
+}
+
 // Whether this member's vote has to be counted, if they're eligible.
 spec fn Division.admits(self, member: Text, sitting: Sitting) -> Bool {
   @outcome.is_put and (sitting.chair != member or @needs_casting_vote(sitting))
@@ -170,6 +199,17 @@ spec fn Division.is_true_reason(
       and sitting.chair == entry.member
       and not @needs_casting_vote(sitting)
   }
+}
+
+spec fn Division.is_count_of(
+  self,
+  ballots: [Ballot],
+  question: Question,
+  sitting: Sitting,
+) -> Bool {
+  opaque
+
+  @is_decided_by(question, sitting) and @accounts_for(ballots, sitting) and @keeps_order_of(ballots)
 }
 
 // Each ballot is either counted or set aside for the right reason, and nothing else is.
@@ -207,4 +247,19 @@ spec fn Division.keeps_order_of(self, ballots: [Ballot]) -> Bool {
   @counted == ballots.filter(ballot => @counted.has(ballot))
     and @set_aside.size == refused.size
     and every at, entry in @set_aside { entry.member == refused[at].member }
+}
+
+// The counted votes are those from the floor, and at most the chair's besides.
+proof fn floor_is_counted(ballots: [Ballot], sitting: Sitting, may_cast: Bool, counted: [Ballot]) {
+  require counted == ballots.filter(ballot => ballot.is_counted(sitting, may_cast))
+
+  spec floor = ballots.count(ballot => ballot.is_from_floor(sitting))
+  spec floor_ayes = ballots.count(ballot => ballot.is_from_floor(sitting) and ballot.vote == :aye)
+
+  claim counted.count(ballot => sitting.chair != ballot.member and ballot.vote == :aye)
+    == floor_ayes
+  claim counted.count(ballot => sitting.chair != ballot.member and ballot.vote == :no)
+    == floor - floor_ayes
+  claim counted.size == floor + counted.count(ballot => sitting.chair == ballot.member)
+  claim (counted.size > floor) == any ballot in counted { sitting.chair == ballot.member }
 }

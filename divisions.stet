@@ -5,7 +5,18 @@ pub module
 must be proved
 must only panic explicitly
 
-part paper, conditions, majority, faults, edges, sitting, roll, records, count, holds, report
+part paper
+part conditions
+part majority
+part faults
+part edges
+part sitting
+part roll
+part records
+part count
+part holds
+part results
+part report
 
 // Settles every question on the paper, at a sitting with no quorum and no chair.
 //
@@ -18,21 +29,28 @@ pub fn Paper.settle<E>(
   vote_of: readonly fn(member: Str, question: Str) -> Vote? fails E,
   is_eligible: readonly fn(member: Str, question: Str) -> Bool fails E,
 ) -> Report fails E {
-  claim if succeeds { result.divisions.size == @questions.size }
-  claim if succeeds { follows_paper(result.divisions, self) }
-  claim if succeeds { amendments_fall_with_parents(result.divisions, @questions) }
-  claim if succeeds { names_unmet(result.divisions, @conditions) }
+  claim if succeeds { result.is_of(self) }
   claim if succeeds {
-    every division in result.divisions { division.follows_roll(roll) }
-  }
-
-  claim if succeeds {
-    every division in result.divisions {
-      division.matches_records(Sitting.plain(roll), vote_of, is_eligible)
+    every at, division in result.divisions {
+      division.is_taken(@questions[at], Sitting.plain(roll), vote_of, is_eligible)
     }
   }
 
-  @settle_at(Sitting.plain(roll), vote_of, is_eligible)
+  // With no quorum, nothing is left open.
+  claim if succeeds {
+    every division in result.divisions { division.outcome.is_final }
+  }
+
+  claim if fails failure {
+    any question in @questions {
+      is_failure_on(failure, question.id, roll, vote_of, is_eligible)
+    }
+  }
+
+  report = @settle_at(Sitting.plain(roll), vote_of, is_eligible)
+  prove every division in report.divisions { division.outcome != :inquorate }
+  proof holds_begin_with_inquorate(report.divisions, self, report.divisions.size)
+  report
 }
 
 // Settles the paper by a sitting's rules. The lookups are used as they are by `settle`.
@@ -42,24 +60,17 @@ pub fn Paper.settle_at<E>(
   vote_of: readonly fn(member: Str, question: Str) -> Vote? fails E,
   is_eligible: readonly fn(member: Str, question: Str) -> Bool fails E,
 ) -> Report fails E {
-  // Each question gets one result, in the paper's order, and lapses just when it's moot.
-  claim if succeeds { result.divisions.size == @questions.size }
-  claim if succeeds { follows_paper(result.divisions, self) }
-
-  // An amendment is settled before its parent, and never outlives it.
-  claim if succeeds { amendments_fall_with_parents(result.divisions, @questions) }
-
-  // A lapse names each dependency that wasn't met, and no other.
-  claim if succeeds { names_unmet(result.divisions, @conditions) }
-
-  // A question's votes are in the order of the roll, so no member is listed twice.
+  claim if succeeds { result.is_of(self) }
   claim if succeeds {
-    every division in result.divisions { division.follows_roll(sitting.roll) }
+    every at, division in result.divisions {
+      division.is_taken(@questions[at], sitting, vote_of, is_eligible)
+    }
   }
 
-  // Each recorded vote is counted or set aside, as the rules say, and nothing else is.
-  claim if succeeds {
-    every division in result.divisions { division.matches_records(sitting, vote_of, is_eligible) }
+  claim if fails failure {
+    any question in @questions {
+      is_failure_on(failure, question.id, sitting.roll, vote_of, is_eligible)
+    }
   }
 
   @take_up([], sitting, vote_of, is_eligible)
@@ -73,6 +84,36 @@ pub fn Report.resume<E>(
   vote_of: readonly fn(member: Str, question: Str) -> Vote? fails E,
   is_eligible: readonly fn(member: Str, question: Str) -> Bool fails E,
 ) -> Report fails E {
+  claim if succeeds { result.divisions.size == @divisions.size }
+
+  // It's a report of the same paper, by the same rules about holds and lapses.
+  claim if succeeds {
+    every paper: Paper {
+      if @is_of(paper) { result.is_of(paper) }
+    }
+  }
+
+  // A final result never changes, and an open one owes nothing to an earlier sitting's votes.
+  claim if succeeds {
+    every at, division in result.divisions {
+      if @divisions[at].outcome.is_final {
+        division == @divisions[at]
+      } else {
+        @unfinished is some(paper)
+          and division.question == @divisions[at].question
+          and division.is_taken(paper.questions[at], sitting, vote_of, is_eligible)
+      }
+    }
+  }
+
+  // Only a lookup about an open question can stop it.
+  claim if fails failure {
+    any division in @divisions {
+      not division.outcome.is_final
+        and is_failure_on(failure, division.question, sitting.roll, vote_of, is_eligible)
+    }
+  }
+
   paper = @unfinished else return self
   paper.take_up(@divisions, sitting, vote_of, is_eligible)
 }
@@ -85,6 +126,24 @@ fn Paper.take_up<E>(
   vote_of: readonly fn(member: Str, question: Str) -> Vote? fails E,
   is_eligible: readonly fn(member: Str, question: Str) -> Bool fails E,
 ) -> Report fails E {
+  proved require follows_paper(earlier, self)
+  claim if succeeds {
+    result.is_of(self) and keeps_finals(result.divisions, earlier)
+  }
+
+  claim if succeeds {
+    every at, division in result.divisions {
+      stands(earlier, at) or division.is_taken(@questions[at], sitting, vote_of, is_eligible)
+    }
+  }
+
+  claim if fails failure {
+    any at, question in @questions {
+      not stands(earlier, at)
+        and is_failure_on(failure, question.id, sitting.roll, vote_of, is_eligible)
+    }
+  }
+
   roll = sitting.roll
   members = Set.of(roll).into_list()
   prove lists_in_order(members, roll)
@@ -101,20 +160,20 @@ fn Paper.take_up<E>(
   }
 
   prove every at, cast in ballots {
-    are_recorded(cast, @questions[at].id, roll, vote_of, is_eligible)
+    stands(earlier, at) or are_recorded(cast, @questions[at].id, roll, vote_of, is_eligible)
   }
 
   report = @divide(earlier, sitting, ballots)
   prove every at, division in report.divisions {
-    division.matches_records(sitting, vote_of, is_eligible)
+    if not stands(earlier, at) {
+      division.is_taken(@questions[at], sitting, vote_of, is_eligible)
+    }
   } by {
     records_are_kept(division, ballots[at], sitting, vote_of, is_eligible)
-  }
-
-  prove every at, division in report.divisions { division.follows_roll(roll) } by {
     roll_order_is_kept(division, ballots[at], roll)
   }
 
+  proof holds_follow_open_results(report.divisions, self)
   proof lapses_reach_amendments(report.divisions, self)
   report
 }
@@ -127,37 +186,30 @@ fn stands(earlier: [Division], at: Int) -> Bool {
 fn Paper.divide(self, earlier: [Division], sitting: Sitting, ballots: [List<Ballot>]) -> Report {
   require ballots.size == @questions.size
   proved require every cast in ballots { cast.all_distinct(ballot => ballot.member) }
+  proved require follows_paper(earlier, self)
   claim result.divisions.size == @questions.size and follows_paper(result.divisions, self)
-  claim names_unmet(result.divisions, @conditions)
-  claim every at, division in result.divisions { division.accounts_for(ballots[at], sitting) }
-  claim every at, division in result.divisions { division.keeps_order_of(ballots[at]) }
+  claim keeps_finals(result.divisions, earlier)
+  claim result.unfinished is none or result.unfinished == self
+  claim every at, division in result.divisions {
+    stands(earlier, at) or division.is_count_of(ballots[at], @questions[at], sitting)
+  }
 
   var divisions = List<Division>(), outcomes = Map<Text, Outcome>(), open = OpenQuestions {}
   for at, question in @questions {
     invariant divisions.size == at and follows_paper(divisions, self)
-    invariant names_unmet(divisions, @conditions)
-    invariant every done in 0..at { divisions[done].accounts_for(ballots[done], sitting) }
-    invariant every done in 0..at { divisions[done].keeps_order_of(ballots[done]) }
-    invariant every done in 0..at { outcomes.get(@questions[done].id) == divisions[done].outcome }
-
-    unmet = unmet_dependencies(@conditions[at], outcomes)
-    prove unmet == unmet_after(@conditions[at], divisions) by {
-      filter_same(
-        @conditions[at],
-        dependency => not dependency.put.allows(outcomes.get(dependency.on) else :lapsed),
-        dependency => is_unmet(dependency, divisions),
-      )
+    invariant keeps_finals(divisions, earlier)
+    invariant every done in 0..at {
+      stands(earlier, done) or divisions[done].is_count_of(ballots[done], @questions[done], sitting)
     }
 
-    held_for = open.awaited_by(question.id, @conditions[at]).map(other => @questions[other].id)
+    invariant every done in 0..at { outcomes.get(@questions[done].id) == divisions[done].outcome }
+    invariant open.are_those_of(divisions, self)
+
     division = if stands(earlier, at) {
+      proof final_result_still_follows(divisions, earlier, self)
       earlier[at]
-    } else if not held_for.is_empty() {
-      Division.hold(question.id, held_for, ballots[at])
-    } else if unmet.is_empty() {
-      Division.put(question, sitting, ballots[at])
     } else {
-      Division.lapse(question.id, unmet, ballots[at])
+      @divide_next(divisions, outcomes, open, sitting, ballots[at])
     }
 
     outcomes[question.id] = division.outcome
@@ -168,87 +220,42 @@ fn Paper.divide(self, earlier: [Division], sitting: Sitting, ballots: [List<Ball
   Report { divisions, unfinished: if open.by_id.is_empty() { none } else { self } }
 }
 
-// The divisions are those of the first questions, and each that isn't held lapses just if it's
-// moot.
-spec fn follows_paper(divisions: [Division], paper: Paper) -> Bool {
-  divisions.size <= paper.questions.size and every at, division in divisions {
-    division.question == paper.questions[at].id
-      and (division.outcome == :held
-        or (division.outcome == :lapsed) == is_moot(paper.conditions[at], divisions[..at]))
+// Holds, lapses or puts the question that comes after those that are `done`.
+fn Paper.divide_next(
+  self,
+  done: [Division],
+  outcomes: Map<Text, Outcome>,
+  open: OpenQuestions,
+  sitting: Sitting,
+  ballots: [Ballot],
+) -> Division {
+  proved require done.size < @questions.size, follows_paper(done, self)
+  proved require every at, division in done { outcomes.get(@questions[at].id) == division.outcome }
+  proved require open.are_those_of(done, self), ballots.all_distinct(ballot => ballot.member)
+  claim result.question == @questions[done.size].id and result.follows(done, self)
+  claim result.is_count_of(ballots, @questions[done.size], sitting)
+
+  question = @questions[done.size]
+  conditions = @conditions[done.size]
+  awaited = open.awaited_by(question.id, conditions)
+  proof awaited_are_open_waits(open, done, self, awaited)
+  if not awaited.is_empty() {
+    return Division.hold(question.id, awaited.map(at => done[at].question), ballots)
   }
-}
 
-spec fn is_moot(conditions: [Dependency], earlier: [Division]) -> Bool {
-  opaque
-
-  any dependency in conditions {
-    any division in earlier {
-      division.question == dependency.on and not dependency.put.allows(division.outcome)
-    }
+  unmet = unmet_dependencies(conditions, outcomes)
+  prove unmet == unmet_after(conditions, done) by {
+    filter_same(
+      conditions,
+      dependency => not dependency.put.allows(outcomes.get(dependency.on) else :lapsed),
+      dependency => is_unmet(dependency, done),
+    )
   }
-}
 
-spec fn amendments_fall_with_parents(divisions: [Division], questions: [Question]) -> Bool {
-  opaque
-
-  divisions.size == questions.size and every at, question in questions {
-    every above, parent in divisions {
-      if question.amends == parent.question {
-        at < above and (parent.outcome != :lapsed or divisions[at].outcome == :lapsed)
-      }
-    }
-  }
-}
-
-proof fn lapses_reach_amendments(divisions: [Division], paper: Paper) {
-  require divisions.size == paper.questions.size, follows_paper(divisions, paper)
-  claim amendments_fall_with_parents(divisions, paper.questions)
-
-  prove every at, question in paper.questions {
-    every above, parent in divisions {
-      if question.amends == parent.question {
-        at < above and (parent.outcome != :lapsed or divisions[at].outcome == :lapsed)
-      }
-    }
-  } by {
-    lapse_reaches_amendment(divisions, paper, at, above)
-  }
-}
-
-// The condition that the parent didn't meet is the amendment's too, so it's on an earlier question.
-proof fn lapse_reaches_amendment(divisions: [Division], paper: Paper, at: Int, above: Int) {
-  require divisions.size == paper.questions.size, follows_paper(divisions, paper)
-  require 0 <= at < divisions.size, 0 <= above < divisions.size
-  require paper.questions[at].amends == divisions[above].question
-  claim at < above
-  claim divisions[above].outcome != :lapsed or divisions[at].outcome == :lapsed
-
-  prove paper.conditions[at]
-    == with_taken_on(paper.questions[at].depends_on, paper.conditions[above])
-
-  if paper.conditions[above].first_where(dependency => is_unmet(dependency, divisions[..above]))
-      is some(unmet) {
-    prove paper.conditions[at].has(unmet)
-  }
-}
-
-// Each division's `unmet` has just the dependencies that an earlier result went against, in the
-// order of its question's conditions.
-spec fn names_unmet(divisions: [Division], conditions: [List<Dependency>]) -> Bool {
-  divisions.size <= conditions.size and every at, division in divisions {
-    division.outcome == :held or division.unmet == unmet_after(conditions[at], divisions[..at])
-  }
-}
-
-spec fn unmet_after(conditions: [Dependency], earlier: [Division]) -> [Dependency] {
-  opaque
-
-  conditions.filter(dependency => is_unmet(dependency, earlier))
-}
-
-spec fn is_unmet(dependency: Dependency, earlier: [Division]) -> Bool {
-  any division in earlier {
-    division.question == dependency.on and not dependency.put.allows(division.outcome)
+  if unmet.is_empty() {
+    Division.put(question, sitting, ballots)
+  } else {
+    Division.lapse(question.id, unmet, ballots)
   }
 }
 
@@ -268,6 +275,9 @@ fn read_ballots<E>(
   proved require members.all_distinct(member => member)
   claim if succeeds { result.all_distinct(ballot => ballot.member) }
   claim if succeeds { are_in_roll_order(result, members) }
+  claim if fails failure {
+    is_failure_on(failure, question, members, vote_of, is_eligible)
+  }
 
   claim if succeeds {
     every ballot in result {

@@ -12,9 +12,64 @@ fn OpenQuestions.add(edit self, question: Question, at: Int) {
 
 // Returns the positions of those that a question directly waits for, in order and once each.
 fn OpenQuestions.awaited_by(self, question: Str, conditions: [Dependency]) -> List<Int> {
+  claim result.strictly_sorted((a, b) => a < b)
+  claim every at: Int { result.has(at) == @is_awaited(at, question, conditions) }
+
   var awaited = conditions.filter_map(dependency => @by_id.get(dependency.on))
   if @by_parent.get(question) is some(amendments) { awaited.extend(amendments) }
   awaited.sort()
   awaited.dedup()
   awaited
+}
+
+spec fn OpenQuestions.is_awaited(self, at: Int, question: Str, conditions: [Dependency]) -> Bool {
+  @is_amendment(at, question) or any dependency in conditions { @by_id.get(dependency.on) == at }
+}
+
+spec fn OpenQuestions.is_amendment(self, at: Int, parent: Str) -> Bool {
+  @by_parent.get(parent) is some(amendments) and amendments.has(at)
+}
+
+// Just the open ones among these results are here, under their own ids and their parents'.
+spec fn OpenQuestions.are_those_of(self, divisions: [Division], paper: Paper) -> Bool {
+  divisions.size <= paper.questions.size
+    and (every at, division in divisions {
+      if not division.outcome.is_final {
+        @by_id.get(paper.questions[at].id) == at
+          and if paper.questions[at].amends is some(parent) { @is_amendment(at, parent) }
+      }
+    })
+    and (every id, at in @by_id { is_open_at(divisions, at) and paper.questions[at].id == id })
+    and every parent, amendments in @by_parent {
+      every at in amendments {
+        is_open_at(divisions, at) and paper.questions[at].amends == parent
+      }
+    }
+}
+
+spec fn is_open_at(divisions: [Division], at: Int) -> Bool {
+  0 <= at < divisions.size and not divisions[at].outcome.is_final
+}
+
+proof fn awaited_are_open_waits(
+  open: OpenQuestions,
+  done: [Division],
+  paper: Paper,
+  awaited: [Int],
+) {
+  require done.size < paper.questions.size, open.are_those_of(done, paper)
+  require awaited.strictly_sorted((a, b) => a < b)
+  require every at: Int {
+    awaited.has(at)
+      == open.is_awaited(at, paper.questions[done.size].id, paper.conditions[done.size])
+  }
+
+  claim awaited == open_waits(done, paper)
+
+  prove every at in awaited { is_open_at(done, at) and paper.awaits(done.size, at) }
+  prove every at in awaited { open_waits(done, paper).has(at) }
+  prove every at in open_waits(done, paper) { is_open_at(done, at) and paper.awaits(done.size, at) }
+  prove every at in open_waits(done, paper) { awaited.has(at) }
+
+  same_members_sorted(awaited, open_waits(done, paper), (a, b) => a < b)
 }

@@ -27,6 +27,11 @@ pub table Outcome | is_put: Bool | is_final: Bool {
   held            | false        | false
 }
 
+claim every outcome: Outcome {
+  outcome.is_final == (outcome is not :inquorate | :held)
+    and outcome.is_put == (outcome is not :lapsed | :held)
+}
+
 // When a question is put, given the result of one that it depends on.
 pub type Condition =
   | regardless

@@ -5,7 +5,7 @@
 
 must be proved
 
-import ./divisions { Paper, Report, Vote }
+import ./divisions { Division, Paper, Report, Sitting, Vote }
 
 // Each key is a member and a question.
 pub data Records {
@@ -33,6 +33,16 @@ fn Records.check_readable(self, lookup: Lookup, member: Str, question: Str) fail
   if not @is_readable(lookup, member, question) { fail Unreadable { lookup, member, question } }
 }
 
+fn Records.read_vote(self, member: Str, question: Str) -> Vote? fails Unreadable {
+  @check_readable(:vote, member, question)
+  @vote_of(member, question)
+}
+
+fn Records.read_eligibility(self, member: Str, question: Str) -> Bool fails Unreadable {
+  @check_readable(:eligibility, member, question)
+  @is_eligible(member, question)
+}
+
 pub fn settle_from(paper: Paper, roll: [Text], records: Records) -> Report fails Unreadable {
   // Unless a lookup fails, each question gets a result.
   claim never panics
@@ -40,6 +50,17 @@ pub fn settle_from(paper: Paper, roll: [Text], records: Records) -> Report fails
   claim if succeeds {
     result.divisions.size == paper.questions.size
       and every at, division in result.divisions { division.question == paper.questions[at].id }
+  }
+
+  // With no quorum, no chair and no special majority, the greater side wins, and a tie is rejected.
+  claim if succeeds {
+    every at, division in result.divisions {
+      division.outcome is :agreed | :rejected | :lapsed
+        and not division.has_casting_vote
+        and if paper.questions[at].least_ayes == 0 and paper.questions[at].least_share is none {
+          (division.outcome == :agreed) == (division.ayes > division.noes)
+        }
+    }
   }
 
   // A record that can't be read is never taken for an abstention, or for an ineligible member.
@@ -107,13 +128,108 @@ pub fn settle_from(paper: Paper, roll: [Text], records: Records) -> Report fails
 
   paper.settle(
     roll,
-    (member, question) => {
-      records.check_readable(:vote, member, question)
-      records.vote_of(member, question)
-    },
-    (member, question) => {
-      records.check_readable(:eligibility, member, question)
-      records.is_eligible(member, question)
-    },
+    (member, question) => records.read_vote(member, question),
+    (member, question) => records.read_eligibility(member, question),
   )
+}
+
+pub fn settle_at_from(paper: Paper, sitting: Sitting, records: Records) -> Report fails Unreadable {
+  claim never panics
+  claim if succeeds {
+    result.divisions.size == paper.questions.size and every at, division in result.divisions {
+      division.question == paper.questions[at].id and records.are_kept_in(division, sitting)
+    }
+  }
+
+  claim if fails Unreadable(failure) {
+    records.unreadable.has(failure)
+      and sitting.roll.has(failure.member)
+      and (failure.lookup == :vote or records.vote_of(failure.member, failure.question) is not none)
+      and any question in paper.questions { question.id == failure.question }
+  }
+
+  paper.settle_at(
+    sitting,
+    (member, question) => records.read_vote(member, question),
+    (member, question) => records.read_eligibility(member, question),
+  )
+}
+
+pub fn resume_from(report: Report, sitting: Sitting, records: Records) -> Report fails Unreadable {
+  claim never panics
+  claim if succeeds {
+    result.divisions.size == report.divisions.size and every at, division in result.divisions {
+      if report.divisions[at].outcome.is_final {
+        division == report.divisions[at]
+      } else {
+        division.question == report.divisions[at].question
+          and records.are_kept_in(division, sitting)
+      }
+    }
+  }
+
+  // Any record may be unreadable, so this shows that none about a final question is looked up.
+  claim if fails Unreadable(failure) {
+    records.unreadable.has(failure)
+      and sitting.roll.has(failure.member)
+      and (failure.lookup == :vote or records.vote_of(failure.member, failure.question) is not none)
+      and any division in report.divisions {
+        division.question == failure.question and not division.outcome.is_final
+      }
+  }
+
+  report.resume(
+    sitting,
+    (member, question) => records.read_vote(member, question),
+    (member, question) => records.read_eligibility(member, question),
+  )
+}
+
+// Each record that's needed was read. Each vote is counted or else set aside with a true reason,
+// and none is made up.
+spec fn Records.are_kept_in(self, division: Division, sitting: Sitting) -> Bool {
+  question = division.question
+
+  (every member in sitting.roll {
+    @is_readable(:vote, member, question)
+      and if @vote_of(member, question) is some(vote) {
+        @is_readable(:eligibility, member, question)
+          and if @must_count(member, division, sitting) {
+            any ballot in division.counted { ballot.member == member and ballot.vote == vote }
+          } else {
+            any entry in division.set_aside { entry.member == member and entry.vote == vote }
+          }
+      }
+  })
+    and (every ballot in division.counted {
+      sitting.roll.has(ballot.member)
+        and @vote_of(ballot.member, question) == ballot.vote
+        and @must_count(ballot.member, division, sitting)
+    })
+    and every entry in division.set_aside {
+      entry.question == question
+        and sitting.roll.has(entry.member)
+        and @vote_of(entry.member, question) == entry.vote
+        and not @must_count(entry.member, division, sitting)
+        and match entry.reason {
+          :question_lapsed => division.outcome == :lapsed
+          :question_held => division.outcome == :held
+          :member_ineligible => is_put(division) and not @is_eligible(entry.member, question)
+          :casting_vote_not_needed => is_put(division)
+            and @is_eligible(entry.member, question)
+            and sitting.chair == entry.member
+        }
+    }
+}
+
+spec fn is_put(division: Division) -> Bool { division.outcome is not :lapsed | :held }
+
+// The chair's vote counts only if the others make a quorum and are tied.
+spec fn Records.must_count(self, member: Text, division: Division, sitting: Sitting) -> Bool {
+  ayes = division.counted.count(ballot => sitting.chair != ballot.member and ballot.vote == :aye)
+  noes = division.counted.count(ballot => sitting.chair != ballot.member and ballot.vote == :no)
+
+  is_put(division)
+    and @is_eligible(member, division.question)
+    and (sitting.chair != member or (ayes == noes and ayes + noes >= sitting.quorum))
 }

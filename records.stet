@@ -23,6 +23,37 @@ spec fn are_recorded<E>(
     }
 }
 
+// A lookup that the question needs fails like this.
+spec fn is_failure_on<E>(
+  failure: E,
+  question: Str,
+  roll: [Text],
+  vote_of: readonly fn(member: Str, question: Str) -> Vote? fails E,
+  is_eligible: readonly fn(member: Str, question: Str) -> Bool fails E,
+) -> Bool {
+  any member in roll {
+    (vote_of(member, question) fails cause and identical(cause, failure))
+      or (vote_of(member, question) returns some(_)
+        and is_eligible(member, question) fails other
+        and identical(other, failure))
+  }
+}
+
+// The question was taken at this sitting. It's decided by the House's rules, each recorded vote is
+// counted or set aside as they say, and the votes are in the order of the roll, so none is
+// repeated.
+spec fn Division.is_taken<E>(
+  self,
+  question: Question,
+  sitting: Sitting,
+  vote_of: readonly fn(member: Str, question: Str) -> Vote? fails E,
+  is_eligible: readonly fn(member: Str, question: Str) -> Bool fails E,
+) -> Bool {
+  @is_decided_by(question, sitting)
+    and @matches_records(sitting, vote_of, is_eligible)
+    and @follows_roll(sitting.roll)
+}
+
 // The division has just the votes that the roll's members recorded, each in its right place.
 spec fn Division.matches_records<E>(
   self,

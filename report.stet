@@ -9,6 +9,10 @@ pub type Report {
   pub readonly unfinished: Paper?,
 }
   claim @divisions.all_distinct(division => division.question)
+  claim (@unfinished is none) == every division in @divisions { division.outcome.is_final }
+  claim if @unfinished is some(paper) {
+    @divisions.size == paper.questions.size and follows_paper(@divisions, paper)
+  }
 
 // A question that was put was rejected if it's neither agreed nor inquorate.
 pub data Total {

@@ -31,6 +31,10 @@ pub fn Sitting.new(roll: [Text], quorum: Size = 0, take chair: Text? = none) -> 
   Sitting { roll, quorum, chair }
 }
 
-fn Sitting.plain(roll: [Text]) -> Sitting { Sitting { roll, quorum: 0, chair: none } }
+fn Sitting.plain(roll: [Text]) -> Sitting {
+  claim result.roll == roll and result.quorum == 0 and result.chair is none
+
+  Sitting { roll, quorum: 0, chair: none }
+}
 
 fn Sitting.is_chair(self, member: Str) -> Bool { @chair is some(chair) and chair == member }
