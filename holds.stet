@@ -67,8 +67,6 @@ proof fn awaited_are_open_waits(
   claim awaited == open_waits(done, paper)
 
   prove every at in awaited { is_open_at(done, at) and paper.awaits(done.size, at) }
-  prove every at in awaited { open_waits(done, paper).has(at) }
-  prove every at in open_waits(done, paper) { is_open_at(done, at) and paper.awaits(done.size, at) }
   prove every at in open_waits(done, paper) { awaited.has(at) }
 
   same_members_sorted(awaited, open_waits(done, paper), (a, b) => a < b)

@@ -90,26 +90,12 @@ spec fn finals_wait_for_finals(divisions: [Division], paper: Paper) -> Bool {
 proof fn holds_follow_open_results(divisions: [Division], paper: Paper) {
   require follows_paper(divisions, paper)
   claim finals_wait_for_finals(divisions, paper)
-
-  prove every at, division in divisions {
-    every other, awaited in divisions {
-      if division.outcome != :held and paper.awaits(at, other) { awaited.outcome.is_final }
-    }
-  } by {
-    open_result_holds(divisions, paper, at, other)
-  }
 }
 
 proof fn open_result_holds(divisions: [Division], paper: Paper, at: Int, other: Int) {
   require follows_paper(divisions, paper), 0 <= at < divisions.size, 0 <= other < divisions.size
   claim if divisions[at].outcome != :held and paper.awaits(at, other) {
     divisions[other].outcome.is_final
-  }
-
-  if paper.awaits(at, other) {
-    prove other < at
-    prove divisions[at].follows(divisions[..at], paper)
-    prove divisions[other].outcome.is_final or open_waits(divisions[..at], paper).has(other)
   }
 }
 
@@ -129,22 +115,10 @@ proof fn final_result_still_follows(divisions: [Division], earlier: [Division], 
   claim earlier[divisions.size].follows(divisions, paper)
 
   at = divisions.size
-  prove every other in 0..at {
-    if paper.awaits(at, other) { earlier[other].outcome.is_final }
-  } by {
-    open_result_holds(earlier, paper, at, other)
-  }
-
-  prove every other in 0..at {
-    if paper.awaits(at, other) { divisions[other] == earlier[other] }
-  }
 
   prove earlier[at].follows(earlier[..at], paper)
   prove every other in open_waits(divisions, paper) { divisions[other].outcome.is_final }
   prove open_waits(divisions, paper).size == 0
-  prove every dependency in paper.conditions[at] {
-    is_unmet(dependency, divisions) == is_unmet(dependency, earlier[..at])
-  }
 
   filter_same(
     paper.conditions[at],
@@ -193,19 +167,14 @@ proof fn lapse_reaches_amendment(divisions: [Division], paper: Paper, at: Int, a
 
   open_result_holds(divisions, paper, above, at)
   prove divisions[above].follows(divisions[..above], paper)
-  prove divisions[at].follows(divisions[..at], paper)
   if paper.conditions[above].first_where(dependency => is_unmet(dependency, divisions[..above]))
         is some(unmet)
       and divisions[above].outcome == :lapsed {
     prove every other in 0..above {
       if divisions[other].question == unmet.on { divisions[other].outcome.is_final }
-    } by {
-      open_result_holds(divisions, paper, above, other)
     }
 
-    prove unmet.put != :regardless
     prove paper.conditions[at].has(unmet)
-    prove is_unmet(unmet, divisions[..at])
   }
 }
 
