@@ -1,5 +1,5 @@
 # divisions
-A Stet package that settles a deferred-division ballot paper in dependency order. A question that an earlier result has made moot lapses, and the votes on it are set aside. You give it the day's questions, the roll of members and two lookups, and get back the totals, the lapsed questions and the set-aside record.
+A Stet package that settles a deferred-division ballot paper in dependency order. A question that an earlier result has made moot lapses, and the votes on it are set aside. You give it the day's questions, the roll of members and two lookups, and get back the totals, the lapsed questions and the set-aside record. A sitting may have a quorum and a chair, a question may need a special majority, and a paper that's left unfinished can be resumed.
 
 Add it to a program with `stet add DIR clerks/divisions`, where DIR is this folder.
 
@@ -30,12 +30,12 @@ fn main() {
     reword lapsed
     Bob's vote was set aside
 
-demo/main.stet is a longer example, with an amendment to an amendment and a printed report.
+demo/main.stet is a longer example, with an amendment to an amendment, an inquorate amendment, and a second sitting that finishes the paper.
 
 ## The paper
 Questions are settled as they're listed, except that one is brought forward if an earlier one waits for it. A question waits for its dependencies and its amendments. If it brings several forward, they're settled **in the paper's order,** each after those that it waits for in turn. So a paper that lists main, A, B, where main depends on B and then A, is settled A, B, main.
 
-Each dependency says when its question is `put`. The question lapses if any of its conditions isn't met.
+Each dependency says when its question is `put`. Once all that it waits for are final, the question lapses if any of its conditions isn't met. Until then it's held.
 
 | `put` | The other was agreed | It was rejected | It lapsed | For example |
 |-|-|-|-|-|
@@ -58,11 +58,20 @@ Paper.load([
 ])
 ```
 
-- An amendment is settled before its parent, and its result doesn't stop the parent being put.
+- An amendment is settled before its parent, and its final result doesn't stop the parent being put.
 - It takes on each of its parent's dependencies but the `:regardless` ones, including those that the parent took on, unless it already has the same one. They work like its own, so it lapses whenever its parent does. A question that names no parent takes on nothing.
 - A lapse names its own unmet dependencies first, then its parent's, and so on upward. `paper.conditions` has that whole list for each of `paper.questions`.
 - **A parent can't have a condition on its own amendment,** other than `:regardless`. The amendment would take it on and wait for itself, so the paper is refused for a circle, which may name just the amendment.
 - **An amendment that would wreck its parent names no parent,** and the parent depends on it, as with `Dependency { on: "wrecker", put: :unless_agreed }`.
+
+### Special majorities
+A question always needs more ayes than noes. It may also need a least number of ayes, a least share of its counted votes, or both.
+
+```stet
+Question { id: "main", least_ayes: 100, least_share: Share { ayes: 2, of: 3 } }
+```
+
+A share is compared exactly, so 2 to 1 meets 2/3 and not 667/1000. All this is judged after any casting vote. A question that has its quorum but falls short is rejected, and conditions on it see it so. An amendment doesn't take on its parent's majority.
 
 ### Refusals
 `Paper.load` fails with a PaperError. Of several faults, it gives one from the first row that applies.
@@ -70,6 +79,7 @@ Paper.load([
 | PaperError | The fault |
 |-|-|
 | `:repeated_question(id)` | An id is on the paper more than once |
+| `:invalid_share(question)` | Its share a/b doesn't have 0 < a ≤ b |
 | `:unknown_dependency(question, on)`, `:unknown_parent(question, parent)` | A dependency or a parent isn't on the paper |
 | `:circular(ids)` | Each of these waits for the next, and the last for the first |
 | `:impossible_conditions(question, on)` | The question's conditions on one other, its own and taken on together, allow none of agreed, rejected and lapsed. The one that's named has no parent with this fault |
@@ -77,19 +87,21 @@ Paper.load([
 **An impossibility that runs through several other questions isn't looked for.** If B is put only if A is agreed, and C only if A is rejected and B is agreed, the paper is accepted, and C always lapses.
 
 ## The votes
-`paper.settle(roll, vote_of, is_eligible)` returns a Report.
+`paper.settle(roll, vote_of, is_eligible)` returns a Report, for a sitting with no quorum and no chair.
 - The roll has to name **everyone who may have recorded a vote,** eligible or not, since nobody else is looked up. Anyone else's vote is left out with no warning, so check for that as shown below. A name that's on it twice is one member.
 - `vote_of(member, question)` returns `:aye`, `:no`, or none if the member didn't vote. `is_eligible(member, question)` can differ from one question to the next.
 - The lookups may read your records, but the compiler refuses one that changes them. If one fails, `settle` fails with the same failure, and there's no report.
 - Each record is read once, as `settle` comes to it, so close the ballot first.
-- A question is agreed if it has more ayes than noes, so a tie is rejected.
+- A question that's put is agreed if it has its majority, so a tie is rejected.
 
 | The report's | Has |
 |-|-|
-| `totals()` | The ayes, the noes and the decision, for each question that was put |
+| `totals()` | For each question that was put, the ayes and the noes, `is_agreed`, `is_inquorate` and `has_casting_vote`. If it's neither agreed nor inquorate, it was rejected |
 | `lapsed()` | Each lapsed question, with the dependencies that weren't met |
-| `set_aside()` | Each vote that wasn't counted, because its question lapsed or its member was ineligible |
+| `held()` | Each held question, with the open ones that it directly waits for, once each and in the report's order |
+| `set_aside()` | Each vote that wasn't counted, with the first reason that applies: `:question_held` or `:question_lapsed`, `:member_ineligible`, `:casting_vote_not_needed` |
 | `divisions`, `get(id)` | Each question's full result, including whose votes were counted |
+| `unfinished` | The paper, if any question is open, and otherwise none |
 
 To notice a member who was missed from the roll, compare your own count of each question's recorded votes with those that were counted and set aside. With the first example's records:
 
@@ -102,29 +114,59 @@ for division in report.divisions {
 }
 ```
 
+## Quorum, chair and later sittings
+A Sitting is a roll with a quorum, a chair, or both. `settle_at` and `resume` use the roll and the lookups as `settle` does.
+
+```stet
+first = paper.settle_at(Sitting(roll, quorum: 40, chair: "Eve"), vote_of, is_eligible)
+second = first.resume(Sitting(later_roll, quorum: 40), later_vote_of, later_is_eligible)
+```
+
+- `Sitting(…)` fails with UnknownChair if the chair isn't on the roll. A quorum is a `Size`, like `least_ayes`, so it can't be negative. Check a number from outside with `Size.of(n)`, or a negative one panics.
+- A question that's put is **inquorate** if fewer votes are counted than the quorum, which neither the chair nor an ineligible member helps to make. Its totals are published, but it's neither agreed nor rejected.
+- The chair's vote is counted only as a **casting vote**: the chair is eligible, the question is put and has its quorum, and the other counted votes are tied, 0 to 0 too. Otherwise it's set aside.
+- Agreed, rejected and lapsed are **final**. Inquorate and held are **open**.
+- A question that waits for an open one is **held**, whatever its condition, and even if another of its conditions has already failed. So an open amendment holds its parent. A held question has no totals, and every vote on it is set aside.
+
+`resume` returns a new report of the whole paper, in the same order, which can be resumed in turn.
+- Final results stand, with their counted and set-aside votes, and nothing about them is looked up.
+- Open questions are taken afresh, from that day's votes alone. **Keep the earlier report,** since it's the only one with their earlier votes.
+- The package has no format for saving a report. If your program stops between sittings, settle the earlier ones again from their records, and then resume.
+
 ## What's proved
 About the paper:
 - A loaded paper has just the questions that were given. Each is settled once, after all those that it depends on, by its own dependencies or those taken on, and before its parent.
 - A question's conditions are its own dependencies and then just those that it takes on, in the order given under "Amendments".
-- A paper with a repeated id, an unknown dependency or parent, a circle or impossible conditions is never accepted.
+- A paper with a repeated id, an invalid share, an unknown dependency or parent, a circle or impossible conditions is never accepted.
 - If a paper is refused for anything but a circle, it has the very fault that's named. Circles are covered under "Checked at run time".
+- A paper with an invalid share is refused for that, or for a repeated id.
 - A paper is refused for impossible conditions only if it has no other kind of fault, and the parent of the question that's named doesn't have that fault.
 
-About the results:
-- A question lapses exactly when an earlier result doesn't meet one of its conditions, its own or taken on. Otherwise it's agreed exactly when it has more ayes than noes.
+About holds and lapses, in every report:
+- A question is held exactly when one that it waits for is open. So none is final, or even put, while one that it waits for is open.
+- A question that isn't held lapses exactly when an earlier result doesn't meet one of its conditions, its own or taken on.
 - An amendment lapses whenever its parent lapses.
 - `lapsed()` lists each lapsed question, with just the dependencies that weren't met, in the order of its conditions.
-- Nothing is counted on a lapsed question, and every vote on it by a member of the roll is in the set-aside record.
-- On any other question, each eligible member of the roll who voted is counted once, on the side that they chose, and nothing else is counted. An ineligible member's vote is set aside.
-- A question's ayes plus its noes equal its counted votes, and `totals()` gives those figures.
+- `held()` lists each held question, with just the open ones that it directly waits for, once each and in the report's order.
+- `settle` leaves no question open.
+
+About each question that a sitting takes, by that sitting's roll, quorum and chair:
+- It's inquorate exactly when it's put and fewer votes are counted than the quorum, leaving out the chair's. It's agreed exactly when it's put and has its quorum and its majority.
+- Nothing is counted on a lapsed or held question, and every vote on it by a member of the roll is in the set-aside record.
+- On any other question, each eligible member of the roll who voted, other than the chair, is counted once, on the side that they chose. So is an eligible chair, exactly when the others make a quorum and are tied. Nothing else is counted, and the other votes are set aside.
+- Its ayes plus its noes equal its counted votes. `totals()` gives those figures, the decision, and whether the chair's vote was counted.
 - Each vote in the set-aside record was really recorded by a member of the roll, is there once, and has a true reason.
-- A question's counted votes are in the order of the roll, and so are its set-aside votes. `set_aside()` lists them question by question.
-- `get(id)` returns the result of the question with exactly that id, whether or not it lapsed, and none if there's no such question.
-- `settle` fails exactly when a lookup that it needs fails, and with that lookup's failure. It needs each member's vote on each question, and the eligibility of those who voted, even on a question that lapses.
-- `settle` never panics, however large the paper or the roll, unless it runs out of memory.
+- Its counted votes are in the order of the roll, and so are its set-aside votes. `set_aside()` lists them question by question.
+
+About the calls:
+- `resume` returns a report of the same paper in the same order, never changes a final result or its votes, and takes each open question afresh.
+- `Sitting(…)` fails exactly when its chair isn't on its roll.
+- `get(id)` returns the result of the question with exactly that id, whatever that result is, and none if there's no such question.
+- `settle`, `settle_at` and `resume` fail exactly when a lookup that they need fails, and with that lookup's failure. They need each member's vote on each question that isn't final yet, and the eligibility of those who voted, even on a question that lapses or is held.
+- Those three never panic, however large the paper, the roll or a share's numbers, unless they run out of memory.
 
 Where the proofs stop:
-- Those about `settle` are for lookups that read a table of any answers, where either may fail on any record (proved.stet).
+- Those about `settle`, `settle_at` and `resume` are for lookups that read a table of any answers, where either may fail on any record (proved.stet).
 - Those about `Paper.load` cover the calls that don't panic. A paper panics if it has over 2^30 questions, or over 2^30 parents and dependencies in all, counting those taken on.
 - They rely on the claims of Stet's graph library, which orders the questions.
 
@@ -135,6 +177,7 @@ The graph library doesn't prove that a circle which it reports is one. So `Paper
 - Lookups that use a port, including one whose answers keep changing, and that each lookup is asked at most once about a member and a question.
 - That the compiler refuses a lookup that changes your records (test/misuse.sh).
 - The order of questions that don't wait for each other, including those that are brought forward together.
-- Which of several faults a paper is refused for, except that impossible conditions come last. Also that a circle names no question twice, and the wording of a refusal.
+- That the compiler refuses a negative quorum or number of ayes (test/negative.sh).
+- Which of several faults a paper is refused for, beyond what's said above about invalid shares and impossible conditions. Also that a circle names no question twice, and the wording of a refusal.
 
-Reports on generated papers are also compared with a plain model. A paper with 1,000 questions and 3,000 members is settled in about a second. Each amendment keeps a copy of the conditions that it takes on, so a chain of amendments that each add one takes time and memory by the square of its length. A chain of 1,000 takes under half a second.
+Reports on generated papers are also compared with a plain model, over as many as six sittings. A paper with 1,000 questions and 3,000 members is settled in about a second. Each amendment keeps a copy of the conditions that it takes on, so a chain of amendments that each add one takes time and memory by the square of its length. A chain of 1,000 takes under half a second.
