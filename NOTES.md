@@ -1,14 +1,17 @@
 # Notes
 
 ## Open questions about the spec
-- **Does a report have to be saved between sittings?** Nothing says so, and the package has no format for one, so a report is resumed from memory. An office whose program has stopped in between has to settle the earlier sittings again from their records, and then resume.
+The ticket on proxies says that a holder's vote is cast for each member whose proxy they hold, and joins the ayes or the noes. In three cases that would break a rule below, so the rule is kept.
+- **What if the member records a vote too?** Their own vote stands (rule 4), and no proxy vote is cast for them on that question, so none is listed.
+- **What if the member is ineligible on the question?** The proxy vote is set aside as an ineligible member's (rule 5). So an office mustn't mark a member ineligible just for being on leave.
+- **What if the member is the chair?** The chair may give a proxy, and the vote that's cast is treated as the chair's own: it's counted only to break a tie, and never toward the quorum (rule 13).
 
 ## Rules that must always hold
 1. No question is settled before every question that it depends on, and none is final while one that it waits for is open.
 2. A question is held exactly when one that it waits for is open. Otherwise it lapses exactly when one of its conditions, its own or taken on, isn't met. A lapse spreads in no other way.
 3. A vote on a lapsed or held question is never added to any total, and each one appears in that sitting's set-aside record.
-4. Each eligible member who voted, other than the chair, is counted once on each question that's put, on the side that they chose.
-5. An ineligible member is never counted.
+4. Each eligible member who voted, other than the chair, is counted once on each question that's put, on the side that they chose. So is one for whom a proxy vote is cast, on their holder's side.
+5. An ineligible member is never counted, even by proxy.
 6. Each question's ayes plus noes equals the number of counted votes on it.
 7. Every question on the paper gets one result in each report.
 8. A paper with no fault is accepted, and the reason that's given for a refusal is true.
@@ -16,10 +19,12 @@
 10. An amendment is settled before its parent, and lapses whenever its parent lapses.
 11. Resuming never changes a final result.
 12. A question is agreed exactly when it's put and has its quorum and its majority.
-13. Each vote that's looked up is counted once or set aside with a true reason, and the chair's is counted only to break a tie.
+13. Each vote that's looked up or cast by proxy is counted once or set aside with a true reason, and the chair's is counted only to break a tie.
+14. Each proxy vote in a report is the very vote that its holder recorded on that question, and names that holder.
+15. A sitting with no proxies has no proxy votes, and looks up nothing for them.
 
 ## Other rules
-- Question ids and members' names are compared exactly, so "Ann" and "ann" are two members. That goes for the chair too.
+- Question ids and members' names are compared exactly, so "Ann" and "ann" are two members. That goes for the chair and for proxies too.
 - A question may name one parent, which it `amends`. Its final result doesn't stop the parent being put.
 - An amendment takes on each of its parent's dependencies but the `regardless` ones, including those that the parent took on, unless it already has the same one. A lapse names its own unmet dependencies first, then its parent's, and so on upward.
 - A question waits for its dependencies, its own or taken on, and for its amendments. Those that it brings forward are taken in the paper's order, each after those that it waits for in turn.
@@ -30,8 +35,11 @@
 - A majority is more ayes than noes, and any least number of ayes and least share that the question itself names, all judged after any casting vote. A tie with no casting vote is rejected, even at 0 to 0.
 - A question that's put is inquorate if fewer votes are counted than the quorum, leaving out the chair's. Its totals are still published.
 - An eligible chair's vote is counted just if the question is put, has its quorum and is tied without it, even at 0 to 0. A chair who isn't on the roll is refused before anything is looked up.
+- A member has at most one holder at a sitting, and a holder may hold several proxies. The two must be different people on the roll, and the holder can't be the chair. Otherwise the sitting is refused before anything is looked up, naming the first such member that was given. A chair who isn't on the roll is reported before that.
+- A proxy vote is cast just if the member recorded no vote on the question, and their holder recorded one and is eligible on it. That goes for a lapsed or held question too. A proxy isn't passed on.
+- A proxy vote is listed in the member's name, at their place on the roll. It's counted or set aside as their own would be, so it counts toward the quorum, a tie and a special majority.
 - Agreed, rejected and lapsed are final, and inquorate and held are open. A hold lists the open questions once each, in the report's order.
 - A vote is set aside once, for the first reason that applies: the hold or the lapse, then ineligibility, and then that the chair's vote wasn't needed.
-- Resuming looks up nothing about a final question, and takes each open one afresh, by that day's votes, roll, quorum and chair alone.
-- At a sitting, each lookup is asked at most once about a member and a question, and eligibility only if the member voted. A failed eligibility lookup stops the report even on a lapsed or held question.
+- Resuming looks up nothing about a final question, and takes each open one afresh, by that day's votes, roll, quorum, chair and proxies alone.
+- At a sitting, each lookup is asked at most once about a member and a question, and eligibility only if the member voted or a proxy vote is cast for them. A failed eligibility lookup stops the report even on a lapsed or held question.
 - A report lists questions in the order that they were settled, which resuming doesn't change, and a question's votes in the order of the roll of the sitting that took it.
