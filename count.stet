@@ -4,15 +4,22 @@ part of divisions
 
 pub type Vote = aye | no
 
-// A vote that a member recorded, and whether they were eligible to vote on that question.
-pub data Ballot { member: Text, vote: Vote, is_eligible: Bool }
+// A member's vote, and whether they were eligible to vote on that question. If it's a proxy vote,
+// `cast_by` is the holder who recorded it.
+pub data Ballot { member: Text, vote: Vote, is_eligible: Bool, cast_by: Text? = none }
 
 // On a lapsed or held question, the reason is always the lapse or the hold, even for an ineligible
 // member's vote. An ineligible chair's vote is set aside like any other ineligible member's.
 pub type Reason = question_lapsed | member_ineligible | question_held | casting_vote_not_needed
 
-// A recorded vote that wasn't counted.
-pub data SetAside { question: Text, member: Text, vote: Vote, reason: Reason }
+// A vote that wasn't counted. If it's a proxy vote, `cast_by` is the holder who recorded it.
+pub data SetAside {
+  question: Text,
+  member: Text,
+  vote: Vote,
+  reason: Reason,
+  cast_by: Text? = none,
+}
 
 // The result of one question. Its votes are in the order of the roll.
 pub type Division {
@@ -153,7 +160,7 @@ fn Ballot.is_counted(self, sitting: Sitting, may_cast: Bool) -> Bool {
 }
 
 fn Ballot.set_aside(self, question: Str, reason: Reason) -> SetAside {
-  SetAside { question, member: @member, vote: @vote, reason }
+  SetAside { question, member: @member, vote: @vote, reason, cast_by: @cast_by }
 }
 
 // The counted votes of everyone but the chair that are on this side.

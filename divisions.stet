@@ -13,6 +13,7 @@ part edges
 part sitting
 part roll
 part records
+part proxies
 part count
 part holds
 part results
@@ -148,11 +149,11 @@ fn Paper.take_up<E>(
   members = Set.of(roll).into_list()
   prove lists_in_order(members, roll)
   ballots = List.filled_by(@questions.size, at => {
-    if stands(earlier, at) {
-      []
-    } else {
-      read_ballots(@questions[at].id, members, vote_of, is_eligible)
-    }
+    if stands(earlier, at) { return [] }
+    question = @questions[at].id
+    recorded = read_ballots(question, members, vote_of, is_eligible)
+    if sitting.proxies.is_empty() { return recorded }
+    with_proxy_votes(recorded, question, members, sitting, is_eligible)
   })
 
   prove every cast in ballots { are_in_roll_order(cast, roll) } by {

@@ -57,9 +57,20 @@ pub fn outcomes(report: Report) -> List<Text> {
   report.divisions.map(division => "{division.question} {division.outcome.name}")
 }
 
+fn by(holder: Text?) -> Text {
+  if holder is some(name) { " by {name}" } else { "" }
+}
+
+// Describes each vote that was counted, as in "A Bob aye", or "A Ann aye by Bob" for a proxy vote.
+pub fn counted(report: Report) -> List<Text> {
+  report.divisions.flat_map(division => division.counted.map(ballot => {
+    "{division.question} {ballot.member} {ballot.vote.name}{by(ballot.cast_by)}"
+  }))
+}
+
 // Describes each vote that was set aside, as in "A Eve aye member_ineligible".
 pub fn set_aside(report: Report) -> List<Text> {
   report.set_aside().map(entry => {
-    "{entry.question} {entry.member} {entry.vote.name} {entry.reason.name}"
+    "{entry.question} {entry.member} {entry.vote.name}{by(entry.cast_by)} {entry.reason.name}"
   })
 }

@@ -1,9 +1,169 @@
-import divisions { InvalidProxy, Sitting, UnknownChair }
-import ./house { roll }
+import divisions {
+  Dependency, InvalidProxy, Paper, Question, Report, Share, Sitting, Total, UnknownChair, Vote,
+}
+import ./house {
+  Recorded, counted, inquorate, is_eligible_in, outcomes, roll, set_aside, settle, vote_in,
+}
 
 // Each pair is a member and their holder.
 fn sitting_with(proxies: List<(Text, Text)>, quorum: Size = 0, chair: Text? = none) -> Sitting {
   Sitting(roll, quorum, chair).with_proxies(Map.of_pairs(proxies))
+}
+
+// Settles a paper whose one question is A.
+fn divide(sitting: Sitting, ayes: [Text], noes: [Text] = [], ineligible: [Text] = []) -> Report {
+  settle([Question { id: "A" }], sitting, [Recorded { on: "A", ayes, noes, ineligible }])
+}
+
+fn agreed(question: Str, ayes: Size, noes: Size) -> Total {
+  Total { question, ayes, noes, is_agreed: true }
+}
+
+fn rejected(question: Str, ayes: Size, noes: Size) -> Total {
+  Total { question, ayes, noes, is_agreed: false }
+}
+
+test "a holder's vote is cast for the member too, at the member's place on the roll" {
+  report = divide(sitting_with([("Ann", "Bob")]), ayes: ["Bob"], noes: ["Cat"])
+  expect report.totals() == [agreed("A", 2, 1)]
+  expect counted(report) == ["A Ann aye by Bob", "A Bob aye", "A Cat no"]
+  expect divide(Sitting(roll), ayes: ["Bob"], noes: ["Cat"]).totals() == [rejected("A", 1, 1)]
+}
+
+test "several proxies make a special majority, and none is cast where the holder didn't vote" {
+  paper = [Question { id: "A", least_share: Share { ayes: 3, of: 5 } }, Question { id: "B" }]
+  report = settle(paper, sitting_with([("Dan", "Ann"), ("Eve", "Ann")]), [
+    Recorded { on: "A", ayes: ["Ann"], noes: ["Bob", "Cat"] },
+    Recorded { on: "B", ayes: ["Bob"] },
+  ])
+
+  expect report.totals() == [agreed("A", 3, 2), agreed("B", 1, 0)]
+  expect counted(report)
+    == ["A Ann aye", "A Bob no", "A Cat no", "A Dan aye by Ann", "A Eve aye by Ann", "B Bob aye"]
+  expect report.set_aside().is_empty()
+}
+
+test "a proxy vote counts toward the quorum and a tie" {
+  sitting = sitting_with([("Ann", "Bob")], quorum: 4, chair: "Eve")
+  expect divide(sitting, ayes: ["Bob"], noes: ["Cat", "Dan", "Eve"]).totals()
+    == [Total { ..rejected("A", 2, 3), has_casting_vote: true }]
+
+  short = divide(sitting, ayes: ["Bob"], noes: ["Cat", "Eve"])
+  expect short.totals() == [inquorate("A", 2, 1)]
+  expect set_aside(short) == ["A Eve no casting_vote_not_needed"]
+}
+
+test "an ineligible holder casts no proxy vote" {
+  report = divide(sitting_with([("Ann", "Bob")]), ayes: ["Bob"], noes: ["Cat"], ineligible: ["Bob"])
+  expect report.totals() == [rejected("A", 0, 1)]
+  expect set_aside(report) == ["A Bob aye member_ineligible"]
+}
+
+test "a proxy isn't passed on, either up or down the roll" {
+  report = divide(sitting_with([("Ann", "Bob"), ("Bob", "Cat")]), ayes: ["Cat"])
+  expect report.totals() == [agreed("A", 2, 0)]
+  expect counted(report) == ["A Bob aye by Cat", "A Cat aye"] and report.set_aside().is_empty()
+  expect counted(divide(sitting_with([("Bob", "Ann"), ("Cat", "Bob")]), ayes: ["Ann"]))
+    == ["A Ann aye", "A Bob aye by Ann"]
+}
+
+test "a proxy vote on a lapsed question is set aside, and an ineligible holder still casts none" {
+  moot = Question { id: "B", depends_on: [Dependency { on: "A", put: :unless_agreed }] }
+  is_barred = each(false, true)
+  report = settle([Question { id: "A" }, moot], sitting_with([("Ann", "Bob")]), [
+    Recorded { on: "A", ayes: ["Bob"] },
+    Recorded { on: "B", noes: ["Bob"], ineligible: if is_barred { ["Bob"] } else { [] } },
+  ])
+
+  expect report.totals() == [agreed("A", 2, 0)] and outcomes(report) == ["A agreed", "B lapsed"]
+  expect set_aside(report)
+    == if is_barred {
+      ["B Bob no question_lapsed"]
+    } else {
+      ["B Ann no by Bob question_lapsed", "B Bob no question_lapsed"]
+    }
+}
+
+test "proxies belong to one sitting, and a final result keeps its proxy votes" {
+  after_b = Question { id: "C", depends_on: [Dependency { on: "B", put: :regardless }] }
+  paper = [Question { id: "A" }, Question { id: "B" }, after_b]
+  first = settle(paper, sitting_with([("Ann", "Bob")], quorum: 3), [
+    Recorded { on: "A", ayes: ["Bob", "Cat"] },
+    Recorded { on: "B", ayes: ["Bob"] },
+    Recorded { on: "C", ayes: ["Bob"] },
+  ])
+
+  expect first.totals() == [agreed("A", 3, 0), inquorate("B", 2, 0)]
+  expect outcomes(first) == ["A agreed", "B inquorate", "C held"]
+  expect set_aside(first) == ["C Ann aye by Bob question_held", "C Bob aye question_held"]
+
+  records = [Recorded { on: "B", noes: ["Bob", "Cat"] }, Recorded { on: "C", ayes: ["Bob", "Cat"] }]
+  second = first.resume(
+    sitting_with([("Dan", "Cat")], quorum: 3),
+    (member, question) => vote_in(records, member, question),
+    (member, question) => is_eligible_in(records, member, question),
+  )
+
+  expect second.totals() == [agreed("A", 3, 0), rejected("B", 0, 3), agreed("C", 3, 0)]
+  expect counted(second) == [
+    "A Ann aye by Bob", "A Bob aye", "A Cat aye",
+    "B Bob no", "B Cat no", "B Dan no by Cat",
+    "C Bob aye", "C Cat aye", "C Dan aye by Cat",
+  ]
+}
+
+test "a member's own vote stands, and no proxy vote is cast for them" {
+  sitting = sitting_with([("Ann", "Bob"), ("Bob", "Ann")])
+  opposed = divide(sitting, ayes: ["Bob"], noes: ["Ann"])
+  expect counted(opposed) == ["A Ann no", "A Bob aye"] and opposed.set_aside().is_empty()
+  expect counted(divide(sitting, ayes: ["Ann", "Bob"])) == ["A Ann aye", "A Bob aye"]
+
+  barred = divide(sitting, ayes: ["Bob"], noes: ["Ann"], ineligible: ["Ann"])
+  expect counted(barred) == ["A Bob aye"] and set_aside(barred) == ["A Ann no member_ineligible"]
+}
+
+test "an ineligible member isn't counted by proxy" {
+  report = divide(sitting_with([("Ann", "Bob")]), ayes: ["Bob"], noes: ["Cat"], ineligible: ["Ann"])
+  expect report.totals() == [rejected("A", 1, 1)]
+  expect set_aside(report) == ["A Ann aye by Bob member_ineligible"]
+}
+
+test "a proxy vote for the chair only breaks a tie, and doesn't make a quorum" {
+  sitting = sitting_with([("Eve", "Bob")], quorum: 2, chair: "Eve")
+  tied = divide(sitting, ayes: ["Bob"], noes: ["Cat"])
+  expect tied.totals() == [Total { ..agreed("A", 2, 1), has_casting_vote: true }]
+  expect counted(tied) == ["A Bob aye", "A Cat no", "A Eve aye by Bob"]
+
+  untied = divide(sitting, ayes: ["Bob"], noes: ["Cat", "Dan"])
+  expect untied.totals() == [rejected("A", 1, 2)]
+  expect set_aside(untied) == ["A Eve aye by Bob casting_vote_not_needed"]
+  expect divide(sitting, ayes: ["Bob"]).totals() == [inquorate("A", 1, 0)]
+}
+
+// README.md gives this check. A proxy vote mustn't set it off, or hide a missed member.
+test "an office with proxies still notices a member who was left off the roll" {
+  votes = Map<(Text, Text), Vote>.of_pairs([
+    (("Bob", "A"), :aye),
+    (("Fay", "A"), :no),
+    (("Bob", "B"), :no),
+    (("Bob", "C"), :no),
+    (("Ann", "C"), :aye),
+  ])
+
+  report = Paper.load([Question { id: "A" }, Question { id: "B" }, Question { id: "C" }]).settle_at(
+    sitting_with([("Ann", "Bob")]),
+    (member, question) => votes.get((member, question)),
+    (member, question) => member != "Ann" or question != "B",
+  )
+
+  short = report.divisions.filter(division => {
+    recorded = votes.count(((_, question), _) => question == division.question)
+    listed = division.counted.count(ballot => ballot.cast_by is none)
+      + division.set_aside.count(entry => entry.cast_by is none)
+    recorded != listed
+  })
+
+  expect short.map(division => division.question) == ["A"]
 }
 
 test "a proxy can't be held by a stranger, by its own member or by the chair" {
