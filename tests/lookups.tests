@@ -1,6 +1,6 @@
 // An office's lookups usually read its records through a port, which the proofs don't cover.
 
-import divisions { Ballot, Dependency, Paper, Question, Report, SetAside, Vote }
+import divisions { Ballot, Dependency, Paper, Question, Report, SetAside, Sitting, Vote }
 
 port Register {
   vote_of(member: Str, question: Str) readonly -> Vote?
@@ -29,6 +29,21 @@ test "each record is read once, and eligibility only for a member who voted"
     == ["ann first", "bob first", "ann second", "bob second"]
   expect Register.is_eligible.calls.map(call => "{call.args.member} {call.args.question}")
     == ["bob first", "ann second", "bob second"]
+}
+
+test "a holder's records are read once, and a member's eligibility only if they have a vote"
+    with Register = AllInFavor {} {
+  proxies = Map<Text, Text>.of_pairs([("ann", "cat"), ("bob", "cat"), ("dan", "ann")])
+  for vote in [none, none, Vote.no, none] { Register.vote_of.answer_next(vote) }
+  report = Paper.load([Question { id: "q" }]).settle_at(
+    Sitting(["ann", "bob", "cat", "dan", "ann"]).with_proxies(proxies),
+    Register.vote_of,
+    Register.is_eligible,
+  )
+
+  expect report.divisions[0].noes == 3
+  expect Register.vote_of.calls.map(call => call.args.member) == ["ann", "bob", "cat", "dan"]
+  expect Register.is_eligible.calls.map(call => call.args.member) == ["cat", "ann", "bob"]
 }
 
 // Nothing provides the Register here, so its answers are generated, as if the records kept

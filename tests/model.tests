@@ -1,8 +1,8 @@
 // Compares the package with a slow model that's written from the spec, and shares no code with it.
 
 import divisions {
-  Ballot, Condition, Dependency, Hold, Lapse, Outcome, Paper, Question, Reason, Report, SetAside,
-  Share, Sitting, Total, Vote,
+  Ballot, Condition, Dependency, Hold, InvalidProxy, Lapse, Outcome, Paper, Question, Reason,
+  Report, SetAside, Share, Sitting, Total, Vote,
 }
 
 // With so few members, a roll often repeats one, or leaves one out.
@@ -27,12 +27,31 @@ data Draft {
 }
 
 // A sitting to be. The chair is picked from the roll, and `entries` replaces the first drafts'
-// votes.
-data Day { roll: List<Member>, quorum: Few = 0, chair: u8? = none, entries: List<[Entry; 4]> = [] }
+// votes. `holders` has who's asked to hold each member's proxy.
+data Day {
+  roll: List<Member>,
+  quorum: Few = 0,
+  chair: u8? = none,
+  holders: [Member?; 4] = [none, none, none, none],
+  entries: List<[Entry; 4]> = [],
+}
 
 fn Day.chair_of(self) -> Member? {
   pick = try @chair
   if @roll.is_empty() { none } else { @roll[Int(pick) % @roll.size] }
+}
+
+// Each pair is a member and their holder.
+fn Day.asked_proxies(self) -> List<(Member, Member)> {
+  Member.all.filter_map(who => @holders[Int(who)].map(holder => (who, holder)))
+}
+
+fn Day.allows(self, who: Member, holder: Member) -> Bool {
+  who != holder and @roll.has(who) and @roll.has(holder) and @chair_of() != holder
+}
+
+fn Day.proxies(self) -> List<(Member, Member)> {
+  @asked_proxies().filter(((who, holder)) => @allows(who, holder))
 }
 
 // A draft whose picks have been turned into positions.
@@ -165,24 +184,35 @@ data Expected {
 fn Expected.is_open(self) -> Bool { @outcome is :inquorate | :held }
 
 fn model_ballots(drafts: [Draft], day: Day, question: Str) -> List<Ballot> {
+  var ballots = List<Ballot>()
+  for voter in Member.all {
+    entry = entry_of(drafts, day, voter.name, question)
+    vote = entry.vote else continue
+    ballots.push(Ballot { member: voter.name, vote, is_eligible: entry.is_eligible })
+    for (who, holder) in day.proxies() {
+      absent = entry_of(drafts, day, who.name, question)
+      if holder == voter and entry.is_eligible and absent.vote is none {
+        ballots.push(Ballot {
+          member: who.name,
+          vote,
+          is_eligible: absent.is_eligible,
+          cast_by: voter.name,
+        })
+      }
+    }
+  }
+
   var members = List<Member>()
   for member in day.roll { members.push_unique(member) }
-  members.filter_map(who => {
-    entry = entry_of(drafts, day, who.name, question)
-    entry.vote.map(vote => Ballot { member: who.name, vote, is_eligible: entry.is_eligible })
-  })
+  members.flat_map(who => ballots.filter(ballot => ballot.member == who.name))
+}
+
+fn model_set_aside(question: Str, ballot: Ballot, reason: Reason) -> SetAside {
+  SetAside { question, member: ballot.member, vote: ballot.vote, reason, cast_by: ballot.cast_by }
 }
 
 fn model_not_put(question: Str, ballots: [Ballot], outcome: Outcome, reason: Reason) -> Expected {
-  Expected {
-    outcome,
-    set_aside: ballots.map(ballot => SetAside {
-      question,
-      member: ballot.member,
-      vote: ballot.vote,
-      reason,
-    }),
-  }
+  Expected { outcome, set_aside: ballots.map(ballot => model_set_aside(question, ballot, reason)) }
 }
 
 fn model_carries(needs: Needs?, ayes: Int, noes: Int) -> Bool {
@@ -204,7 +234,7 @@ fn model_put(question: Str, needs: Needs?, ballots: [Ballot], day: Day) -> Expec
   for ballot in ballots {
     (member, vote) = (ballot.member, ballot.vote)
     if not ballot.is_eligible {
-      expected.set_aside.push(SetAside { question, member, vote, reason: :member_ineligible })
+      expected.set_aside.push(model_set_aside(question, ballot, :member_ineligible))
     } else if chair != member {
       expected.counted.push(ballot)
     } else if is_tied and not is_inquorate {
@@ -212,7 +242,7 @@ fn model_put(question: Str, needs: Needs?, ballots: [Ballot], day: Day) -> Expec
       has_casting_vote = true
       if vote == :aye { ayes += 1 } else { noes += 1 }
     } else {
-      expected.set_aside.push(SetAside { question, member, vote, reason: :casting_vote_not_needed })
+      expected.set_aside.push(model_set_aside(question, ballot, :casting_vote_not_needed))
     }
   }
 
@@ -293,12 +323,24 @@ test "the report is the model's, in the same order, however the paper is listed"
   expect_report(report, expected, order)
 }
 
-fn sitting_of(day: Day) -> Sitting {
+fn sitting_with(day: Day, proxies: [(Member, Member)]) -> Sitting {
   Sitting(
     day.roll.map(member => Text(member.name)),
     day.quorum,
     day.chair_of().map(who => Text(who.name)),
-  )
+  ).with_proxies(Map.of(proxies, ((who, holder)) => (Text(who.name), Text(holder.name))))
+}
+
+fn sitting_of(day: Day) -> Sitting { sitting_with(day, day.proxies()) }
+
+test "a sitting is refused just if the model finds an invalid proxy, and for the first" (day: Day) {
+  asked = day.asked_proxies()
+  if asked.first_where(((who, holder)) => not day.allows(who, holder)) is some((first, _)) {
+    member = Text(first.name)
+    expect sitting_with(day, asked) fails InvalidProxy { member }
+  } else {
+    expect sitting_with(day, asked).proxies.size == asked.size
+  }
 }
 
 type LaterDays = List<Day> where it.size <= 5

@@ -140,6 +140,30 @@ test "a proxy vote for the chair only breaks a tie, and doesn't make a quorum" {
   expect divide(sitting, ayes: ["Bob"]).totals() == [inquorate("A", 1, 0)]
 }
 
+data Unreadable { member: Text }
+
+fn is_eligible_but_ann(member: Str, _question: Str) -> Bool {
+  if member == "Ann" { fail Unreadable { member } }
+  true
+}
+
+test "a failed lookup of a member's eligibility stops the report only if a vote is cast for them" {
+  paper = Paper.load([Question { id: "A" }])
+  sitting = sitting_with([("Ann", "Bob")])
+  expect paper.settle_at(
+    sitting,
+    (member, _) => if member == "Bob" { Vote.aye } else { none },
+    is_eligible_but_ann,
+  ) fails Unreadable { member: "Ann" }
+  expect counted(
+    paper.settle_at(
+      sitting,
+      (member, _) => if member == "Cat" { Vote.aye } else { none },
+      is_eligible_but_ann,
+    )
+  ) == ["A Cat aye"]
+}
+
 // README.md gives this check. A proxy vote mustn't set it off, or hide a missed member.
 test "an office with proxies still notices a member who was left off the roll" {
   votes = Map<(Text, Text), Vote>.of_pairs([
