@@ -1,6 +1,7 @@
 // Settles papers that are far larger than a real one: a wide house, and a very long chain.
 // It also refuses a very long circle, and takes conditions down long chains of amendments.
 // And it holds and resumes a long chain, and a question with a great many amendments.
+// Last, it casts a great many proxy votes.
 import divisions { Dependency, Paper, Question, Share, Sitting, Vote }
 
 data WrongReport { questions: Int, members: Int }
@@ -86,6 +87,26 @@ fn hold_and_resume(questions: Size, pairs: Size, parent_of: fn(Int) -> Int) {
   if not is_right { fail WrongReport { questions, members: roll.size } }
 }
 
+// Only the last `holders` members vote, and between them they hold everyone else's proxies.
+fn settle_by_proxy(questions: Size, members: Size, holders: Size) {
+  paper = Paper.load(List.filled_by(questions, at => Question { id: "{at}" }))
+  roll = List.filled_by(members, at => Text("member {at}"))
+  absent = members - holders
+  proxies = Map.of_pairs(List.filled_by(absent, at => (roll[at], roll[absent + at % holders])))
+  report = paper.settle_at(
+    Sitting(roll, quorum: members).with_proxies(proxies),
+    (member, _) => if proxies.has(member) { none } else { Vote.aye },
+    (_, _) => true,
+  )
+
+  is_right = report.divisions.size == questions and report.divisions.all(division => {
+    division.outcome == :agreed
+      and division.counted.all(ballot => ballot.cast_by == proxies.get(ballot.member))
+  })
+
+  if not is_right { fail WrongReport { questions, members } }
+}
+
 data WrongRefusal { questions: Int }
 
 // Each link of a circle is checked before it's named, which mustn't make a long one slow.
@@ -135,4 +156,6 @@ fn main() {
   hold_and_resume(questions: 200_000, pairs: 1, parent_of: _ => 0)
   refuse_circle(questions: 200_000)
   refuse_contradiction(questions: 200_000)
+  settle_by_proxy(questions: 1_000, members: 3_000, holders: 1_500)
+  settle_by_proxy(questions: 3, members: 200_000, holders: 1)
 }
