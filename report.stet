@@ -53,13 +53,17 @@ pub fn Report.totals(self) -> List<Total> {
       and total.has_casting_vote == put[at].has_casting_vote
   }
 
-  @divisions.filter(division => division.outcome.is_put).map(division => Total {
-    question: division.question,
-    ayes: division.ayes,
-    noes: division.noes,
-    is_agreed: division.outcome == :agreed,
-    is_inquorate: division.outcome == :inquorate,
-    has_casting_vote: division.has_casting_vote,
+  // Here and below, a `filter` would copy each division with all its votes.
+  @divisions.filter_map(division => {
+    if not division.outcome.is_put { return none }
+    Total {
+      question: division.question,
+      ayes: division.ayes,
+      noes: division.noes,
+      is_agreed: division.outcome == :agreed,
+      is_inquorate: division.outcome == :inquorate,
+      has_casting_vote: division.has_casting_vote,
+    }
   })
 }
 
@@ -70,9 +74,10 @@ pub fn Report.lapsed(self) -> List<Lapse> {
     lapse.question == moot[at].question and lapse.unmet == moot[at].unmet
   }
 
-  @divisions
-    .filter(division => division.outcome == :lapsed)
-    .map(division => Lapse { question: division.question, unmet: division.unmet })
+  @divisions.filter_map(division => {
+    if division.outcome != :lapsed { return none }
+    Lapse { question: division.question, unmet: division.unmet }
+  })
 }
 
 pub fn Report.held(self) -> List<Hold> {
@@ -82,9 +87,10 @@ pub fn Report.held(self) -> List<Hold> {
     hold.question == waiting[at].question and hold.held_for == waiting[at].held_for
   }
 
-  @divisions
-    .filter(division => division.outcome == :held)
-    .map(division => Hold { question: division.question, held_for: division.held_for })
+  @divisions.filter_map(division => {
+    if division.outcome != :held { return none }
+    Hold { question: division.question, held_for: division.held_for }
+  })
 }
 
 // Returns every vote that wasn't counted, by question and then in the order of the roll.
