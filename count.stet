@@ -242,6 +242,7 @@ spec fn Division.sets_aside(self, ballot: Ballot, entry: SetAside, sitting: Sitt
   entry.question == @question
     and entry.member == ballot.member
     and entry.vote == ballot.vote
+    and entry.cast_by == ballot.cast_by
     and @is_true_reason(entry, ballot.is_eligible, sitting)
 }
 

@@ -70,7 +70,7 @@ pub fn Paper.settle_at<E>(
 
   claim if fails failure {
     any question in @questions {
-      is_failure_on(failure, question.id, sitting.roll, vote_of, is_eligible)
+      is_failure_at(failure, question.id, sitting, vote_of, is_eligible)
     }
   }
 
@@ -111,7 +111,7 @@ pub fn Report.resume<E>(
   claim if fails failure {
     any division in @divisions {
       not division.outcome.is_final
-        and is_failure_on(failure, division.question, sitting.roll, vote_of, is_eligible)
+        and is_failure_at(failure, division.question, sitting, vote_of, is_eligible)
     }
   }
 
@@ -140,8 +140,7 @@ fn Paper.take_up<E>(
 
   claim if fails failure {
     any at, question in @questions {
-      not stands(earlier, at)
-        and is_failure_on(failure, question.id, sitting.roll, vote_of, is_eligible)
+      not stands(earlier, at) and is_failure_at(failure, question.id, sitting, vote_of, is_eligible)
     }
   }
 
@@ -149,11 +148,11 @@ fn Paper.take_up<E>(
   members = Set.of(roll).into_list()
   prove lists_in_order(members, roll)
   ballots = List.filled_by(@questions.size, at => {
-    if stands(earlier, at) { return [] }
-    question = @questions[at].id
-    recorded = read_ballots(question, members, vote_of, is_eligible)
-    if sitting.proxies.is_empty() { return recorded }
-    with_proxy_votes(recorded, question, members, sitting, is_eligible)
+    if stands(earlier, at) {
+      []
+    } else {
+      collect_ballots(@questions[at].id, members, sitting, vote_of, is_eligible)
+    }
   })
 
   prove every cast in ballots { are_in_roll_order(cast, roll) } by {
@@ -161,7 +160,7 @@ fn Paper.take_up<E>(
   }
 
   prove every at, cast in ballots {
-    stands(earlier, at) or are_recorded(cast, @questions[at].id, roll, vote_of, is_eligible)
+    stands(earlier, at) or are_recorded(cast, @questions[at].id, sitting, vote_of, is_eligible)
   }
 
   report = @divide(earlier, sitting, ballots)
@@ -266,6 +265,32 @@ fn unmet_dependencies(conditions: [Dependency], outcomes: Map<Text, Outcome>) ->
   conditions.filter(dependency => not dependency.put.allows(outcomes[dependency.on]))
 }
 
+// Returns a ballot for each member who voted on the question, or has a proxy vote on it.
+fn collect_ballots<E>(
+  question: Str,
+  members: [Text],
+  sitting: Sitting,
+  vote_of: readonly fn(member: Str, question: Str) -> Vote? fails E,
+  is_eligible: readonly fn(member: Str, question: Str) -> Bool fails E,
+) -> List<Ballot> fails E {
+  proved require members.all_distinct(member => member)
+  proved require every member in members { sitting.roll.has(member) }
+  proved require every member in sitting.roll { members.has(member) }
+  claim if succeeds { result.all_distinct(ballot => ballot.member) }
+  claim if succeeds { are_in_roll_order(result, members) }
+  claim if succeeds {
+    are_recorded(result, question, sitting, vote_of, is_eligible)
+  }
+
+  claim if fails failure {
+    is_failure_at(failure, question, sitting, vote_of, is_eligible)
+  }
+
+  recorded = read_ballots(question, members, vote_of, is_eligible)
+  if sitting.proxies.is_empty() { return recorded }
+  with_proxy_votes(recorded, question, members, sitting, is_eligible)
+}
+
 // Returns a ballot for each member who voted on the question.
 fn read_ballots<E>(
   question: Str,
@@ -283,6 +308,7 @@ fn read_ballots<E>(
   claim if succeeds {
     every ballot in result {
       members.has(ballot.member)
+        and ballot.cast_by is none
         and (vote_of(ballot.member, question) returns vote and vote == ballot.vote)
         and (is_eligible(ballot.member, question) returns answer and answer == ballot.is_eligible)
     }

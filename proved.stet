@@ -89,6 +89,7 @@ pub fn settle_from(paper: Paper, roll: [Text], records: Records) -> Report fails
         roll.has(ballot.member)
           and records.vote_of(ballot.member, division.question) == ballot.vote
           and records.is_eligible(ballot.member, division.question)
+          and ballot.cast_by is none
       }
     }
   }
@@ -116,6 +117,7 @@ pub fn settle_from(paper: Paper, roll: [Text], records: Records) -> Report fails
         entry.question == division.question
           and roll.has(entry.member)
           and records.vote_of(entry.member, entry.question) == entry.vote
+          and entry.cast_by is none
           and match entry.reason {
             :question_lapsed => division.outcome == :lapsed
             :member_ineligible =>
@@ -141,18 +143,27 @@ pub fn settle_at_from(paper: Paper, sitting: Sitting, records: Records) -> Repor
     }
   }
 
+  claim if succeeds {
+    every division in result.divisions { records.bear_out_proxies(division, sitting) }
+  }
+
   claim if fails Unreadable(failure) {
     records.unreadable.has(failure)
       and sitting.roll.has(failure.member)
-      and (failure.lookup == :vote or records.vote_of(failure.member, failure.question) is not none)
+      and (failure.lookup == :vote
+        or records.vote_for(failure.member, failure.question, sitting) is not none)
       and any question in paper.questions { question.id == failure.question }
   }
 
-  paper.settle_at(
+  report = paper.settle_at(
     sitting,
     (member, question) => records.read_vote(member, question),
     (member, question) => records.read_eligibility(member, question),
   )
+
+  prove every division in report.divisions { records.bear_out_proxies(division, sitting) }
+  prove every division in report.divisions { records.are_listed_in(division, sitting) }
+  report
 }
 
 pub fn resume_from(report: Report, sitting: Sitting, records: Records) -> Report fails Unreadable {
@@ -164,6 +175,7 @@ pub fn resume_from(report: Report, sitting: Sitting, records: Records) -> Report
       } else {
         division.question == report.divisions[at].question
           and records.are_kept_in(division, sitting)
+          and records.bear_out_proxies(division, sitting)
       }
     }
   }
@@ -172,17 +184,28 @@ pub fn resume_from(report: Report, sitting: Sitting, records: Records) -> Report
   claim if fails Unreadable(failure) {
     records.unreadable.has(failure)
       and sitting.roll.has(failure.member)
-      and (failure.lookup == :vote or records.vote_of(failure.member, failure.question) is not none)
+      and (failure.lookup == :vote
+        or records.vote_for(failure.member, failure.question, sitting) is not none)
       and any division in report.divisions {
         division.question == failure.question and not division.outcome.is_final
       }
   }
 
-  report.resume(
+  resumed = report.resume(
     sitting,
     (member, question) => records.read_vote(member, question),
     (member, question) => records.read_eligibility(member, question),
   )
+
+  prove every at, division in resumed.divisions {
+    report.divisions[at].outcome.is_final or records.bear_out_proxies(division, sitting)
+  }
+
+  prove every at, division in resumed.divisions {
+    report.divisions[at].outcome.is_final or records.are_listed_in(division, sitting)
+  }
+
+  resumed
 }
 
 // Each record that's needed was read. Each vote is counted or else set aside with a true reason,
@@ -192,7 +215,7 @@ spec fn Records.are_kept_in(self, division: Division, sitting: Sitting) -> Bool 
 
   (every member in sitting.roll {
     @is_readable(:vote, member, question)
-      and if @vote_of(member, question) is some(vote) {
+      and if @vote_for(member, question, sitting) is some(vote) {
         @is_readable(:eligibility, member, question)
           and if @must_count(member, division, sitting) {
             any ballot in division.counted { ballot.member == member and ballot.vote == vote }
@@ -203,13 +226,13 @@ spec fn Records.are_kept_in(self, division: Division, sitting: Sitting) -> Bool 
   })
     and (every ballot in division.counted {
       sitting.roll.has(ballot.member)
-        and @vote_of(ballot.member, question) == ballot.vote
+        and @vote_for(ballot.member, question, sitting) == ballot.vote
         and @must_count(ballot.member, division, sitting)
     })
     and every entry in division.set_aside {
       entry.question == question
         and sitting.roll.has(entry.member)
-        and @vote_of(entry.member, question) == entry.vote
+        and @vote_for(entry.member, question, sitting) == entry.vote
         and not @must_count(entry.member, division, sitting)
         and match entry.reason {
           :question_lapsed => division.outcome == :lapsed
@@ -220,6 +243,54 @@ spec fn Records.are_kept_in(self, division: Division, sitting: Sitting) -> Bool 
             and sitting.chair == entry.member
         }
     }
+}
+
+// Each member who has a vote is among those counted or those set aside.
+spec fn Records.are_listed_in(self, division: Division, sitting: Sitting) -> Bool {
+  every member in sitting.roll {
+    if @vote_for(member, division.question, sitting) is not none {
+      (any ballot in division.counted { ballot.member == member })
+        or any entry in division.set_aside { entry.member == member }
+    }
+  }
+}
+
+// A member's own vote, or else their eligible holder's. With no proxies, it's just their own.
+spec fn Records.vote_for(self, member: Text, question: Str, sitting: Sitting) -> Vote? {
+  if @vote_of(member, question) is some(own) { return own }
+  holder = try sitting.proxies.get(member)
+  if @is_eligible(holder, question) { @vote_of(holder, question) } else { none }
+}
+
+// No vote is put in a member's name falsely, whether it's counted or set aside.
+spec fn Records.bear_out_proxies(self, division: Division, sitting: Sitting) -> Bool {
+  question = division.question
+
+  (every ballot in division.counted {
+    @bear_out(ballot.member, question, ballot.vote, ballot.cast_by, sitting)
+  })
+    and every entry in division.set_aside {
+      @bear_out(entry.member, question, entry.vote, entry.cast_by, sitting)
+    }
+}
+
+// Whoever is said to have cast the vote recorded that very vote. If that's a holder, they're the
+// member's holder, they're eligible, they aren't the chair, and the member didn't vote.
+spec fn Records.bear_out(
+  self,
+  member: Text,
+  question: Str,
+  vote: Vote,
+  cast_by: Text?,
+  sitting: Sitting,
+) -> Bool {
+  holder = cast_by else return @vote_of(member, question) == vote
+
+  @vote_of(holder, question) == vote
+    and sitting.proxies.get(member) == holder
+    and @is_eligible(holder, question)
+    and sitting.chair != holder
+    and @vote_of(member, question) is none
 }
 
 spec fn is_put(division: Division) -> Bool { division.outcome is not :lapsed | :held }

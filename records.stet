@@ -2,28 +2,67 @@
 
 part of divisions
 
-// The ballots are just those that the members recorded on the question.
+// The member recorded no vote on the question, and their holder recorded one and is eligible on it.
+spec fn has_proxy_vote<E>(
+  member: Text,
+  question: Str,
+  sitting: Sitting,
+  vote_of: readonly fn(member: Str, question: Str) -> Vote? fails E,
+  is_eligible: readonly fn(member: Str, question: Str) -> Bool fails E,
+) -> Bool {
+  (vote_of(member, question) returns own and own is none)
+    and sitting.proxies.get(member) is some(holder)
+    and vote_of(holder, question) returns some(_)
+    and (is_eligible(holder, question) returns answer and answer)
+}
+
+// It's the member's own recorded vote, or else the one that their holder recorded and cast for
+// them.
+spec fn is_cast<E>(
+  member: Text,
+  vote: Vote,
+  cast_by: Text?,
+  question: Str,
+  sitting: Sitting,
+  vote_of: readonly fn(member: Str, question: Str) -> Vote? fails E,
+  is_eligible: readonly fn(member: Str, question: Str) -> Bool fails E,
+) -> Bool {
+  if cast_by is some(holder) {
+    sitting.proxies.get(member) == holder
+      and has_proxy_vote(member, question, sitting, vote_of, is_eligible)
+      and (vote_of(holder, question) returns recorded and recorded == vote)
+  } else {
+    vote_of(member, question) returns recorded and recorded == vote
+  }
+}
+
+// The ballots are just those that the roll's members recorded on the question, or had cast for
+// them.
 spec fn are_recorded<E>(
   ballots: [Ballot],
   question: Str,
-  members: [Text],
+  sitting: Sitting,
   vote_of: readonly fn(member: Str, question: Str) -> Vote? fails E,
   is_eligible: readonly fn(member: Str, question: Str) -> Bool fails E,
 ) -> Bool {
   opaque
 
   (every ballot in ballots {
-    members.has(ballot.member)
-      and (vote_of(ballot.member, question) returns vote and vote == ballot.vote)
+    sitting.roll.has(ballot.member)
+      and is_cast(
+        ballot.member, ballot.vote, ballot.cast_by, question, sitting, vote_of, is_eligible,
+      )
       and (is_eligible(ballot.member, question) returns answer and answer == ballot.is_eligible)
   })
-    and every member in members {
+    and every member in sitting.roll {
       vote_of(member, question) returns vote
-        and (vote is none or any ballot in ballots { ballot.member == member })
+        and if vote is not none or has_proxy_vote(member, question, sitting, vote_of, is_eligible) {
+          any ballot in ballots { ballot.member == member }
+        }
     }
 }
 
-// A lookup that the question needs fails like this.
+// A lookup that's needed for the members' own votes on the question fails like this.
 spec fn is_failure_on<E>(
   failure: E,
   question: Str,
@@ -37,6 +76,22 @@ spec fn is_failure_on<E>(
         and is_eligible(member, question) fails other
         and identical(other, failure))
   }
+}
+
+// A lookup that the question needs at this sitting fails like this.
+spec fn is_failure_at<E>(
+  failure: E,
+  question: Str,
+  sitting: Sitting,
+  vote_of: readonly fn(member: Str, question: Str) -> Vote? fails E,
+  is_eligible: readonly fn(member: Str, question: Str) -> Bool fails E,
+) -> Bool {
+  is_failure_on(failure, question, sitting.roll, vote_of, is_eligible)
+    or any member in sitting.roll {
+      has_proxy_vote(member, question, sitting, vote_of, is_eligible)
+        and is_eligible(member, question) fails cause
+        and identical(cause, failure)
+    }
 }
 
 // The question was taken at this sitting. It's decided by the House's rules, each recorded vote is
@@ -54,7 +109,8 @@ spec fn Division.is_taken<E>(
     and @follows_roll(sitting.roll)
 }
 
-// The division has just the votes that the roll's members recorded, each in its right place.
+// The division has just the votes that the roll's members recorded or had cast for them, each in
+// its right place.
 spec fn Division.matches_records<E>(
   self,
   sitting: Sitting,
@@ -64,18 +120,26 @@ spec fn Division.matches_records<E>(
   (every ballot in @counted {
     sitting.roll.has(ballot.member)
       and @admits(ballot.member, sitting)
-      and (vote_of(ballot.member, @question) returns vote and vote == ballot.vote)
+      and is_cast(
+        ballot.member, ballot.vote, ballot.cast_by, @question, sitting, vote_of, is_eligible,
+      )
       and (is_eligible(ballot.member, @question) returns answer and answer)
   })
     and (every entry in @set_aside {
       entry.question == @question
         and sitting.roll.has(entry.member)
-        and (vote_of(entry.member, @question) returns vote and vote == entry.vote)
+        and is_cast(
+          entry.member, entry.vote, entry.cast_by, @question, sitting, vote_of, is_eligible,
+        )
         and (is_eligible(entry.member, @question) returns answer
           and @is_true_reason(entry, answer, sitting))
     })
     and every member in sitting.roll {
-      vote_of(member, @question) returns vote and (vote is none or @lists(member))
+      vote_of(member, @question) returns vote
+        and if vote is not none
+            or has_proxy_vote(member, @question, sitting, vote_of, is_eligible) {
+              @lists(member)
+            }
     }
 }
 
@@ -91,7 +155,7 @@ proof fn records_are_kept<E>(
   vote_of: readonly fn(member: Str, question: Str) -> Vote? fails E,
   is_eligible: readonly fn(member: Str, question: Str) -> Bool fails E,
 ) {
-  require are_recorded(ballots, division.question, sitting.roll, vote_of, is_eligible)
+  require are_recorded(ballots, division.question, sitting, vote_of, is_eligible)
   require division.accounts_for(ballots, sitting)
   claim division.matches_records(sitting, vote_of, is_eligible)
 }
