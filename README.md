@@ -1,5 +1,5 @@
 # divisions
-A Stet package that settles a deferred-division ballot paper in dependency order. A question that an earlier result has made moot lapses, and the votes on it are set aside. You give it the day's questions, the roll of members and two lookups, and get back the totals, the lapsed questions and the set-aside record. A sitting may have a quorum and a chair, a question may need a special majority, and a paper that's left unfinished can be resumed.
+A Stet package that settles a deferred-division ballot paper in dependency order. A question that an earlier result has made moot lapses, and the votes on it are set aside. You give it the day's questions, the roll of members and two lookups, and get back the totals, the lapsed questions and the set-aside record. A sitting may have a quorum, a chair and proxies, a question may need a special majority, and a paper that's left unfinished can be resumed.
 
 Add it to a program with `stet add DIR clerks/divisions`, where DIR is this folder.
 
@@ -87,7 +87,7 @@ A share is compared exactly, so 2 to 1 meets 2/3 and not 667/1000. All this is j
 **An impossibility that runs through several other questions isn't looked for.** If B is put only if A is agreed, and C only if A is rejected and B is agreed, the paper is accepted, and C always lapses.
 
 ## The votes
-`paper.settle(roll, vote_of, is_eligible)` returns a Report, for a sitting with no quorum and no chair.
+`paper.settle(roll, vote_of, is_eligible)` returns a Report, for a sitting with no quorum, chair or proxies.
 - The roll has to name **everyone who may have recorded a vote,** eligible or not, since nobody else is looked up. Anyone else's vote is left out with no warning, so check for that as shown below. A name that's on it twice is one member.
 - `vote_of(member, question)` returns `:aye`, `:no`, or none if the member didn't vote. `is_eligible(member, question)` can differ from one question to the next.
 - The lookups may read your records, but the compiler refuses one that changes them. If one fails, `settle` fails with the same failure, and there's no report.
@@ -103,12 +103,14 @@ A share is compared exactly, so 2 to 1 meets 2/3 and not 667/1000. All this is j
 | `divisions`, `get(id)` | Each question's full result, including whose votes were counted |
 | `unfinished` | The paper, if any question is open, and otherwise none |
 
-To notice a member who was missed from the roll, compare your own count of each question's recorded votes with those that were counted and set aside. With the first example's records:
+To notice a member who was missed from the roll, compare your own count of each question's recorded votes with those that were counted and set aside. Leave out proxy votes, which aren't in your records. With the first example's:
 
 ```stet
 for division in report.divisions {
   recorded = votes.count(((_, question), _) => question == division.question)
-  if recorded != division.counted.size + division.set_aside.size {
+  listed = division.counted.count(ballot => ballot.cast_by is none)
+    + division.set_aside.count(entry => entry.cast_by is none)
+  if recorded != listed {
     Console.print("someone who voted on {division.question} isn't on the roll")
   }
 }
@@ -130,8 +132,36 @@ second = first.resume(Sitting(later_roll, quorum: 40), later_vote_of, later_is_e
 
 `resume` returns a new report of the whole paper, in the same order, which can be resumed in turn.
 - Final results stand, with their counted and set-aside votes, and nothing about them is looked up.
-- Open questions are taken afresh, from that day's votes alone. **Keep the earlier report,** since it's the only one with their earlier votes.
+- Open questions are taken afresh, from that day's votes and proxies alone. **Keep the earlier report,** since it's the only one with their earlier votes.
 - The package has no format for saving a report. If your program stops between sittings, settle the earlier ones again from their records, and then resume.
+
+## Proxies
+A member on leave may have another vote for them. `with_proxies` takes a Map from each such member to their holder, and returns the sitting with just those proxies. One holder may hold several. Here Ann holds Dan's, with the first example's paper and records:
+
+```stet
+sitting = Sitting(["Ann", "Bob", "Cat", "Dan"]).with_proxies(Map.of_pairs([("Dan", "Ann")]))
+report = paper.settle_at(
+  sitting,
+  vote_of: (member, question) => votes.get((member, question)),
+  is_eligible: (member, _) => not suspended.has(member),
+)
+
+for ballot in report.divisions[0].counted {
+  by = if ballot.cast_by is some(holder) { ", cast by {holder}" } else { "" }
+  Console.print("{ballot.member}: {ballot.vote.name}{by}")
+}
+```
+
+    Ann: aye
+    Dan: aye, cast by Ann
+
+- A holder's vote is their own, and is also cast for each member whose proxy they hold. A holder who records no vote on a question, or is ineligible on it, casts none. A proxy isn't passed on.
+- A proxy vote is listed in the member's name, at their place on the roll, with the holder in `cast_by`, whether it's counted or set aside. It counts toward the quorum, a tie and a special majority.
+- **A member's own recorded vote stands,** and then no proxy vote is cast for them on that question. So don't copy proxy votes into your records.
+- **The member has to be eligible too,** or the proxy vote is set aside. So `is_eligible` shouldn't be false just because they're on leave.
+- The chair may give a proxy, and that vote is counted only as a casting vote.
+- `with_proxies` fails with InvalidProxy unless the member and the holder are two different people on the roll, and the holder isn't the chair. It names the member, or the first in the Map if there are several.
+- Proxies belong to one sitting, so give a later one its own. Final results keep their proxy votes.
 
 ## What's proved
 About the paper:
@@ -150,19 +180,22 @@ About holds and lapses, in every report:
 - `held()` lists each held question, with just the open ones that it directly waits for, once each and in the report's order.
 - `settle` leaves no question open.
 
-About each question that a sitting takes, by that sitting's roll, quorum and chair:
+About each question that a sitting takes, by that sitting's roll, quorum, chair and proxies:
+- A member has a proxy vote exactly when they recorded no vote, and their holder recorded one and is eligible. It's the very vote that the holder recorded on that question, and names that holder, whether it's counted or set aside.
+- Any other vote is the one that its member recorded, and names no holder. So with no proxies, the report has only the members' own votes. In the rest of this list, a member with a proxy vote is one who voted.
 - It's inquorate exactly when it's put and fewer votes are counted than the quorum, leaving out the chair's. It's agreed exactly when it's put and has its quorum and its majority.
 - Nothing is counted on a lapsed or held question, and every vote on it by a member of the roll is in the set-aside record.
 - On any other question, each eligible member of the roll who voted, other than the chair, is counted once, on the side that they chose. So is an eligible chair, exactly when the others make a quorum and are tied. Nothing else is counted, and the other votes are set aside.
 - Its ayes plus its noes equal its counted votes. `totals()` gives those figures, the decision, and whether the chair's vote was counted.
-- Each vote in the set-aside record was really recorded by a member of the roll, is there once, and has a true reason.
+- Each vote in the set-aside record was really recorded by a member of the roll or cast for one, is there once, and has a true reason.
 - Its counted votes are in the order of the roll, and so are its set-aside votes. `set_aside()` lists them question by question.
 
 About the calls:
 - `resume` returns a report of the same paper in the same order, never changes a final result or its votes, and takes each open question afresh.
 - `Sitting(…)` fails exactly when its chair isn't on its roll.
+- `with_proxies` fails exactly when a proxy is invalid, and names a member whose proxy is. Otherwise the sitting has just the proxies that were given, and the same roll, quorum and chair.
 - `get(id)` returns the result of the question with exactly that id, whatever that result is, and none if there's no such question.
-- `settle`, `settle_at` and `resume` fail exactly when a lookup that they need fails, and with that lookup's failure. They need each member's vote on each question that isn't final yet, and the eligibility of those who voted, even on a question that lapses or is held.
+- `settle`, `settle_at` and `resume` fail exactly when a lookup that they need fails, and with that lookup's failure. They need each member's vote on each question that isn't final yet, and the eligibility of those who voted or have a proxy vote, even on a question that lapses or is held.
 - Those three never panic, however large the paper, the roll or a share's numbers, unless they run out of memory.
 
 Where the proofs stop:
@@ -179,5 +212,6 @@ The graph library doesn't prove that a circle which it reports is one. So `Paper
 - The order of questions that don't wait for each other, including those that are brought forward together.
 - That the compiler refuses a negative quorum or number of ayes (test/negative.sh).
 - Which of several faults a paper is refused for, beyond what's said above about invalid shares and impossible conditions. Also that a circle names no question twice, and the wording of a refusal.
+- Which of several invalid proxies is named.
 
-Reports on generated papers are also compared with a plain model, over as many as six sittings. A paper with 1,000 questions and 3,000 members is settled in about a second. Each amendment keeps a copy of the conditions that it takes on, so a chain of amendments that each add one takes time and memory by the square of its length. A chain of 1,000 takes under half a second.
+Reports on generated papers are also compared with a plain model, over as many as six sittings. A paper with 1,000 questions and 3,000 members is settled in about a second, even if half of them vote by proxy. Each amendment keeps a copy of the conditions that it takes on, so a chain of amendments that each add one takes time and memory by the square of its length. A chain of 1,000 takes under half a second.

@@ -19,7 +19,7 @@ part holds
 part results
 part report
 
-// Settles every question on the paper, at a sitting with no quorum and no chair.
+// Settles every question on the paper, at a sitting with no quorum, chair or proxies.
 //
 // The roll has to name everyone who may have recorded a vote, whether or not they're eligible. A
 // name that's on it twice is one member. Each lookup is asked at most once about a member and a
