@@ -116,6 +116,8 @@ for division in report.divisions {
 }
 ```
 
+After `resume`, use that day's records, and check only the questions that were still open. The others keep an earlier day's votes.
+
 ## Quorum, chair and later sittings
 A Sitting is a roll with a quorum, a chair, or both. `settle_at` and `resume` use the roll and the lookups as `settle` does.
 
@@ -165,12 +167,12 @@ for ballot in report.divisions[0].counted {
 
 ## What's proved
 About the paper:
-- A loaded paper has just the questions that were given. Each is settled once, after all those that it depends on, by its own dependencies or those taken on, and before its parent.
+- A loaded paper has just the questions that were given. Each is settled once, before its parent and after every question that its conditions name.
 - A question's conditions are its own dependencies and then just those that it takes on, in the order given under "Amendments".
 - A paper with a repeated id, an invalid share, an unknown dependency or parent, a circle or impossible conditions is never accepted.
 - If a paper is refused for anything but a circle, it has the very fault that's named. Circles are covered under "Checked at run time".
 - A paper with an invalid share is refused for that, or for a repeated id.
-- A paper is refused for impossible conditions only if it has no other kind of fault, and the parent of the question that's named doesn't have that fault.
+- A paper is refused for impossible conditions only if it has no other kind of fault. The question that's named never has a parent whose conditions are impossible too.
 
 About holds and lapses, in every report:
 - A question is held exactly when one that it waits for is open. So none is final, or even put, while one that it waits for is open.
@@ -180,15 +182,15 @@ About holds and lapses, in every report:
 - `held()` lists each held question, with just the open ones that it directly waits for, once each and in the report's order.
 - `settle` leaves no question open.
 
-About each question that a sitting takes, by that sitting's roll, quorum, chair and proxies:
-- A member has a proxy vote exactly when they recorded no vote, and their holder recorded one and is eligible. It's the very vote that the holder recorded on that question, and names that holder, whether it's counted or set aside.
-- Any other vote is the one that its member recorded, and names no holder. So with no proxies, the report has only the members' own votes. In the rest of this list, a member with a proxy vote is one who voted.
-- It's inquorate exactly when it's put and fewer votes are counted than the quorum, leaving out the chair's. It's agreed exactly when it's put and has its quorum and its majority.
-- Nothing is counted on a lapsed or held question, and every vote on it by a member of the roll is in the set-aside record.
-- On any other question, each eligible member of the roll who voted, other than the chair, is counted once, on the side that they chose. So is an eligible chair, exactly when the others make a quorum and are tied. Nothing else is counted, and the other votes are set aside.
-- Its ayes plus its noes equal its counted votes. `totals()` gives those figures, the decision, and whether the chair's vote was counted.
-- Each vote in the set-aside record was really recorded by a member of the roll or cast for one, is there once, and has a true reason.
-- Its counted votes are in the order of the roll, and so are its set-aside votes. `set_aside()` lists them question by question.
+About the votes on each question. These go by the sitting that last took it up, with that day's votes, roll, quorum, chair and proxies:
+- A member has a proxy vote exactly when they recorded no vote, and their holder is eligible and recorded one. It's the very vote that the holder recorded on that question, and names that holder, whether it's counted or set aside. Below, it's treated as the member's vote.
+- Any other vote is the one that its member recorded, and names no holder. So with no proxies, the report has only the members' own votes.
+- A question is inquorate exactly when it's put and fewer votes are counted than the quorum, leaving out the chair's. It's agreed exactly when it's put and has its quorum and its majority.
+- Nothing is counted on a lapsed or held question, and every vote on it is in the set-aside record.
+- On any other question, each eligible member who voted, other than the chair, is counted once, on the side of their vote. So is an eligible chair who voted, exactly when the others make a quorum and are tied. Nothing else is counted, and the other votes are set aside.
+- A question's ayes plus its noes equal its counted votes. `totals()` gives those figures, the decision, and whether the chair's vote was counted.
+- Each vote in the set-aside record was really recorded or cast by proxy, is there once, and has a true reason.
+- A question's counted votes are in the order of the roll, and so are its set-aside votes. `set_aside()` lists them question by question.
 
 About the calls:
 - `resume` returns a report of the same paper in the same order, never changes a final result or its votes, and takes each open question afresh.
@@ -199,8 +201,10 @@ About the calls:
 - Those three never panic, however large the paper, the roll or a share's numbers, unless they run out of memory.
 
 Where the proofs stop:
-- Those about `settle`, `settle_at` and `resume` are for lookups that read a table of any answers, where either may fail on any record (proved.stet).
-- Those about `Paper.load` cover the calls that don't panic. A paper panics if it has over 2^30 questions, or over 2^30 parents and dependencies in all, counting those taken on.
+- They cover only the votes that are looked up. A vote by someone who isn't on the roll, or under an id that isn't exactly the paper's, is neither counted nor set aside.
+- They cover one sitting's votes on each question. If it was left open, its earlier votes are only in the earlier report, even if it then lapses.
+- They're for lookups whose records don't change during the call. The records may hold any answers, and any of them may fail to be read (proved.stet). Lookups that use a port are only tested.
+- They don't rule out a panic in `Paper.load`. It panics if a paper has over 2^30 questions, or over 2^30 parents and dependencies in all, counting those taken on.
 - They rely on the claims of Stet's graph library, which orders the questions.
 
 ## Checked at run time
