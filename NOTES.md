@@ -1,10 +1,7 @@
 # Notes
 
 ## Open questions about the spec
-The ticket on proxies says that a holder's vote is cast for each member whose proxy they hold, and joins the ayes or the noes. In three cases that would break a rule below, so the rule is kept.
-- **What if the member records a vote too?** Their own vote stands (rule 4), and no proxy vote is cast for them on that question, so none is listed.
-- **What if the member is ineligible on the question?** The proxy vote is set aside as an ineligible member's (rule 5). So an office mustn't mark a member ineligible just for being on leave.
-- **What if the member is the chair?** The chair may give a proxy, and the vote that's cast is treated as the chair's own: it's counted only to break a tie, and never toward the quorum (rule 13).
+None.
 
 ## Rules that must always hold
 1. No question is settled before every question that it depends on, and none is final while one that it waits for is open.
@@ -37,7 +34,7 @@ The ticket on proxies says that a holder's vote is cast for each member whose pr
 - An eligible chair's vote is counted just if the question is put, has its quorum and is tied without it, even at 0 to 0. A chair who isn't on the roll is refused before anything is looked up.
 - A member has at most one holder at a sitting, and a holder may hold several proxies. The two must be different people on the roll, and the holder can't be the chair. Otherwise the sitting is refused before anything is looked up, naming the first such member that was given. A chair who isn't on the roll is reported before that.
 - A proxy vote is cast just if the member recorded no vote on the question, and their holder recorded one and is eligible on it. That goes for a lapsed or held question too. A proxy isn't passed on.
-- A proxy vote is listed in the member's name, at their place on the roll. It's counted or set aside as their own would be, so it counts toward the quorum, a tie and a special majority.
+- A proxy vote is listed in the member's name, at their place on the roll. It's counted or set aside as their own would be, so it counts toward the quorum, a tie and a special majority. So too, it's set aside if the member is ineligible, and one that's cast for the chair is counted only to break a tie.
 - Agreed, rejected and lapsed are final, and inquorate and held are open. A hold lists the open questions once each, in the report's order.
 - A vote is set aside once, for the first reason that applies: the hold or the lapse, then ineligibility, and then that the chair's vote wasn't needed.
 - Resuming looks up nothing about a final question, and takes each open one afresh, by that day's votes, roll, quorum, chair and proxies alone.
