@@ -110,3 +110,21 @@ test "finished reports with the same results are equal, however their papers wer
   expect Paper.load(named).settle(roll, (_, _) => Vote.aye, (_, _) => true)
     == Paper.load(listed).settle(roll, (_, _) => Vote.aye, (_, _) => true)
 }
+
+test "a later sitting goes by the quorum that it states, which may be 0" {
+  fallback = Question { id: "B", depends_on: [Dependency { on: "A", put: :if_rejected }] }
+  first = settle([Question { id: "A" }, fallback], Sitting(roll, quorum: 3), [
+    Recorded { on: "A", ayes: ["Ann"] },
+  ])
+
+  expect first.totals() == [inquorate("A", 1, 0)] and outcomes(first) == ["A inquorate", "B held"]
+
+  records = [Recorded { on: "B", ayes: ["Ann"] }]
+  same = resume(first, Sitting(roll, quorum: 3), records)
+  expect same.totals() == [inquorate("A", 0, 0)] and outcomes(same) == ["A inquorate", "B held"]
+  expect set_aside(same) == ["B Ann aye question_held"]
+  expect resume(first, Sitting(roll, quorum: 0), records).totals() == [
+    Total { question: "A", ayes: 0, noes: 0, is_agreed: false },
+    Total { question: "B", ayes: 1, noes: 0, is_agreed: true },
+  ]
+}
