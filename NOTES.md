@@ -19,6 +19,7 @@ None.
 13. Each vote that's looked up or cast by proxy is counted once or set aside with a true reason, and the chair's is counted only to break a tie.
 14. Each proxy vote in a report is the very vote that its holder recorded on that question, and names that holder.
 15. A sitting with no proxies has no proxy votes, and looks up nothing for them.
+16. A later sitting never decides a question by a quorum that the office didn't state.
 
 ## Other rules
 - Question ids and members' names are compared exactly, so "Ann" and "ann" are two members. That goes for the chair and for proxies too.

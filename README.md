@@ -119,13 +119,14 @@ for division in report.divisions {
 After `resume`, use that day's records, and check only the questions that were still open. The others keep an earlier day's votes.
 
 ## Quorum, chair and later sittings
-A Sitting is a roll with a quorum, a chair, or both. `settle_at` and `resume` use the roll and the lookups as `settle` does.
+A Sitting is a roll with a quorum, and may have a chair. `settle_at` and `resume` use the roll and the lookups as `settle` does.
 
 ```stet
 first = paper.settle_at(Sitting(roll, quorum: 40, chair: "Eve"), vote_of, is_eligible)
 second = first.resume(Sitting(later_roll, quorum: 40), later_vote_of, later_is_eligible)
 ```
 
+- **Every Sitting states its quorum,** which may be 0. The compiler refuses one that doesn't, and a later sitting takes nothing over from an earlier one.
 - `Sitting(…)` fails with UnknownChair if the chair isn't on the roll. A quorum is a `Size`, like `least_ayes`, so it can't be negative. Check a number from outside with `Size.of(n)`, or a negative one panics.
 - A question that's put is **inquorate** if fewer votes are counted than the quorum, which neither the chair nor an ineligible member helps to make. Its totals are published, but it's neither agreed nor rejected.
 - The chair's vote is counted only as a **casting vote**: the chair is eligible, the question is put and has its quorum, and the other counted votes are tied, 0 to 0 too. Otherwise it's set aside.
@@ -141,7 +142,7 @@ second = first.resume(Sitting(later_roll, quorum: 40), later_vote_of, later_is_e
 A member on leave may have another vote for them. `with_proxies` takes a Map from each such member to their holder, and returns the sitting with just those proxies. One holder may hold several. Here Ann holds Dan's, with the first example's paper and records:
 
 ```stet
-sitting = Sitting(["Ann", "Bob", "Cat", "Dan"]).with_proxies(Map.of_pairs([("Dan", "Ann")]))
+sitting = Sitting(["Ann", "Bob", "Cat", "Dan"], quorum: 0).with_proxies(Map.of_pairs([("Dan", "Ann")]))
 report = paper.settle_at(
   sitting,
   vote_of: (member, question) => votes.get((member, question)),
@@ -214,7 +215,7 @@ The graph library doesn't prove that a circle which it reports is one. So `Paper
 - Lookups that use a port, including one whose answers keep changing, and that each lookup is asked at most once about a member and a question.
 - That the compiler refuses a lookup that changes your records (test/misuse.sh).
 - The order of questions that don't wait for each other, including those that are brought forward together.
-- That the compiler refuses a negative quorum or number of ayes (test/negative.sh).
+- That the compiler refuses a negative quorum or number of ayes (test/negative.sh), and a sitting that states no quorum (test/quorum.sh).
 - Which of several faults a paper is refused for, beyond what's said above about invalid shares and impossible conditions. Also that a circle names no question twice, and the wording of a refusal.
 - Which of several invalid proxies is named.
 

@@ -32,7 +32,9 @@ InvalidProxy is Shown {
 
 // A name that's on the roll twice is one member. A chair who isn't on it is refused here, so that
 // settling a paper can only fail as its lookups do.
-pub fn Sitting.new(roll: [Text], quorum: Size = 0, take chair: Text? = none) -> Sitting
+//
+// The quorum has no default, since one of 0 would decide whatever an earlier sitting left open.
+pub fn Sitting.new(roll: [Text], quorum: Size, take chair: Text? = none) -> Sitting
     fails UnknownChair {
   claim fails == (chair is some(name) and not roll.has(name))
   claim if succeeds {

@@ -3,7 +3,7 @@ import ./house { Recorded, roll, set_aside, settle }
 
 // Settles a paper whose one question is A, with Eve in the chair.
 fn divide(ayes: [Text], noes: [Text], question: Question = Question { id: "A" }) -> Report {
-  settle([question], Sitting(roll, chair: "Eve"), [Recorded { on: "A", ayes, noes }])
+  settle([question], Sitting(roll, quorum: 0, chair: "Eve"), [Recorded { on: "A", ayes, noes }])
 }
 
 fn cast(ayes: Size, noes: Size, is_agreed: Bool) -> Total {
@@ -45,10 +45,14 @@ test "the chair can't make up a special majority where there's no tie" {
 }
 
 test "a tie is among the counted votes, and the chair's keeps its place in the roll" {
-  report = settle([Question { id: "A" }, Question { id: "B" }], Sitting(roll, chair: "Bob"), [
-    Recorded { on: "A", ayes: ["Ann", "Bob", "Dan"], noes: ["Cat"], ineligible: ["Dan"] },
-    Recorded { on: "B", ayes: ["Ann", "Bob"], noes: ["Cat"], ineligible: ["Cat"] },
-  ])
+  report = settle(
+    [Question { id: "A" }, Question { id: "B" }],
+    Sitting(roll, quorum: 0, chair: "Bob"),
+    [
+      Recorded { on: "A", ayes: ["Ann", "Bob", "Dan"], noes: ["Cat"], ineligible: ["Dan"] },
+      Recorded { on: "B", ayes: ["Ann", "Bob"], noes: ["Cat"], ineligible: ["Cat"] },
+    ],
+  )
 
   expect report.divisions[0].counted.map(ballot => ballot.member) == ["Ann", "Bob", "Cat"]
   expect set_aside(report) == [
@@ -60,7 +64,7 @@ test "a tie is among the counted votes, and the chair's keeps its place in the r
 
 test "the chair's vote is set aside as not needed only if no other reason applies" {
   moot = Question { id: "B", depends_on: [Dependency { on: "A", put: :if_rejected }] }
-  report = settle([Question { id: "A" }, moot], Sitting(roll, chair: "Eve"), [
+  report = settle([Question { id: "A" }, moot], Sitting(roll, quorum: 0, chair: "Eve"), [
     Recorded { on: "A", ayes: ["Ann", "Eve"], ineligible: ["Eve"] },
     Recorded { on: "B", ayes: ["Eve"] },
   ])
@@ -70,7 +74,7 @@ test "the chair's vote is set aside as not needed only if no other reason applie
 
 test "a chair who isn't on the roll is refused" {
   chair: Text = each("Eva", "eve", "")
-  expect Sitting(roll, chair: chair) fails UnknownChair { chair }
+  expect Sitting(roll, quorum: 0, chair: chair) fails UnknownChair { chair }
 }
 
 expect "{UnknownChair { chair: "Eva" }}" == "the chair, Eva, isn't on the roll"

@@ -36,7 +36,7 @@ test "a holder's records are read once, and a member's eligibility only if they 
   proxies = Map<Text, Text>.of_pairs([("ann", "cat"), ("bob", "cat"), ("dan", "ann")])
   for vote in [none, none, Vote.no, none] { Register.vote_of.answer_next(vote) }
   report = Paper.load([Question { id: "q" }]).settle_at(
-    Sitting(["ann", "bob", "cat", "dan", "ann"]).with_proxies(proxies),
+    Sitting(["ann", "bob", "cat", "dan", "ann"], quorum: 0).with_proxies(proxies),
     Register.vote_of,
     Register.is_eligible,
   )

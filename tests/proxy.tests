@@ -27,7 +27,8 @@ test "a holder's vote is cast for the member too, at the member's place on the r
   report = divide(sitting_with([("Ann", "Bob")]), ayes: ["Bob"], noes: ["Cat"])
   expect report.totals() == [agreed("A", 2, 1)]
   expect counted(report) == ["A Ann aye by Bob", "A Bob aye", "A Cat no"]
-  expect divide(Sitting(roll), ayes: ["Bob"], noes: ["Cat"]).totals() == [rejected("A", 1, 1)]
+  expect divide(Sitting(roll, quorum: 0), ayes: ["Bob"], noes: ["Cat"]).totals()
+    == [rejected("A", 1, 1)]
 }
 
 test "several proxies make a special majority, and none is cast where the holder didn't vote" {

@@ -100,7 +100,8 @@ test "a lookup that fails on an open question stops the resumption, even if it's
 }
 
 test "resuming a finished report gives the same one, and looks nothing up" {
-  report = settle([Question { id: "A" }], Sitting(roll), [Recorded { on: "A", ayes: ["Ann"] }])
+  report =
+    settle([Question { id: "A" }], Sitting(roll, quorum: 0), [Recorded { on: "A", ayes: ["Ann"] }])
   expect resume(report, Sitting([], quorum: 9), [], closed: ["A"]) == report
 }
 
