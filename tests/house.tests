@@ -21,6 +21,17 @@ pub fn is_eligible_in(records: [Recorded], member: Str, question: Str) -> Bool {
   not records.any(record => record.on == question and record.ineligible.has(member))
 }
 
+// The same records, keyed by member and id.
+pub fn votes_in(records: [Recorded]) -> Map<(Text, Text), Vote> {
+  var votes = Map<(Text, Text), Vote>()
+  for record in records {
+    for member in record.ayes { votes[(member, record.on)] = :aye }
+    for member in record.noes { votes[(member, record.on)] = :no }
+  }
+
+  votes
+}
+
 pub fn settle(questions: [Question], sitting: Sitting, records: [Recorded]) -> Report {
   Paper.load(questions).settle_at(
     sitting,
@@ -72,5 +83,15 @@ pub fn counted(report: Report) -> List<Text> {
 pub fn set_aside(report: Report) -> List<Text> {
   report.set_aside().map(entry => {
     "{entry.question} {entry.member} {entry.vote.name}{by(entry.cast_by)} {entry.reason.name}"
+  })
+}
+
+// What README.md's check names. It should describe each vote that was missed, as in "A Rob no".
+pub fn missed(report: Report, votes: Map<(Text, Text), Vote>) -> List<Text> {
+  report.divisions.filter_map(division => {
+    recorded = votes.count(((_, question), _) => question == division.question)
+    listed = division.counted.count(ballot => ballot.cast_by is none)
+      + division.set_aside.count(entry => entry.cast_by is none)
+    if recorded == listed { none } else { division.question }
   })
 }

@@ -1,0 +1,42 @@
+import divisions { Dependency, Question, Sitting, Total }
+import ./house { Recorded, inquorate, missed, outcomes, roll, settle, votes_in }
+
+const unless_a: List<Dependency> = [Dependency { on: "A", put: :unless_agreed }]
+
+test "a vote under an id that isn't exactly the paper's is named" {
+  id: Text = each("A ", "a", "")
+  records = [Recorded { on: "A", ayes: ["Bob"] }]
+  report = settle([Question { id }], Sitting(roll, quorum: 0), records)
+  expect report.totals() == [Total { question: id, ayes: 0, noes: 0, is_agreed: false }]
+  expect missed(report, votes_in(records)) == ["A Bob aye"]
+}
+
+test "a vote by someone who isn't exactly on the roll is named, and no other" {
+  stranger: Text = each("Rob", "bob", "Bob ")
+  records = [Recorded { on: "A", ayes: ["Bob"], noes: [stranger] }]
+  report = settle([Question { id: "A" }], Sitting(roll, quorum: 0), records)
+  expect report.totals() == [Total { question: "A", ayes: 1, noes: 0, is_agreed: true }]
+  expect missed(report, votes_in(records)) == ["A {stranger} no"]
+}
+
+test "a vote that's set aside for any reason isn't named, and nor is a proxy vote" {
+  paper = [
+    Question { id: "A" },
+    Question { id: "B", depends_on: unless_a },
+    Question { id: "C" },
+    Question { id: "D", depends_on: [Dependency { on: "C", put: :regardless }] },
+  ]
+
+  records = ["A", "B", "C", "D"].map(on => Recorded {
+    on,
+    ayes: if on == "C" { ["Eve"] } else { ["Bob", "Dan", "Eve"] },
+    ineligible: ["Dan"],
+  })
+
+  sitting = Sitting(roll, quorum: 2, chair: "Eve").with_proxies(Map.of_pairs([("Ann", "Bob")]))
+  report = settle(paper, sitting, records)
+  expect report.totals()
+    == [Total { question: "A", ayes: 2, noes: 0, is_agreed: true }, inquorate("C", 0, 0)]
+  expect outcomes(report) == ["A agreed", "B lapsed", "C inquorate", "D held"]
+  expect missed(report, votes_in(records)).is_empty()
+}
