@@ -4,6 +4,7 @@ import divisions {
   Ballot, Condition, Dependency, Hold, InvalidProxy, Lapse, Outcome, Paper, Question, Reason,
   Report, SetAside, Share, Sitting, Total, Vote,
 }
+import ./house { missed }
 
 // With so few members, a roll often repeats one, or leaves one out.
 type Member = ann | bob | cat | dan
@@ -383,6 +384,51 @@ fn open_entry(
 ) -> Entry {
   if not earlier[question].is_open() { panic("only open questions are looked up again") }
   entry_of(drafts, day, member, question)
+}
+
+// A vote that's recorded under an id which is like a question's, but isn't on the paper.
+data Slip { who: Member, at: Few, vote: Vote }
+
+// The day's records have every member's votes, whether or not they're on its roll.
+fn records_of(drafts: [Draft], day: Day, slips: [Slip]) -> Map<(Text, Text), Vote> {
+  var votes = Map.of(slips, slip => ((Text(slip.who.name), Text("{slip.at} ")), slip.vote))
+  for who in Member.all {
+    for at in 0..drafts.size {
+      vote = entry_of(drafts, day, who.name, "{at}").vote else continue
+      votes[(who.name, "{at}")] = vote
+    }
+  }
+
+  votes
+}
+
+// Describes the votes that the model neither counts nor sets aside on the questions that it took.
+fn model_missed(votes: Map<(Text, Text), Vote>, taken: Map<Text, Expected>) -> List<Text> {
+  votes.filter_map(((member, question), vote) => {
+    is_listed = taken.get(question) is some(expected)
+      and (expected.counted.any(ballot => ballot.member == member)
+        or expected.set_aside.any(entry => entry.member == member))
+    if is_listed { none } else { "{question} {member} {vote.name}" }
+  })
+}
+
+test "each recorded vote is counted or set aside, or else named by the check, and never both" (
+  drafts: List<Draft>,
+  first: Day,
+  slips: List<Slip>,
+) {
+  plans = possible_plans_of(drafts)
+  report = paper_of(drafts, plans).settle_at(
+    sitting_of(first),
+    (member, question) => entry_of(drafts, first, member, question).vote,
+    (member, question) => entry_of(drafts, first, member, question).is_eligible,
+  )
+
+  order = model_order(drafts, plans)
+  var expected = Map<Text, Expected>()
+  model_sitting(edit expected, drafts, plans, order, first)
+  votes = records_of(drafts, first, slips)
+  expect missed(report, votes) == model_missed(votes, expected)
 }
 
 test "the questions are settled in the model's order" (drafts: List<Draft>) {
