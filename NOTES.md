@@ -20,6 +20,7 @@ None.
 14. Each proxy vote in a report is the very vote that its holder recorded on that question, and names that holder.
 15. A sitting with no proxies has no proxy votes, and looks up nothing for them.
 16. A later sitting never decides a question by a quorum that the office didn't state.
+17. Each vote in a sitting's records is either counted or set aside at that sitting, or else named by the check for missed votes, and never both.
 
 ## Other rules
 - Question ids and members' names are compared exactly, so "Ann" and "ann" are two members. That goes for the chair and for proxies too.
@@ -40,4 +41,5 @@ None.
 - A vote is set aside once, for the first reason that applies: the hold or the lapse, then ineligibility, and then that the chair's vote wasn't needed.
 - Resuming looks up nothing about a final question, and takes each open one afresh, by that day's votes, roll, quorum, chair and proxies alone.
 - At a sitting, each lookup is asked at most once about a member and a question, and eligibility only if the member voted or a proxy vote is cast for them. A failed eligibility lookup stops the report even on a lapsed or held question.
+- A recorded vote is missed unless it's listed as that member's own, on the side that was recorded. A proxy vote in their name doesn't stand for it.
 - A report lists questions in the order that they were settled, which resuming doesn't change, and a question's votes in the order of the roll of the sitting that took it.

@@ -88,7 +88,7 @@ A share is compared exactly, so 2 to 1 meets 2/3 and not 667/1000. All this is j
 
 ## The votes
 `paper.settle(roll, vote_of, is_eligible)` returns a Report, for a sitting with no quorum, chair or proxies.
-- The roll has to name **everyone who may have recorded a vote,** eligible or not, since nobody else is looked up. Anyone else's vote is left out with no warning, so check for that as shown below. A name that's on it twice is one member.
+- The roll has to name **everyone who may have recorded a vote,** eligible or not, since nobody else is looked up. Anyone else's vote is left out of the report, so check for that as shown below. A name that's on it twice is one member.
 - `vote_of(member, question)` returns `:aye`, `:no`, or none if the member didn't vote. `is_eligible(member, question)` can differ from one question to the next.
 - The lookups may read your records, but the compiler refuses one that changes them. If one fails, `settle` fails with the same failure, and there's no report.
 - Each record is read once, as `settle` comes to it, so close the ballot first.
@@ -103,18 +103,33 @@ A share is compared exactly, so 2 to 1 meets 2/3 and not 667/1000. All this is j
 | `divisions`, `get(id)` | Each question's full result, including whose votes were counted |
 | `unfinished` | The paper, if any question is open, and otherwise none |
 
-To notice a member who was missed from the roll, compare your own count of each question's recorded votes with those that were counted and set aside. Leave out proxy votes, which aren't in your records. With the first example's:
+### Checking for missed votes
+Only the roll's members and the paper's ids are looked up, so **check each sitting before you publish it.** `missed_votes` takes that sitting's records, as a Map from a member and an id to a vote. It returns each vote that the sitting neither counted nor set aside, in the Map's order.
 
 ```stet
-for division in report.divisions {
-  recorded = votes.count(((_, question), _) => question == division.question)
-  listed = division.counted.count(ballot => ballot.cast_by is none)
-    + division.set_aside.count(entry => entry.cast_by is none)
-  if recorded != listed {
-    Console.print("someone who voted on {division.question} isn't on the roll")
+import clerks/divisions { Paper, Question, Vote }
+
+fn main() {
+  votes = Map<(Text, Text), Vote>.of_pairs([
+    (("Ann", "A"), :aye),
+    (("Rob", "A"), :no),
+    (("Bob", "A "), :aye),
+  ])
+
+  report = Paper.load([Question { id: "A" }]).settle(
+    roll: ["Ann", "Bob", "Cat"],
+    vote_of: (member, question) => votes.get((member, question)),
+    is_eligible: (_, _) => true,
+  )
+
+  for missed in report.missed_votes(votes) {
+    Console.print("the vote by '{missed.member}' on '{missed.question}' was missed")
   }
 }
 ```
+
+    the vote by 'Rob' on 'A' was missed
+    the vote by 'Bob' on 'A ' was missed
 
 After `resume`, use that day's records, and check only the questions that were still open. The others keep an earlier day's votes.
 

@@ -18,6 +18,7 @@ part count
 part holds
 part results
 part report
+part missed
 
 // Settles every question on the paper, at a sitting with no quorum, chair or proxies.
 //

@@ -1,7 +1,7 @@
 // Settles papers that are far larger than a real one: a wide house, and a very long chain.
 // It also refuses a very long circle, and takes conditions down long chains of amendments.
 // And it holds and resumes a long chain, and a question with a great many amendments.
-// Last, it casts a great many proxy votes.
+// Last, it casts a great many proxy votes, and checks a great many records for missed votes.
 import divisions { Dependency, Paper, Question, Share, Sitting, Vote }
 
 data WrongReport { questions: Int, members: Int }
@@ -107,6 +107,24 @@ fn settle_by_proxy(questions: Size, members: Size, holders: Size) {
   if not is_right { fail WrongReport { questions, members } }
 }
 
+// Everyone votes on every question, but one member isn't on the roll and one id isn't on the paper.
+fn check_records(questions: Size, members: Size) {
+  ids = List.filled_by(questions + 1, at => Text("question {at}"))
+  names = List.filled_by(members + 1, at => Text("member {at}"))
+  var votes = Map<(Text, Text), Vote>()
+  for name in names {
+    for id in ids { votes[(name, id)] = :aye }
+  }
+
+  report = Paper.load(ids[..questions].map(id => Question { id }))
+    .settle(names[..members], (member, question) => votes.get((member, question)), (_, _) => true)
+
+  missed = report.missed_votes(votes)
+  is_right = missed.size == questions + members + 1
+    and missed.all(entry => entry.question == ids[questions] or entry.member == names[members])
+  if not is_right { fail WrongReport { questions, members } }
+}
+
 data WrongRefusal { questions: Int }
 
 // Each link of a circle is checked before it's named, which mustn't make a long one slow.
@@ -158,4 +176,6 @@ fn main() {
   refuse_contradiction(questions: 200_000)
   settle_by_proxy(questions: 1_000, members: 3_000, holders: 1_500)
   settle_by_proxy(questions: 3, members: 200_000, holders: 1)
+  check_records(questions: 1_000, members: 3_000)
+  check_records(questions: 200_000, members: 3)
 }

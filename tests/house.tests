@@ -86,12 +86,7 @@ pub fn set_aside(report: Report) -> List<Text> {
   })
 }
 
-// What README.md's check names. It should describe each vote that was missed, as in "A Rob no".
+// Describes each recorded vote that the sitting missed, as in "A Rob no".
 pub fn missed(report: Report, votes: Map<(Text, Text), Vote>) -> List<Text> {
-  report.divisions.filter_map(division => {
-    recorded = votes.count(((_, question), _) => question == division.question)
-    listed = division.counted.count(ballot => ballot.cast_by is none)
-      + division.set_aside.count(entry => entry.cast_by is none)
-    if recorded == listed { none } else { division.question }
-  })
+  report.missed_votes(votes).map(entry => "{entry.question} {entry.member} {entry.vote.name}")
 }

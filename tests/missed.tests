@@ -40,3 +40,14 @@ test "a vote that's set aside for any reason isn't named, and nor is a proxy vot
   expect outcomes(report) == ["A agreed", "B lapsed", "C inquorate", "D held"]
   expect missed(report, votes_in(records)).is_empty()
 }
+
+test "a vote that the lookup lost or changed is named, even if a proxy vote took its place" {
+  is_eligible = each(true, false)
+  sitting = Sitting(roll, quorum: 0).with_proxies(Map.of_pairs([("Ann", "Bob")]))
+  report = settle([Question { id: "A" }], sitting, [
+    Recorded { on: "A", ayes: ["Bob", "Cat"], ineligible: if is_eligible { [] } else { ["Ann"] } },
+  ])
+
+  votes = votes_in([Recorded { on: "A", ayes: ["Ann", "Bob"], noes: ["Cat"] }])
+  expect missed(report, votes) == ["A Ann aye", "A Cat no"]
+}

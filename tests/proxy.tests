@@ -2,7 +2,7 @@ import divisions {
   Dependency, InvalidProxy, Paper, Question, Report, Share, Sitting, Total, UnknownChair, Vote,
 }
 import ./house {
-  Recorded, counted, inquorate, is_eligible_in, outcomes, roll, set_aside, settle, vote_in,
+  Recorded, counted, inquorate, is_eligible_in, missed, outcomes, roll, set_aside, settle, vote_in,
 }
 
 // Each pair is a member and their holder.
@@ -165,7 +165,7 @@ test "a failed lookup of a member's eligibility stops the report only if a vote 
   ) == ["A Cat aye"]
 }
 
-// README.md gives this check. A proxy vote mustn't set it off, or hide a missed member.
+// A proxy vote mustn't set the check off, or hide a missed member.
 test "an office with proxies still notices a member who was left off the roll" {
   votes = Map<(Text, Text), Vote>.of_pairs([
     (("Bob", "A"), :aye),
@@ -181,14 +181,7 @@ test "an office with proxies still notices a member who was left off the roll" {
     (member, question) => member != "Ann" or question != "B",
   )
 
-  short = report.divisions.filter(division => {
-    recorded = votes.count(((_, question), _) => question == division.question)
-    listed = division.counted.count(ballot => ballot.cast_by is none)
-      + division.set_aside.count(entry => entry.cast_by is none)
-    recorded != listed
-  })
-
-  expect short.map(division => division.question) == ["A"]
+  expect missed(report, votes) == ["A Fay no"]
 }
 
 test "a proxy can't be held by a stranger, by its own member or by the chair" {

@@ -1,4 +1,5 @@
 import divisions { Dependency, Lapse, Paper, Question, Report, SetAside, Total, Vote }
+import ./house { missed }
 
 test "a report has the totals, the lapsed questions and the votes that were set aside" {
   words_stay = Dependency { on: "remove", put: :unless_agreed }
@@ -60,8 +61,7 @@ test "get finds a lapsed question, with the votes that were set aside" {
   expect report.get("reword")?.set_aside.size == 1
 }
 
-// README.md gives this check.
-test "an office notices a member who was left off the roll, by its own count of the votes" {
+test "an office notices a member who was left off the roll" {
   words_stay = Dependency { on: "remove", put: :unless_agreed }
   paper =
     Paper.load([Question { id: "remove" }, Question { id: "reword", depends_on: [words_stay] }])
@@ -80,10 +80,5 @@ test "an office notices a member who was left off the roll, by its own count of 
     (member, _) => member != "barred",
   )
 
-  short = report.divisions.filter(division => {
-    recorded = votes.count(((_, question), _) => question == division.question)
-    recorded != division.counted.size + division.set_aside.size
-  })
-
-  expect short.map(division => division.question) == if has_bob { [] } else { ["reword"] }
+  expect missed(report, votes) == if has_bob { [] } else { ["reword bob no"] }
 }

@@ -1,0 +1,31 @@
+// Finds the votes in the office's records that a sitting neither counted nor set aside.
+
+part of divisions
+
+// A recorded vote that's in no total and no set-aside record. Its id and name are as recorded.
+pub data MissedVote { question: Text, member: Text, vote: Vote }
+
+// Returns each of a sitting's recorded votes that it neither counted nor set aside, in the order of
+// `votes`. Each key is a member and an id.
+pub fn Report.missed_votes(self, votes: Map<(Text, Text), Vote>) -> List<MissedVote> {
+  listed = Map.of(@divisions, division => (division.question, division.own_votes()))
+  votes.filter_map(((member, question), vote) => {
+    if listed.get(question)?.get(member) == vote { return none }
+    MissedVote { question, member, vote }
+  })
+}
+
+// Returns each member's own vote, whether it was counted or set aside. A proxy vote isn't in the
+// office's records, so it mustn't be taken for one that is.
+fn Division.own_votes(self) -> Map<Text, Vote> {
+  var votes = Map<Text, Vote>()
+  for ballot in @counted {
+    if ballot.cast_by is none { votes[ballot.member] = ballot.vote }
+  }
+
+  for entry in @set_aside {
+    if entry.cast_by is none { votes[entry.member] = entry.vote }
+  }
+
+  votes
+}
