@@ -1,5 +1,5 @@
-import divisions { Dependency, Question, Sitting, Total }
-import ./house { Recorded, inquorate, missed, outcomes, roll, settle, votes_in }
+import divisions { Dependency, Question, Report, Sitting, Total }
+import ./house { Recorded, inquorate, missed, outcomes, roll, settle, vote_in, votes_in }
 
 const unless_a: List<Dependency> = [Dependency { on: "A", put: :unless_agreed }]
 
@@ -50,4 +50,42 @@ test "a vote that the lookup lost or changed is named, even if a proxy vote took
 
   votes = votes_in([Recorded { on: "A", ayes: ["Ann", "Bob"], noes: ["Cat"] }])
   expect missed(report, votes) == ["A Ann aye", "A Cat no"]
+}
+
+// A is agreed, B lapses and C is inquorate.
+fn monday() -> Report {
+  paper = [Question { id: "A" }, Question { id: "B", depends_on: unless_a }, Question { id: "C" }]
+  settle(paper, Sitting(roll, quorum: 2), [
+    Recorded { on: "A", ayes: ["Ann", "Bob"], noes: ["Cat"] },
+    Recorded { on: "B", ayes: ["Ann", "Cat"] },
+    Recorded { on: "C", ayes: ["Ann"] },
+  ])
+}
+
+fn resume(report: Report, records: [Recorded]) -> Report {
+  report.resume(
+    Sitting(roll, quorum: 2),
+    (member, question) => vote_in(records, member, question),
+    (_, _) => true,
+  )
+}
+
+test "a vote on a question that was already final is named, even if it repeats an earlier one" {
+  records = [
+    Recorded { on: "A", ayes: ["Ann"] },
+    Recorded { on: "B", noes: ["Dan"] },
+    Recorded { on: "C", ayes: ["Ann", "Dan"] },
+  ]
+
+  first = monday()
+  second = resume(first, records)
+  expect second.divisions[..2] == first.divisions[..2]
+  expect second.totals()[1] == Total { question: "C", ayes: 2, noes: 0, is_agreed: true }
+  expect missed(second, votes_in(records)) == ["A Ann aye", "B Dan no"]
+}
+
+test "a finished report that's resumed misses every vote" {
+  records = [Recorded { on: "C", ayes: ["Ann", "Dan"] }]
+  finished = resume(monday(), records)
+  expect missed(resume(finished, records), votes_in(records)) == ["C Ann aye", "C Dan aye"]
 }
