@@ -415,10 +415,11 @@ fn model_missed(votes: Map<(Text, Text), Vote>, taken: Map<Text, Expected>) -> L
 test "each recorded vote is counted or set aside, or else named by the check, and never both" (
   drafts: List<Draft>,
   first: Day,
+  later: LaterDays,
   slips: List<Slip>,
 ) {
   plans = possible_plans_of(drafts)
-  report = paper_of(drafts, plans).settle_at(
+  var report = paper_of(drafts, plans).settle_at(
     sitting_of(first),
     (member, question) => entry_of(drafts, first, member, question).vote,
     (member, question) => entry_of(drafts, first, member, question).is_eligible,
@@ -427,8 +428,22 @@ test "each recorded vote is counted or set aside, or else named by the check, an
   order = model_order(drafts, plans)
   var expected = Map<Text, Expected>()
   model_sitting(edit expected, drafts, plans, order, first)
-  votes = records_of(drafts, first, slips)
-  expect missed(report, votes) == model_missed(votes, expected)
+  first_votes = records_of(drafts, first, slips)
+  expect missed(report, first_votes) == model_missed(first_votes, expected)
+
+  // The whole paper is handed out each day.
+  for day in later {
+    open = order.filter(id => expected[id].is_open())
+    report = report.resume(
+      sitting_of(day),
+      (member, question) => entry_of(drafts, day, member, question).vote,
+      (member, question) => entry_of(drafts, day, member, question).is_eligible,
+    )
+
+    model_sitting(edit expected, drafts, plans, order, day)
+    votes = records_of(drafts, day, slips)
+    expect missed(report, votes) == model_missed(votes, expected.filter((id, _) => open.has(id)))
+  }
 }
 
 test "the questions are settled in the model's order" (drafts: List<Draft>) {
