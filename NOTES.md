@@ -6,7 +6,7 @@ None.
 ## Rules that must always hold
 1. No question is settled before every question that it depends on, and none is final while one that it waits for is open.
 2. A question is held exactly when one that it waits for is open. Otherwise it lapses exactly when one of its conditions, its own or taken on, isn't met. A lapse spreads in no other way.
-3. A vote on a lapsed or held question is never added to any total, and each one appears in that sitting's set-aside record.
+3. A vote on a lapsed or held question is never added to any total, and each one that's looked up appears in that sitting's set-aside record. Rule 17 covers the others, such as one on a question that had already lapsed.
 4. Each eligible member who voted, other than the chair, is counted once on each question that's put, on the side that they chose. So is one for whom a proxy vote is cast, on their holder's side.
 5. An ineligible member is never counted, even by proxy.
 6. Each question's ayes plus noes equals the number of counted votes on it.

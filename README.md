@@ -122,7 +122,7 @@ fn main() {
     is_eligible: (_, _) => true,
   )
 
-  for missed in report.missed_votes(votes) {
+  for missed in report.missed_votes(votes, earlier: none) {
     Console.print("the vote by '{missed.member}' on '{missed.question}' was missed")
   }
 }
@@ -131,7 +131,7 @@ fn main() {
     the vote by 'Rob' on 'A' was missed
     the vote by 'Bob' on 'A ' was missed
 
-After `resume`, use that day's records, and check only the questions that were still open. The others keep an earlier day's votes.
+After `resume`, give it that day's records alone, and **the report that was resumed** as `earlier`. Then it also names each vote on a question that was already final, even if the member voted the same way before.
 
 ## Quorum, chair and later sittings
 A Sitting is a roll with a quorum, and may have a chair. `settle_at` and `resume` use the roll and the lookups as `settle` does.
@@ -152,6 +152,40 @@ second = first.resume(Sitting(later_roll, quorum: 40), later_vote_of, later_is_e
 - Final results stand, with their counted and set-aside votes, and nothing about them is looked up.
 - Open questions are taken afresh, from that day's votes and proxies alone. **Keep the earlier report,** since it's the only one with their earlier votes.
 - The package has no format for saving a report. If your program stops between sittings, settle the earlier ones again from their records, and then resume.
+
+**Hand out only the open questions** at a later sitting, since a vote on a final one is in no report. Here they're listed, and Bob votes on a final one anyway:
+
+```stet
+import clerks/divisions { Paper, Question, Sitting, Vote }
+
+fn main() {
+  roll: List<Text> = ["Ann", "Bob", "Cat"]
+  monday = Map<(Text, Text), Vote>.of_pairs([(("Ann", "A"), :aye), (("Bob", "A"), :aye)])
+  first = Paper.load([Question { id: "A" }, Question { id: "B" }]).settle_at(
+    Sitting(roll, quorum: 2),
+    vote_of: (member, question) => monday.get((member, question)),
+    is_eligible: (_, _) => true,
+  )
+
+  for division in first.divisions {
+    if not division.outcome.is_final { Console.print("hand out {division.question}") }
+  }
+
+  tuesday = Map<(Text, Text), Vote>.of_pairs([(("Bob", "A"), :aye), (("Bob", "B"), :no)])
+  second = first.resume(
+    Sitting(roll, quorum: 2),
+    vote_of: (member, question) => tuesday.get((member, question)),
+    is_eligible: (_, _) => true,
+  )
+
+  for missed in second.missed_votes(tuesday, earlier: first) {
+    Console.print("the vote by '{missed.member}' on '{missed.question}' was missed")
+  }
+}
+```
+
+    hand out B
+    the vote by 'Bob' on 'A' was missed
 
 ## Proxies
 A member on leave may have another vote for them. `with_proxies` takes a Map from each such member to their holder, and returns the sitting with just those proxies. One holder may hold several. Here Ann holds Dan's, with the first example's paper and records:

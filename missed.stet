@@ -7,8 +7,21 @@ pub data MissedVote { question: Text, member: Text, vote: Vote }
 
 // Returns each of a sitting's recorded votes that it neither counted nor set aside, in the order of
 // `votes`. Each key is a member and an id.
-pub fn Report.missed_votes(self, votes: Map<(Text, Text), Vote>) -> List<MissedVote> {
-  listed = Map.of(@divisions, division => (division.question, division.own_votes()))
+//
+// `earlier` is the report that the sitting resumed, or none if it was the first. It has no default,
+// since without it an earlier day's vote on a final question would be taken for this day's.
+pub fn Report.missed_votes(
+  self,
+  votes: Map<(Text, Text), Vote>,
+  earlier: read Report?,
+) -> List<MissedVote> {
+  var listed = Map.of(@divisions, division => (division.question, division.own_votes()))
+  if earlier is some(report) {
+    for division in report.divisions {
+      if division.outcome.is_final { listed.swap_remove(division.question) }
+    }
+  }
+
   votes.filter_map(((member, question), vote) => {
     if listed.get(question)?.get(member) == vote { return none }
     MissedVote { question, member, vote }

@@ -108,6 +108,7 @@ fn settle_by_proxy(questions: Size, members: Size, holders: Size) {
 }
 
 // Everyone votes on every question, but one member isn't on the roll and one id isn't on the paper.
+// They all vote again at a second sitting, when every question is final.
 fn check_records(questions: Size, members: Size) {
   ids = List.filled_by(questions + 1, at => Text("question {at}"))
   names = List.filled_by(members + 1, at => Text("member {at}"))
@@ -119,9 +120,11 @@ fn check_records(questions: Size, members: Size) {
   report = Paper.load(ids[..questions].map(id => Question { id }))
     .settle(names[..members], (member, question) => votes.get((member, question)), (_, _) => true)
 
-  missed = report.missed_votes(votes)
+  again = report.resume(Sitting(names, quorum: 0), (_, _) => Vote.aye, (_, _) => true)
+  missed = report.missed_votes(votes, earlier: none)
   is_right = missed.size == questions + members + 1
     and missed.all(entry => entry.question == ids[questions] or entry.member == names[members])
+    and again.missed_votes(votes, earlier: report).size == votes.size
   if not is_right { fail WrongReport { questions, members } }
 }
 

@@ -87,6 +87,11 @@ pub fn set_aside(report: Report) -> List<Text> {
 }
 
 // Describes each recorded vote that the sitting missed, as in "A Rob no".
-pub fn missed(report: Report, votes: Map<(Text, Text), Vote>) -> List<Text> {
-  report.missed_votes(votes).map(entry => "{entry.question} {entry.member} {entry.vote.name}")
+pub fn missed(
+  report: Report,
+  votes: Map<(Text, Text), Vote>,
+  earlier: Report? = none,
+) -> List<Text> {
+  report.missed_votes(votes, earlier)
+    .map(entry => { "{entry.question} {entry.member} {entry.vote.name}" })
 }

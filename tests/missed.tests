@@ -78,14 +78,20 @@ test "a vote on a question that was already final is named, even if it repeats a
   ]
 
   first = monday()
+  expect first.divisions
+      .filter(division => not division.outcome.is_final)
+      .map(division => division.question)
+    == ["C"]
+
   second = resume(first, records)
   expect second.divisions[..2] == first.divisions[..2]
   expect second.totals()[1] == Total { question: "C", ayes: 2, noes: 0, is_agreed: true }
-  expect missed(second, votes_in(records)) == ["A Ann aye", "B Dan no"]
+  expect missed(second, votes_in(records), earlier: first) == ["A Ann aye", "B Dan no"]
 }
 
 test "a finished report that's resumed misses every vote" {
   records = [Recorded { on: "C", ayes: ["Ann", "Dan"] }]
   finished = resume(monday(), records)
-  expect missed(resume(finished, records), votes_in(records)) == ["C Ann aye", "C Dan aye"]
+  expect missed(resume(finished, records), votes_in(records), earlier: finished)
+    == ["C Ann aye", "C Dan aye"]
 }

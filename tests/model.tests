@@ -434,7 +434,8 @@ test "each recorded vote is counted or set aside, or else named by the check, an
   // The whole paper is handed out each day.
   for day in later {
     open = order.filter(id => expected[id].is_open())
-    report = report.resume(
+    earlier = report
+    report = earlier.resume(
       sitting_of(day),
       (member, question) => entry_of(drafts, day, member, question).vote,
       (member, question) => entry_of(drafts, day, member, question).is_eligible,
@@ -442,7 +443,8 @@ test "each recorded vote is counted or set aside, or else named by the check, an
 
     model_sitting(edit expected, drafts, plans, order, day)
     votes = records_of(drafts, day, slips)
-    expect missed(report, votes) == model_missed(votes, expected.filter((id, _) => open.has(id)))
+    expect missed(report, votes, earlier)
+      == model_missed(votes, expected.filter((id, _) => open.has(id)))
   }
 }
 
