@@ -202,6 +202,24 @@ test "of several invalid proxies, the first that was given is named" {
   expect sitting_with(proxies) fails InvalidProxy { member: "Dan" }
 }
 
+test "a member with two holders is refused, in either order" {
+  (first, second) = each(("Cat", "Bob"), ("Bob", "Cat"))
+  expect sitting_with([("Ann", first), ("Ann", second)]) fails InvalidProxy { member: "Ann" }
+}
+
+test "the same line twice is one proxy" {
+  report = divide(sitting_with([("Ann", "Bob"), ("Ann", "Bob")]), ayes: ["Bob"], noes: ["Cat"])
+  expect report.totals() == [agreed("A", 2, 1)]
+  expect counted(report) == ["A Ann aye by Bob", "A Bob aye", "A Cat no"]
+}
+
+test "the member who's named is the first to have a line, wherever their fault shows" {
+  register: List<(Text, Text)> = [("Ann", "Bob"), ("Dan", "Rob"), ("Ann", "Cat")]
+  expect sitting_with(register) fails InvalidProxy { member: "Ann" }
+  expect sitting_with([register[1], register[0], register[2]]) fails InvalidProxy { member: "Dan" }
+  expect sitting_with(register, chair: "Eva") fails UnknownChair { chair: "Eva" }
+}
+
 test "giving a sitting its proxies replaces any that it had, and changes nothing else" {
   first = sitting_with([("Ann", "Bob")], quorum: 3, chair: "Eve")
   second = first.with_proxies(Map.of_pairs([("Dan", "Cat")]))
