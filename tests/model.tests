@@ -344,6 +344,54 @@ test "a sitting is refused just if the model finds an invalid proxy, and for the
   }
 }
 
+// A line of the register to be. Sorting the lines by `place` gives another order.
+data Line { who: Member, holder: Member, place: u8 }
+
+fn Day.has_valid_proxy(self, who: Member, register: [(Member, Member)]) -> Bool {
+  holders = Set.of(register.filter(line => line.0 == who).map(line => line.1))
+  holders.size == 1 and holders.all(holder => @allows(who, holder))
+}
+
+test "a register is refused for the first member with an invalid proxy, or else kept whole" (
+  day: Day,
+  lines: List<Line>,
+) {
+  register = lines.map(line => (line.who, line.holder))
+  if register.first_where(((who, _)) => not day.has_valid_proxy(who, register))
+      is some((first, _)) {
+    member = Text(first.name)
+    expect sitting_with(day, register) fails InvalidProxy { member }
+  } else {
+    expect Set.of(sitting_with(day, register).proxies.into_list())
+      == Set.of(register.map(((who, holder)) => (Text(who.name), Text(holder.name))))
+  }
+}
+
+// Returns none if the register is refused.
+fn settle_with(drafts: [Draft], day: Day, lines: [Line]) -> Report? {
+  sitting = sitting_with(day, lines.map(line => (line.who, line.holder))) catch InvalidProxy(_) {
+    return none
+  }
+
+  paper_of(drafts, possible_plans_of(drafts)).settle_at(
+    sitting,
+    (member, question) => entry_of(drafts, day, member, question).vote,
+    (member, question) => entry_of(drafts, day, member, question).is_eligible,
+  )
+}
+
+test "the order of the register changes no result, nor whether it's accepted" (
+  drafts: List<Draft>,
+  day: Day,
+  lines: List<Line>,
+) {
+  // Few drawn registers are accepted, so each is also tried with just the lines that could be.
+  for register in [lines, lines.filter(line => day.allows(line.who, line.holder))] {
+    expect settle_with(drafts, day, register)
+      == settle_with(drafts, day, register.sorted_by(line => line.place))
+  }
+}
+
 type LaterDays = List<Day> where it.size <= 5
 
 test "each sitting's report is the model's, and only open questions are looked up again" (
