@@ -21,6 +21,7 @@ None.
 15. A sitting with no proxies has no proxy votes, and looks up nothing for them.
 16. A later sitting never decides a question by a quorum that the office didn't state.
 17. Each vote in a sitting's records is either counted or set aside at that sitting, or else named by the check for missed votes, and never both.
+18. The order of the register of proxies changes no result, nor whether it's accepted.
 
 ## Other rules
 - Question ids and members' names are compared exactly, so "Ann" and "ann" are two members. That goes for the chair and for proxies too.
@@ -34,7 +35,7 @@ None.
 - A majority is more ayes than noes, and any least number of ayes and least share that the question itself names, all judged after any casting vote. A tie with no casting vote is rejected, even at 0 to 0.
 - A question that's put is inquorate if fewer votes are counted than the quorum, leaving out the chair's. Its totals are still published.
 - An eligible chair's vote is counted just if the question is put, has its quorum and is tied without it, even at 0 to 0. A chair who isn't on the roll is refused before anything is looked up.
-- A member has at most one holder at a sitting, and a holder may hold several proxies. The two must be different people on the roll, and the holder can't be the chair. Otherwise the sitting is refused before anything is looked up, naming the first such member that was given. A chair who isn't on the roll is reported before that.
+- A member has at most one holder in a sitting's register, where the same line twice is one proxy, and a holder may hold several proxies. The two must be different people on the roll, and the holder can't be the chair. Otherwise the sitting is refused before anything is looked up, naming whichever such member first appears as a line's member. If they have several holders, that's the reason given, whatever else is wrong. A chair who isn't on the roll is reported before any of this.
 - A proxy vote is cast just if the member recorded no vote on the question, and their holder recorded one and is eligible on it. That goes for a lapsed or held question too. A proxy isn't passed on.
 - A proxy vote is listed in the member's name, at their place on the roll. It's counted or set aside as their own would be, so it counts toward the quorum, a tie and a special majority. So too, it's set aside if the member is ineligible, and one that's cast for the chair is counted only to break a tie.
 - Agreed, rejected and lapsed are final, and inquorate and held are open. A hold lists the open questions once each, in the report's order.

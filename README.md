@@ -188,19 +188,24 @@ fn main() {
     the vote by 'Bob' on 'A' was missed
 
 ## Proxies
-A member on leave may have another vote for them. `with_proxies` takes a Map from each such member to their holder, and returns the sitting with just those proxies. One holder may hold several. Here Ann holds Dan's, with the first example's paper and records:
+A member on leave may have another vote for them. `with_proxies` takes the office's register as it is, a list of lines that each have a member and a holder, and returns the sitting with just those proxies. One holder may hold several. Here Ann holds Dan's:
 
 ```stet
-sitting = Sitting(["Ann", "Bob", "Cat", "Dan"], quorum: 0).with_proxies(Map.of_pairs([("Dan", "Ann")]))
-report = paper.settle_at(
-  sitting,
-  vote_of: (member, question) => votes.get((member, question)),
-  is_eligible: (member, _) => not suspended.has(member),
-)
+import clerks/divisions { Paper, Proxy, Question, Sitting, Vote }
 
-for ballot in report.divisions[0].counted {
-  by = if ballot.cast_by is some(holder) { ", cast by {holder}" } else { "" }
-  Console.print("{ballot.member}: {ballot.vote.name}{by}")
+fn main() {
+  register = [Proxy { member: "Dan", holder: "Ann" }]
+  votes = Map<(Text, Text), Vote>.of_pairs([(("Ann", "A"), :aye)])
+  report = Paper.load([Question { id: "A" }]).settle_at(
+    Sitting(["Ann", "Bob", "Cat", "Dan"], quorum: 0).with_proxies(register),
+    vote_of: (member, question) => votes.get((member, question)),
+    is_eligible: (_, _) => true,
+  )
+
+  for ballot in report.divisions[0].counted {
+    by = if ballot.cast_by is some(holder) { ", cast by {holder}" } else { "" }
+    Console.print("{ballot.member}: {ballot.vote.name}{by}")
+  }
 }
 ```
 
@@ -212,7 +217,8 @@ for ballot in report.divisions[0].counted {
 - **A member's own recorded vote stands,** and then no proxy vote is cast for them on that question. So don't copy proxy votes into your records.
 - **The member has to be eligible too,** or the proxy vote is set aside. So `is_eligible` shouldn't be false just because they're on leave.
 - The chair may give a proxy, and that vote is counted only as a casting vote.
-- `with_proxies` fails with InvalidProxy unless the member and the holder are two different people on the roll, and the holder isn't the chair. It names the member, or the first in the Map if there are several.
+- `with_proxies` fails with InvalidProxy unless the member and the holder are two different people on the roll, and the holder isn't the chair. It also fails if a member is listed with two different holders, and then `has_several_holders` is true. The same line twice is one proxy.
+- InvalidProxy names the member, or of several, the one who first appears as a line's member. The register's order changes nothing else.
 - Proxies belong to one sitting, so give a later one its own. Final results keep their proxy votes.
 
 ## What's proved
@@ -245,7 +251,7 @@ About the votes on each question. These go by the sitting that last took it up, 
 About the calls:
 - `resume` returns a report of the same paper in the same order, never changes a final result or its votes, and takes each open question afresh.
 - `Sitting(…)` fails exactly when its chair isn't on its roll.
-- `with_proxies` fails exactly when a proxy is invalid, and names a member whose proxy is. Otherwise the sitting has just the proxies that were given, and the same roll, quorum and chair.
+- `with_proxies` fails exactly when a line is invalid or a member is listed with two holders. It names the first such member to have a line, and says truly whether they have several holders. Otherwise the sitting has just the register's proxies, and the same roll, quorum and chair.
 - `get(id)` returns the result of the question with exactly that id, whatever that result is, and none if there's no such question.
 - `settle`, `settle_at` and `resume` fail exactly when a lookup that they need fails, and with that lookup's failure. They need each member's vote on each question that isn't final yet, and the eligibility of those who voted or have a proxy vote, even on a question that lapses or is held.
 - Those three never panic, however large the paper, the roll or a share's numbers, unless they run out of memory.
@@ -266,6 +272,5 @@ The graph library doesn't prove that a circle which it reports is one. So `Paper
 - The order of questions that don't wait for each other, including those that are brought forward together.
 - That the compiler refuses a negative quorum or number of ayes (test/negative.sh), and a sitting that states no quorum (test/quorum.sh).
 - Which of several faults a paper is refused for, beyond what's said above about invalid shares and impossible conditions. Also that a circle names no question twice, and the wording of a refusal.
-- Which of several invalid proxies is named.
 
 Reports on generated papers are also compared with a plain model, over as many as six sittings. A paper with 1,000 questions and 3,000 members is settled in about a second, even if half of them vote by proxy. Each amendment keeps a copy of the conditions that it takes on, so a chain of amendments that each add one takes time and memory by the square of its length. A chain of 1,000 takes under half a second.

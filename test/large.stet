@@ -2,7 +2,7 @@
 // It also refuses a very long circle, and takes conditions down long chains of amendments.
 // And it holds and resumes a long chain, and a question with a great many amendments.
 // Last, it casts a great many proxy votes, and checks a great many records for missed votes.
-import divisions { Dependency, Paper, Question, Share, Sitting, Vote }
+import divisions { Dependency, Paper, Proxy, Question, Share, Sitting, Vote }
 
 data WrongReport { questions: Int, members: Int }
 
@@ -87,14 +87,16 @@ fn hold_and_resume(questions: Size, pairs: Size, parent_of: fn(Int) -> Int) {
   if not is_right { fail WrongReport { questions, members: roll.size } }
 }
 
-// Only the last `holders` members vote, and between them they hold everyone else's proxies.
+// Only the last `holders` members vote, and between them they hold everyone else's proxies. The
+// register has each line twice.
 fn settle_by_proxy(questions: Size, members: Size, holders: Size) {
   paper = Paper.load(List.filled_by(questions, at => Question { id: "{at}" }))
   roll = List.filled_by(members, at => Text("member {at}"))
   absent = members - holders
   proxies = Map.of_pairs(List.filled_by(absent, at => (roll[at], roll[absent + at % holders])))
+  register = proxies.map((member, holder) => Proxy { member, holder })
   report = paper.settle_at(
-    Sitting(roll, quorum: members).with_proxies(proxies),
+    Sitting(roll, quorum: members).with_proxies(register + register),
     (member, _) => if proxies.has(member) { none } else { Vote.aye },
     (_, _) => true,
   )

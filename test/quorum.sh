@@ -41,7 +41,7 @@ expect_refusal() {
 check 'Sitting(roll, quorum: 0)' || { cat "$folder/log"; exit 1; }
 expect_refusal arg-count 'Sitting(roll)'
 expect_refusal arg-count 'Sitting(roll, chair: "Eve")'
-expect_refusal arg-count 'Sitting(roll).with_proxies(Map())'
+expect_refusal arg-count 'Sitting(roll).with_proxies([])'
 expect_refusal type-mismatch 'Sitting(roll, quorum: none)'
 expect_refusal type-mismatch 'roll'
 expect_refusal not-public 'Sitting.plain(roll)'

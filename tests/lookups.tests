@@ -1,6 +1,6 @@
 // An office's lookups usually read its records through a port, which the proofs don't cover.
 
-import divisions { Ballot, Dependency, Paper, Question, Report, SetAside, Sitting, Vote }
+import divisions { Ballot, Dependency, Paper, Proxy, Question, Report, SetAside, Sitting, Vote }
 
 port Register {
   vote_of(member: Str, question: Str) readonly -> Vote?
@@ -33,7 +33,12 @@ test "each record is read once, and eligibility only for a member who voted"
 
 test "a holder's records are read once, and a member's eligibility only if they have a vote"
     with Register = AllInFavor {} {
-  proxies = Map<Text, Text>.of_pairs([("ann", "cat"), ("bob", "cat"), ("dan", "ann")])
+  proxies = [
+    Proxy { member: "ann", holder: "cat" },
+    Proxy { member: "bob", holder: "cat" },
+    Proxy { member: "dan", holder: "ann" },
+  ]
+
   for vote in [none, none, Vote.no, none] { Register.vote_of.answer_next(vote) }
   report = Paper.load([Question { id: "q" }]).settle_at(
     Sitting(["ann", "bob", "cat", "dan", "ann"], quorum: 0).with_proxies(proxies),

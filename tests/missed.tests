@@ -1,4 +1,4 @@
-import divisions { Dependency, Question, Report, Sitting, Total }
+import divisions { Dependency, Proxy, Question, Report, Sitting, Total }
 import ./house { Recorded, inquorate, missed, outcomes, roll, settle, vote_in, votes_in }
 
 const unless_a: List<Dependency> = [Dependency { on: "A", put: :unless_agreed }]
@@ -33,7 +33,8 @@ test "a vote that's set aside for any reason isn't named, and nor is a proxy vot
     ineligible: ["Dan"],
   })
 
-  sitting = Sitting(roll, quorum: 2, chair: "Eve").with_proxies(Map.of_pairs([("Ann", "Bob")]))
+  sitting =
+    Sitting(roll, quorum: 2, chair: "Eve").with_proxies([Proxy { member: "Ann", holder: "Bob" }])
   report = settle(paper, sitting, records)
   expect report.totals()
     == [Total { question: "A", ayes: 2, noes: 0, is_agreed: true }, inquorate("C", 0, 0)]
@@ -43,7 +44,7 @@ test "a vote that's set aside for any reason isn't named, and nor is a proxy vot
 
 test "a vote that the lookup lost or changed is named, even if a proxy vote took its place" {
   is_eligible = each(true, false)
-  sitting = Sitting(roll, quorum: 0).with_proxies(Map.of_pairs([("Ann", "Bob")]))
+  sitting = Sitting(roll, quorum: 0).with_proxies([Proxy { member: "Ann", holder: "Bob" }])
   report = settle([Question { id: "A" }], sitting, [
     Recorded { on: "A", ayes: ["Bob", "Cat"], ineligible: if is_eligible { [] } else { ["Ann"] } },
   ])

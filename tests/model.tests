@@ -1,7 +1,7 @@
 // Compares the package with a slow model that's written from the spec, and shares no code with it.
 
 import divisions {
-  Ballot, Condition, Dependency, Hold, InvalidProxy, Lapse, Outcome, Paper, Question, Reason,
+  Ballot, Condition, Dependency, Hold, InvalidProxy, Lapse, Outcome, Paper, Proxy, Question, Reason,
   Report, SetAside, Share, Sitting, Total, Vote,
 }
 import ./house { missed }
@@ -329,7 +329,7 @@ fn sitting_with(day: Day, proxies: [(Member, Member)]) -> Sitting {
     day.roll.map(member => Text(member.name)),
     day.quorum,
     day.chair_of().map(who => Text(who.name)),
-  ).with_proxies(Map.of(proxies, ((who, holder)) => (Text(who.name), Text(holder.name))))
+  ).with_proxies(proxies.map(((who, holder)) => Proxy { member: who.name, holder: holder.name }))
 }
 
 fn sitting_of(day: Day) -> Sitting { sitting_with(day, day.proxies()) }
@@ -338,7 +338,7 @@ test "a sitting is refused just if the model finds an invalid proxy, and for the
   asked = day.asked_proxies()
   if asked.first_where(((who, holder)) => not day.allows(who, holder)) is some((first, _)) {
     member = Text(first.name)
-    expect sitting_with(day, asked) fails InvalidProxy { member }
+    expect sitting_with(day, asked) fails InvalidProxy { member, has_several_holders: false }
   } else {
     expect sitting_with(day, asked).proxies.size == asked.size
   }
@@ -347,8 +347,12 @@ test "a sitting is refused just if the model finds an invalid proxy, and for the
 // A line of the register to be. Sorting the lines by `place` gives another order.
 data Line { who: Member, holder: Member, place: u8 }
 
+fn holders_of(who: Member, register: [(Member, Member)]) -> Set<Member> {
+  Set.of(register.filter(line => line.0 == who).map(line => line.1))
+}
+
 fn Day.has_valid_proxy(self, who: Member, register: [(Member, Member)]) -> Bool {
-  holders = Set.of(register.filter(line => line.0 == who).map(line => line.1))
+  holders = holders_of(who, register)
   holders.size == 1 and holders.all(holder => @allows(who, holder))
 }
 
@@ -360,7 +364,8 @@ test "a register is refused for the first member with an invalid proxy, or else 
   if register.first_where(((who, _)) => not day.has_valid_proxy(who, register))
       is some((first, _)) {
     member = Text(first.name)
-    expect sitting_with(day, register) fails InvalidProxy { member }
+    has_several_holders = holders_of(first, register).size > 1
+    expect sitting_with(day, register) fails InvalidProxy { member, has_several_holders }
   } else {
     expect Set.of(sitting_with(day, register).proxies.into_list())
       == Set.of(register.map(((who, holder)) => (Text(who.name), Text(holder.name))))

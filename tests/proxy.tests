@@ -1,5 +1,6 @@
 import divisions {
-  Dependency, InvalidProxy, Paper, Question, Report, Share, Sitting, Total, UnknownChair, Vote,
+  Dependency, InvalidProxy, Paper, Proxy, Question, Report, Share, Sitting, Total, UnknownChair,
+  Vote,
 }
 import ./house {
   Recorded, counted, inquorate, is_eligible_in, missed, outcomes, roll, set_aside, settle, vote_in,
@@ -7,7 +8,8 @@ import ./house {
 
 // Each pair is a member and their holder.
 fn sitting_with(proxies: List<(Text, Text)>, quorum: Size = 0, chair: Text? = none) -> Sitting {
-  Sitting(roll, quorum, chair).with_proxies(Map.of_pairs(proxies))
+  Sitting(roll, quorum, chair)
+    .with_proxies(proxies.map(((member, holder)) => Proxy { member, holder }))
 }
 
 // Settles a paper whose one question is A.
@@ -186,11 +188,17 @@ test "an office with proxies still notices a member who was left off the roll" {
 
 test "a proxy can't be held by a stranger, by its own member or by the chair" {
   holder: Text = each("Rob", "bob", "", "Ann", "Eve")
-  expect sitting_with([("Ann", holder)], chair: "Eve") fails InvalidProxy { member: "Ann" }
+  expect sitting_with([("Ann", holder)], chair: "Eve") fails InvalidProxy {
+    member: "Ann",
+    has_several_holders: false,
+  }
 }
 
 test "a proxy for someone who isn't on the roll is refused" {
-  expect sitting_with([("Anne", "Bob")]) fails InvalidProxy { member: "Anne" }
+  expect sitting_with([("Anne", "Bob")]) fails InvalidProxy {
+    member: "Anne",
+    has_several_holders: false,
+  }
 }
 
 test "a chair who isn't on the roll is reported before a proxy" {
@@ -199,12 +207,15 @@ test "a chair who isn't on the roll is reported before a proxy" {
 
 test "of several invalid proxies, the first that was given is named" {
   proxies: List<(Text, Text)> = [("Cat", "Bob"), ("Dan", "Dan"), ("Ann", "Rob")]
-  expect sitting_with(proxies) fails InvalidProxy { member: "Dan" }
+  expect sitting_with(proxies) fails InvalidProxy { member: "Dan", has_several_holders: false }
 }
 
 test "a member with two holders is refused, in either order" {
-  (first, second) = each(("Cat", "Bob"), ("Bob", "Cat"))
-  expect sitting_with([("Ann", first), ("Ann", second)]) fails InvalidProxy { member: "Ann" }
+  (first, second) = each(("Cat", "Bob"), ("Bob", "Cat"), ("Ann", "Bob"), ("Bob", "Rob"))
+  expect sitting_with([("Ann", first), ("Ann", second)]) fails InvalidProxy {
+    member: "Ann",
+    has_several_holders: true,
+  }
 }
 
 test "the same line twice is one proxy" {
@@ -215,17 +226,24 @@ test "the same line twice is one proxy" {
 
 test "the member who's named is the first to have a line, wherever their fault shows" {
   register: List<(Text, Text)> = [("Ann", "Bob"), ("Dan", "Rob"), ("Ann", "Cat")]
-  expect sitting_with(register) fails InvalidProxy { member: "Ann" }
-  expect sitting_with([register[1], register[0], register[2]]) fails InvalidProxy { member: "Dan" }
+  expect sitting_with(register) fails InvalidProxy { member: "Ann", has_several_holders: true }
+  expect sitting_with([register[1], register[0], register[2]]) fails InvalidProxy {
+    member: "Dan",
+    has_several_holders: false,
+  }
+
   expect sitting_with(register, chair: "Eva") fails UnknownChair { chair: "Eva" }
 }
 
 test "giving a sitting its proxies replaces any that it had, and changes nothing else" {
   first = sitting_with([("Ann", "Bob")], quorum: 3, chair: "Eve")
-  second = first.with_proxies(Map.of_pairs([("Dan", "Cat")]))
+  second = first.with_proxies([Proxy { member: "Dan", holder: "Cat" }])
   expect second.proxies.into_list() == [("Dan", "Cat")]
   expect second.roll == roll and second.quorum == 3 and second.chair == "Eve"
 }
 
 expect "{InvalidProxy { member: "Ann" }}"
   == "Ann's proxy has to be between two members of the roll, and can't be held by the chair"
+
+expect "{InvalidProxy { member: "Ann", has_several_holders: true }}"
+  == "Ann's proxy is listed with more than one holder"
