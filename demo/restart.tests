@@ -51,3 +51,68 @@ test "a restart stops, naming A, if Bob is now recorded as ineligible on Monday 
 
   expect refusal([monday], tuesday) == "question A isn't as it was published"
 }
+
+type Member = Int where 0 <= it < 5
+type Few = Int where 0 <= it <= 3
+
+// A day to be, with each member's votes on the three questions.
+data Draft { quorum: Few, chair: Member?, suspended: Member?, votes: [[Vote?; 3]; 5] }
+
+fn Draft.day(self) -> Day {
+  var day = Day { ..day_of([]), quorum: @quorum, chair: @chair.map(at => roll[at]) }
+  if @suspended is some(at) { day.suspended.add(roll[at]) }
+  for at, member in roll {
+    for column, id in ["A", "B", "C"] {
+      if @votes[at][column] is some(vote) { day.votes[(member, id)] = vote }
+    }
+  }
+
+  day
+}
+
+// A sitting as it was held, and what's recorded of it now if that has changed.
+data Kept { held: Draft, changed: Draft? }
+
+type History = List<Kept> where it.size <= 3
+
+// Returns the first question on which the two reports publish different things.
+fn first_difference(one: Report, other: Report) -> Text? {
+  three_questions().questions.map(question => question.id).first_where(id => {
+    one.totals().filter(total => total.question == id)
+        != other.totals().filter(total => total.question == id)
+      or one.get(id)?.outcome != other.get(id)?.outcome
+  })
+}
+
+test "a restart ends as an unbroken run would, or stops at the first result that has changed" (
+  sittings: History,
+  today: Draft,
+) {
+  paper = three_questions()
+  var unbroken: Report? = none, again: Report? = none, changed: Text? = none
+  var history = List<Past>()
+  for sitting in sittings {
+    day = (sitting.changed else sitting.held).day()
+    published = sit(paper, unbroken, sitting.held.day())
+    settled = sit(paper, again, day)
+    changed = changed else first_difference(published, settled)
+    history.push(Past { day, published: figures_of(published) })
+    unbroken = published
+    again = settled
+  }
+
+  if changed is some(id) {
+    expect refusal(history, today.day()) == "question {id} isn't as it was published"
+  } else {
+    expect first_difference(restart(paper, history, today.day()), sit(paper, unbroken, today.day()))
+      is none
+  }
+}
+
+test "a restart stops at a question that's only on the paper, or only in what was published" {
+  var dropped = first_sitting(), added = first_sitting()
+  dropped.published.swap_remove("B")
+  added.published["D"] = Figures { outcome: :lapsed }
+  expect refusal([dropped], day_of([])) == "question B isn't as it was published"
+  expect refusal([added], day_of([])) == "question D isn't as it was published"
+}
