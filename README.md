@@ -151,7 +151,6 @@ second = first.resume(Sitting(later_roll, quorum: 40), later_vote_of, later_is_e
 `resume` returns a new report of the whole paper, in the same order, which can be resumed in turn.
 - Final results stand, with their counted and set-aside votes, and nothing about them is looked up.
 - Open questions are taken afresh, from that day's votes and proxies alone. **Keep the earlier report,** since it's the only one with their earlier votes.
-- The package has no format for saving a report. If your program stops between sittings, settle the earlier ones again from their records, and then resume.
 
 **Hand out only the open questions** at a later sitting, since a vote on a final one is in no report. Here they're listed, and Bob votes on a final one anyway:
 
@@ -186,6 +185,137 @@ fn main() {
 
     hand out B
     the vote by 'Bob' on 'A' was missed
+
+### Restarting between sittings
+The package has no format for saving a report. If your program stops between sittings, it has to settle the earlier ones again, and that can reverse a published result if anything that they went by has changed.
+- **Keep each day's eligibility, roll, quorum, chair and proxies with its votes,** and keep the paper. Never settle an earlier day by today's list of suspended members.
+- **Compare each earlier sitting with what was published,** and stop before resuming if any total or result differs.
+
+Here Bob is suspended after Monday. This is demo/restart.stet.
+
+```stet
+import clerks/divisions { Dependency, Outcome, Paper, Proxy, Question, Report, Sitting, Vote }
+
+// All that a sitting went by, as it stood on that day.
+data Day {
+  roll: List<Text>,
+  quorum: Size,
+  chair: Text?,
+  proxies: List<Proxy>,
+  suspended: Set<Text>,
+  votes: Map<(Text, Text), Vote>,
+}
+
+data Figures { outcome: Outcome, ayes: Size = 0, noes: Size = 0, has_casting_vote: Bool = false }
+
+// An earlier sitting, and what was published after it about each question on the paper.
+data Past { day: Day, published: Map<Text, Figures> }
+
+data NotAsPublished { question: Text }
+
+NotAsPublished is Shown {
+  fn text(self) -> Text { "question {@question} isn't as it was published" }
+}
+
+fn sit(paper: Paper, earlier: Report?, day: Day) -> Report {
+  sitting = Sitting(day.roll, day.quorum, day.chair).with_proxies(day.proxies)
+  report = earlier else return paper.settle_at(
+    sitting,
+    vote_of: (member, question) => day.votes.get((member, question)),
+    is_eligible: (member, _) => not day.suspended.has(member),
+  )
+
+  report.resume(
+    sitting,
+    vote_of: (member, question) => day.votes.get((member, question)),
+    is_eligible: (member, _) => not day.suspended.has(member),
+  )
+}
+
+fn figures_of(report: Report) -> Map<Text, Figures> {
+  Map.of(report.divisions, division => {
+    figures = Figures {
+      outcome: division.outcome,
+      ayes: division.ayes,
+      noes: division.noes,
+      has_casting_vote: division.has_casting_vote,
+    }
+
+    (division.question, figures)
+  })
+}
+
+// Settles each earlier sitting again, and returns the last report if all match what was published.
+fn restart(paper: Paper, history: [Past]) -> Report? {
+  var earlier: Report? = none
+  for past in history {
+    report = sit(paper, earlier, past.day)
+    again = figures_of(report)
+    for question in again.keys() + past.published.keys() {
+      if again.get(question) != past.published.get(question) { fail NotAsPublished { question } }
+    }
+
+    earlier = report
+  }
+
+  earlier
+}
+
+fn main() {
+  paper = Paper.load([
+    Question { id: "A" },
+    Question { id: "B", depends_on: [Dependency { on: "A", put: :unless_agreed }] },
+    Question { id: "C" },
+  ])
+
+  monday = Day {
+    roll: ["Ann", "Bob", "Cat", "Dan", "Eve"],
+    quorum: 2,
+    chair: none,
+    proxies: [],
+    suspended: Set(),
+    votes: Map.of_pairs([
+      (("Ann", "A"), :aye),
+      (("Bob", "A"), :aye),
+      (("Cat", "A"), :no),
+      (("Ann", "B"), :aye),
+      (("Cat", "B"), :aye),
+      (("Ann", "C"), :aye),
+    ]),
+  }
+
+  published = Map<Text, Figures>.of_pairs([
+    ("A", Figures { outcome: :agreed, ayes: 2, noes: 1 }),
+    ("B", Figures { outcome: :lapsed }),
+    ("C", Figures { outcome: :inquorate, ayes: 1 }),
+  ])
+
+  tuesday = Day {
+    roll: ["Ann", "Bob", "Cat", "Dan", "Eve"],
+    quorum: 2,
+    chair: none,
+    proxies: [],
+    suspended: Set.of(["Bob"]),
+    votes: Map.of_pairs([(("Ann", "C"), :aye), (("Dan", "C"), :aye)]),
+  }
+
+  earlier = restart(paper, [Past { day: monday, published }])
+  report = sit(paper, earlier, tuesday)
+  for missed in report.missed_votes(tuesday.votes, earlier) {
+    Console.print("the vote by '{missed.member}' on '{missed.question}' was missed")
+  }
+
+  for id, figures in figures_of(report) {
+    Console.print("{id}: {figures.outcome.name}, {figures.ayes} to {figures.noes}")
+  }
+}
+```
+
+    A: agreed, 2 to 1
+    B: lapsed, 0 to 0
+    C: agreed, 2 to 0
+
+If Monday's `suspended` had Bob too, it would stop with "question A isn't as it was published", naming the first such question in the report's order. A change that leaves every total and result as it was, such as two members' votes being swapped, isn't noticed.
 
 ## Proxies
 A member on leave may have another vote for them. `with_proxies` takes the office's register as it is, a list of lines that each have a member and a holder, and returns the sitting with just those proxies. One holder may hold several. Here Ann holds Dan's:
@@ -269,6 +399,7 @@ The graph library doesn't prove that a circle which it reports is one. So `Paper
 ## Only tested
 - Lookups that use a port, including one whose answers keep changing, and that each lookup is asked at most once about a member and a question.
 - That the compiler refuses a lookup that changes your records (test/misuse.sh).
+- The restart that's shown above, on generated sittings whose records then change.
 - The order of questions that don't wait for each other, including those that are brought forward together.
 - That the compiler refuses a negative quorum or number of ayes (test/negative.sh), and a sitting that states no quorum (test/quorum.sh).
 - Which of several faults a paper is refused for, beyond what's said above about invalid shares and impossible conditions. Also that a circle names no question twice, and the wording of a refusal.

@@ -1,4 +1,4 @@
-// README.md's advice for a program that stops between sittings.
+// An office's program restarts between two sittings. README.md shows this file.
 import divisions { Dependency, Outcome, Paper, Proxy, Question, Report, Sitting, Vote }
 
 // All that a sitting went by, as it stood on that day.
@@ -38,28 +38,32 @@ fn sit(paper: Paper, earlier: Report?, day: Day) -> Report {
 }
 
 fn figures_of(report: Report) -> Map<Text, Figures> {
-  Map.of(
-    report.divisions,
-    division => (
-      division.question,
-      Figures {
-        outcome: division.outcome,
-        ayes: division.ayes,
-        noes: division.noes,
-        has_casting_vote: division.has_casting_vote,
-      },
-    ),
-  )
+  Map.of(report.divisions, division => {
+    figures = Figures {
+      outcome: division.outcome,
+      ayes: division.ayes,
+      noes: division.noes,
+      has_casting_vote: division.has_casting_vote,
+    }
+
+    (division.question, figures)
+  })
 }
 
-// Settles the earlier sittings again, and then today's.
-fn restart(paper: Paper, history: [Past], today: Day) -> Report {
+// Settles each earlier sitting again, and returns the last report if all match what was published.
+fn restart(paper: Paper, history: [Past]) -> Report? {
   var earlier: Report? = none
   for past in history {
-    earlier = sit(paper, earlier, Day { ..past.day, suspended: today.suspended })
+    report = sit(paper, earlier, past.day)
+    again = figures_of(report)
+    for question in again.keys() + past.published.keys() {
+      if again.get(question) != past.published.get(question) { fail NotAsPublished { question } }
+    }
+
+    earlier = report
   }
 
-  sit(paper, earlier, today)
+  earlier
 }
 
 fn main() {
@@ -100,7 +104,13 @@ fn main() {
     votes: Map.of_pairs([(("Ann", "C"), :aye), (("Dan", "C"), :aye)]),
   }
 
-  for id, figures in figures_of(restart(paper, [Past { day: monday, published }], tuesday)) {
+  earlier = restart(paper, [Past { day: monday, published }])
+  report = sit(paper, earlier, tuesday)
+  for missed in report.missed_votes(tuesday.votes, earlier) {
+    Console.print("the vote by '{missed.member}' on '{missed.question}' was missed")
+  }
+
+  for id, figures in figures_of(report) {
     Console.print("{id}: {figures.outcome.name}, {figures.ayes} to {figures.noes}")
   }
 }

@@ -29,8 +29,8 @@ fn first_sitting() -> Past {
 }
 
 // Returns why a restart stops, or none if it goes on.
-fn refusal(history: [Past], today: Day) -> Text? {
-  _ = restart(three_questions(), history, today) catch e { return "{e}" }
+fn refusal(history: [Past]) -> Text? {
+  _ = restart(three_questions(), history) catch e { return "{e}" }
   none
 }
 
@@ -44,12 +44,7 @@ test "suspending a member after Monday changes none of Monday's results" {
 test "a restart stops, naming A, if Bob is now recorded as ineligible on Monday too" {
   var monday = first_sitting()
   monday.day.suspended.add("Bob")
-  tuesday = Day {
-    ..day_of([(("Ann", "C"), :aye), (("Dan", "C"), :aye)]),
-    suspended: Set.of(["Bob"]),
-  }
-
-  expect refusal([monday], tuesday) == "question A isn't as it was published"
+  expect refusal([monday]) == "question A isn't as it was published"
 }
 
 type Member = Int where 0 <= it < 5
@@ -102,10 +97,10 @@ test "a restart ends as an unbroken run would, or stops at the first result that
   }
 
   if changed is some(id) {
-    expect refusal(history, today.day()) == "question {id} isn't as it was published"
+    expect refusal(history) == "question {id} isn't as it was published"
   } else {
-    expect first_difference(restart(paper, history, today.day()), sit(paper, unbroken, today.day()))
-      is none
+    resumed = sit(paper, restart(paper, history), today.day())
+    expect first_difference(resumed, sit(paper, unbroken, today.day())) is none
   }
 }
 
@@ -113,6 +108,6 @@ test "a restart stops at a question that's only on the paper, or only in what wa
   var dropped = first_sitting(), added = first_sitting()
   dropped.published.swap_remove("B")
   added.published["D"] = Figures { outcome: :lapsed }
-  expect refusal([dropped], day_of([])) == "question B isn't as it was published"
-  expect refusal([added], day_of([])) == "question D isn't as it was published"
+  expect refusal([dropped]) == "question B isn't as it was published"
+  expect refusal([added]) == "question D isn't as it was published"
 }
