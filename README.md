@@ -400,6 +400,7 @@ The graph library doesn't prove that a circle which it reports is one. So `Paper
 - Lookups that use a port, including one whose answers keep changing, and that each lookup is asked at most once about a member and a question.
 - That the compiler refuses a lookup that changes your records (test/misuse.sh).
 - The restart that's shown above, on generated sittings whose records then change.
+- That each whole program on this page prints what's shown (test/readme.sh).
 - The order of questions that don't wait for each other, including those that are brought forward together.
 - That the compiler refuses a negative quorum or number of ayes (test/negative.sh), and a sitting that states no quorum (test/quorum.sh).
 - Which of several faults a paper is refused for, beyond what's said above about invalid shares and impossible conditions. Also that a circle names no question twice, and the wording of a refusal.
