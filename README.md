@@ -378,16 +378,21 @@ About the votes on each question. These go by the sitting that last took it up, 
 - Each vote in the set-aside record was really recorded or cast by proxy, is there once, and has a true reason.
 - A question's counted votes are in the order of the roll, and so are its set-aside votes. `set_aside()` lists them question by question.
 
+About the check for missed votes, if it's given the right `earlier`:
+- `missed_votes` names each recorded vote that the sitting neither counted nor set aside, and no other. A proxy vote, a vote on the other side, or an earlier day's vote on a final question is never taken for it.
+- If the lookup read the same records, those are exactly the votes by someone who isn't on the roll, under an id that isn't on the paper, or on a question that was already final.
+
 About the calls:
 - `resume` returns a report of the same paper in the same order, never changes a final result or its votes, and takes each open question afresh.
 - `Sitting(…)` fails exactly when its chair isn't on its roll.
 - `with_proxies` fails exactly when a line is invalid or a member is listed with two holders. It names the first such member to have a line, and says truly whether they have several holders. Otherwise the sitting has just the register's proxies, and the same roll, quorum and chair.
+- Two registers with the same lines, in any order, are both refused or give each member the same holder.
 - `get(id)` returns the result of the question with exactly that id, whatever that result is, and none if there's no such question.
 - `settle`, `settle_at` and `resume` fail exactly when a lookup that they need fails, and with that lookup's failure. They need each member's vote on each question that isn't final yet, and the eligibility of those who voted or have a proxy vote, even on a question that lapses or is held.
 - Those three never panic, however large the paper, the roll or a share's numbers, unless they run out of memory.
 
 Where the proofs stop:
-- They cover only the votes that are looked up. A vote by someone who isn't on the roll, or under an id that isn't exactly the paper's, is neither counted nor set aside.
+- A report has only the votes that are looked up. Any other is noticed only if you call `missed_votes`, and only if it's in the Map. That holds one vote for each member and id, so if your records can have two, look for those yourself.
 - They cover one sitting's votes on each question. If it was left open, its earlier votes are only in the earlier report, even if it then lapses.
 - They're for lookups whose records don't change during the call. The records may hold any answers, and any of them may fail to be read (proved.stet). Lookups that use a port are only tested.
 - They don't rule out a panic in `Paper.load`. It panics if a paper has over 2^30 questions, or over 2^30 parents and dependencies in all, counting those taken on.
@@ -399,10 +404,11 @@ The graph library doesn't prove that a circle which it reports is one. So `Paper
 ## Only tested
 - Lookups that use a port, including one whose answers keep changing, and that each lookup is asked at most once about a member and a question.
 - That the compiler refuses a lookup that changes your records (test/misuse.sh).
+- That `missed_votes` names each vote once, in the Map's order, and that the whole report is the same for any order of the register.
 - The restart that's shown above, on generated sittings whose records then change.
 - That each whole program on this page prints what's shown (test/readme.sh).
 - The order of questions that don't wait for each other, including those that are brought forward together.
 - That the compiler refuses a negative quorum or number of ayes (test/negative.sh), and a sitting that states no quorum (test/quorum.sh).
 - Which of several faults a paper is refused for, beyond what's said above about invalid shares and impossible conditions. Also that a circle names no question twice, and the wording of a refusal.
 
-Reports on generated papers are also compared with a plain model, over as many as six sittings. A paper with 1,000 questions and 3,000 members is settled in about a second, even if half of them vote by proxy. Each amendment keeps a copy of the conditions that it takes on, so a chain of amendments that each add one takes time and memory by the square of its length. A chain of 1,000 takes under half a second.
+Reports on generated papers are also compared with a plain model, over as many as six sittings. A paper with 1,000 questions and 3,000 members is settled in about a second, even if half of them vote by proxy, and checked for missed votes in about another. Each amendment keeps a copy of the conditions that it takes on, so a chain of amendments that each add one takes time and memory by the square of its length. A chain of 1,000 takes under half a second.

@@ -15,30 +15,106 @@ pub fn Report.missed_votes(
   votes: Map<(Text, Text), Vote>,
   earlier: read Report?,
 ) -> List<MissedVote> {
-  var listed = Map.of(@divisions, division => (division.question, division.own_votes()))
-  if earlier is some(report) {
-    for division in report.divisions {
-      if division.outcome.is_final { listed.swap_remove(division.question) }
+  claim every entry in result {
+    votes.get((entry.member, entry.question)) == entry.vote
+      and not @took(entry.member, entry.question, entry.vote, earlier)
+  }
+
+  claim every key, vote in votes {
+    @took(key.0, key.1, vote, earlier)
+      or result.has(MissedVote { question: key.1, member: key.0, vote })
+  }
+
+  taken = @votes_taken(earlier)
+  var missed = List<MissedVote>()
+  for (member, question), vote in votes {
+    invariant every entry in missed {
+      votes.get((entry.member, entry.question)) == entry.vote
+        and not @took(entry.member, entry.question, entry.vote, earlier)
+    }
+
+    invariant every key, side in votes {
+      _rest.has(key)
+        or @took(key.0, key.1, side, earlier)
+        or missed.has(MissedVote { question: key.1, member: key.0, vote: side })
+    }
+
+    if not (taken.get(question) is some(own) and own.has((member, vote))) {
+      missed.push(MissedVote { question, member, vote })
     }
   }
 
-  votes.filter_map(((member, question), vote) => {
-    if listed.get(question)?.get(member) == vote { return none }
-    MissedVote { question, member, vote }
-  })
+  missed
+}
+
+// For each question that the sitting took up, returns the votes that it counted or set aside.
+fn Report.votes_taken(self, earlier: read Report?) -> Map<Text, Set<(Text, Vote)>> {
+  claim every member: Text, question: Text, vote: Vote {
+    (result.get(question) is some(own) and own.has((member, vote)))
+      == @took(member, question, vote, earlier)
+  }
+
+  closed = if earlier is some(report) { report.final_questions() } else { Set() }
+  var taken = Map<Text, Set<(Text, Vote)>>()
+  for at, division in @divisions {
+    invariant every member: Text, question: Text, vote: Vote {
+      (taken.get(question) is some(own) and own.has((member, vote)))
+        == (not closed.has(question) and any done in @divisions[..at] {
+          done.question == question and done.has_own_vote(member, vote)
+        })
+    }
+
+    if not closed.has(division.question) { taken[division.question] = division.own_votes() }
+  }
+
+  taken
+}
+
+fn Report.final_questions(self) -> Set<Text> {
+  claim every question: Text { result.has(question) == was_final(question, self) }
+
+  Set.of(@divisions.filter_map(division => {
+    if not division.outcome.is_final { return none }
+    division.question
+  }))
 }
 
 // Returns each member's own vote, whether it was counted or set aside. A proxy vote isn't in the
 // office's records, so it mustn't be taken for one that is.
-fn Division.own_votes(self) -> Map<Text, Vote> {
-  var votes = Map<Text, Vote>()
-  for ballot in @counted {
-    if ballot.cast_by is none { votes[ballot.member] = ballot.vote }
-  }
+fn Division.own_votes(self) -> Set<(Text, Vote)> {
+  claim every member: Text, vote: Vote { result.has((member, vote)) == @has_own_vote(member, vote) }
 
-  for entry in @set_aside {
-    if entry.cast_by is none { votes[entry.member] = entry.vote }
-  }
+  counted = @counted.filter_map(ballot => {
+    if ballot.cast_by is not none { return none }
+    (ballot.member, ballot.vote)
+  })
 
-  votes
+  set_aside = @set_aside.filter_map(entry => {
+    if entry.cast_by is not none { return none }
+    (entry.member, entry.vote)
+  })
+
+  Set.of(counted + set_aside)
+}
+
+spec fn Division.has_own_vote(self, member: Text, vote: Vote) -> Bool {
+  (any ballot in @counted {
+    ballot.member == member and ballot.vote == vote and ballot.cast_by is none
+  })
+    or any entry in @set_aside {
+      entry.member == member and entry.vote == vote and entry.cast_by is none
+    }
+}
+
+// The sitting that followed `earlier` counted this vote or set it aside.
+spec fn Report.took(self, member: Text, question: Text, vote: Vote, earlier: read Report?) -> Bool {
+  not was_final(question, earlier) and any division in @divisions {
+    division.question == question and division.has_own_vote(member, vote)
+  }
+}
+
+spec fn was_final(question: Text, earlier: read Report?) -> Bool {
+  earlier is some(report) and any division in report.divisions {
+    division.question == question and division.outcome.is_final
+  }
 }

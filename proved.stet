@@ -5,7 +5,7 @@
 
 must be proved
 
-import ./divisions { Division, Paper, Report, Sitting, Vote }
+import ./divisions { Division, MissedVote, Paper, Proxy, Report, Sitting, Vote }
 
 // Each key is a member and a question.
 pub data Records {
@@ -206,6 +206,43 @@ pub fn resume_from(report: Report, sitting: Sitting, records: Records) -> Report
   }
 
   resumed
+}
+
+// A recorded vote is named just if its member isn't on the roll or its id isn't on the paper.
+pub fn check_first(paper: Paper, sitting: Sitting, records: Records) -> List<MissedVote>
+    fails Unreadable {
+  claim if succeeds {
+    every key, vote in records.votes {
+      result.has(MissedVote { question: key.1, member: key.0, vote })
+        != (sitting.roll.has(key.0) and any question in paper.questions { question.id == key.1 })
+    }
+  }
+
+  settle_at_from(paper, sitting, records).missed_votes(records.votes, earlier: none)
+}
+
+// At a later sitting, so is each vote on a question that was already final.
+pub fn check_later(earlier: Report, sitting: Sitting, records: Records) -> List<MissedVote>
+    fails Unreadable {
+  claim if succeeds {
+    every key, vote in records.votes {
+      result.has(MissedVote { question: key.1, member: key.0, vote })
+        != (sitting.roll.has(key.0) and any division in earlier.divisions {
+          division.question == key.1 and not division.outcome.is_final
+        })
+    }
+  }
+
+  resume_from(earlier, sitting, records).missed_votes(records.votes, earlier)
+}
+
+// Two registers with the same lines are both refused, or give each member the same holder.
+pub proof fn register_order_is_ignored(sitting: Sitting, one: [Proxy], other: [Proxy]) {
+  require every line: Proxy { one.has(line) == other.has(line) }
+  claim if sitting.with_proxies(one) returns _ { not (sitting.with_proxies(other) fails _) }
+  claim if sitting.with_proxies(one) returns first and sitting.with_proxies(other) returns second {
+    every member: Text { first.proxies.get(member) == second.proxies.get(member) }
+  }
 }
 
 // Each record that's needed was read. Each vote is counted or else set aside with a true reason,

@@ -76,9 +76,8 @@ pub fn Sitting.with_proxies(self, register: [Proxy]) -> Sitting fails InvalidPro
   }
 
   claim if succeeds {
-    every line: Proxy {
-      (result.proxies.get(line.member) == line.holder) == register.has(line)
-    }
+    (every line in register { result.proxies.get(line.member) == line.holder })
+      and every member, holder in result.proxies { register.has(Proxy { member, holder }) }
   }
 
   // This keeps one holder for each member, so a line that differs from it shows a second.
