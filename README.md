@@ -99,7 +99,7 @@ A share is compared exactly, so 2 to 1 meets 2/3 and not 667/1000. All this is j
 | `totals()` | For each question that was put, the ayes and the noes, `is_agreed`, `is_inquorate` and `has_casting_vote`. If it's neither agreed nor inquorate, it was rejected |
 | `lapsed()` | Each lapsed question, with the dependencies that weren't met |
 | `held()` | Each held question, with the open ones that it directly waits for, once each and in the report's order |
-| `set_aside()` | Each vote that wasn't counted, with the first reason that applies: `:question_held` or `:question_lapsed`, `:member_ineligible`, `:casting_vote_not_needed` |
+| `set_aside()` | Each vote that was looked up or cast by proxy and wasn't counted, with the first reason that applies: `:question_held` or `:question_lapsed`, `:member_ineligible`, `:casting_vote_not_needed` |
 | `divisions`, `get(id)` | Each question's full result, including whose votes were counted |
 | `unfinished` | The paper, if any question is open, and otherwise none |
 
@@ -131,7 +131,7 @@ fn main() {
     the vote by 'Rob' on 'A' was missed
     the vote by 'Bob' on 'A ' was missed
 
-After `resume`, give it that day's records alone, and **the report that was resumed** as `earlier`. Then it also names each vote on a question that was already final, even if the member voted the same way before.
+At a first sitting, `earlier` is none. After `resume`, give it that day's records alone, and **the report that was resumed** as `earlier`. Then it also names each vote on a question that was already final, even if the member voted the same way before.
 
 ## Quorum, chair and later sittings
 A Sitting is a roll with a quorum, and may have a chair. `settle_at` and `resume` use the roll and the lookups as `settle` does.
