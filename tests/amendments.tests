@@ -1,10 +1,6 @@
-import divisions { Condition, Dependency, Lapse, Paper, Question, Report, SetAside, Total, Vote }
-
-fn after(on: Str, put: Condition) -> Dependency { Dependency { on, put } }
-
-fn order_of(questions: [Question]) -> List<Text> {
-  Paper.load(questions).questions.map(question => question.id)
-}
+import divisions { Lapse, Paper, Question, Report, SetAside, Vote }
+import ./helpers/papers { after, order_of }
+import ./helpers/reports { agreed, outcomes, rejected }
 
 // Everyone is eligible, and every member casts these votes and no others.
 fn settle(questions: [Question], roll: [Text], ayes: [Str], noes: [Str] = []) -> Report {
@@ -13,10 +9,6 @@ fn settle(questions: [Question], roll: [Text], ayes: [Str], noes: [Str] = []) ->
     (_, id) => if ayes.has(id) { Vote.aye } else if noes.has(id) { Vote.no } else { none },
     (_, _) => true,
   )
-}
-
-fn outcomes(report: Report) -> List<Text> {
-  report.divisions.map(division => "{division.question} {division.outcome.name}")
 }
 
 fn lapsed_aye(question: Str, member: Str) -> SetAside {
@@ -35,10 +27,7 @@ fn rival_amendments() -> List<Question> {
 test "an amendment lapses with its parent, and its votes are set aside" {
   report = settle(rival_amendments(), ["Ann", "Bob", "Cat"], ayes: ["main", "1", "2", "2a"])
   expect outcomes(report) == ["1 agreed", "2a lapsed", "2 lapsed", "main agreed"]
-  expect report.totals() == [
-    Total { question: "1", ayes: 3, noes: 0, is_agreed: true },
-    Total { question: "main", ayes: 3, noes: 0, is_agreed: true },
-  ]
+  expect report.totals() == [agreed("1", 3, 0), agreed("main", 3, 0)]
 
   expect report.lapsed() == [
     Lapse { question: "2a", unmet: [after("1", :unless_agreed)] },
@@ -51,12 +40,8 @@ test "an amendment lapses with its parent, and its votes are set aside" {
 
 test "a parent is put although its amendment is rejected" {
   report = settle(rival_amendments(), ["Ann", "Bob", "Cat"], ayes: ["main", "2"], noes: ["1", "2a"])
-  expect report.totals() == [
-    Total { question: "1", ayes: 0, noes: 3, is_agreed: false },
-    Total { question: "2a", ayes: 0, noes: 3, is_agreed: false },
-    Total { question: "2", ayes: 3, noes: 0, is_agreed: true },
-    Total { question: "main", ayes: 3, noes: 0, is_agreed: true },
-  ]
+  expect report.totals()
+    == [rejected("1", 0, 3), rejected("2a", 0, 3), agreed("2", 3, 0), agreed("main", 3, 0)]
 
   expect report.lapsed().is_empty() and report.set_aside().is_empty()
 }
@@ -133,7 +118,7 @@ test "a wrecking amendment names no parent, and is brought forward by the condit
 
   report = settle(questions, ["Ann"], ayes: ["main", "1", "R"])
   expect outcomes(report) == ["R agreed", "1 lapsed", "main lapsed"]
-  expect report.totals() == [Total { question: "R", ayes: 1, noes: 0, is_agreed: true }]
+  expect report.totals() == [agreed("R", 1, 0)]
   expect report.lapsed().map(lapse => lapse.unmet) == [[unless_wrecked], [unless_wrecked]]
   expect report.set_aside() == [lapsed_aye("1", "Ann"), lapsed_aye("main", "Ann")]
   expect order_of([questions[1], questions[0], questions[2]]) == ["R", "1", "main"]

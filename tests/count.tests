@@ -1,4 +1,5 @@
-import divisions { Dependency, Division, Paper, Question, SetAside, Vote }
+import divisions { Division, Paper, Question, SetAside, Vote }
+import ./helpers/papers { conditional }
 
 // Settles a paper with one question. Everyone but the member called "barred" is eligible.
 fn divide(roll: [Text], ayes: [Text], noes: [Text]) -> Division {
@@ -36,10 +37,7 @@ test "names are compared exactly" {
 }
 
 test "votes are in the order of the roll, where a repeated name keeps its first place" {
-  paper = Paper.load([
-    Question { id: "put" },
-    Question { id: "moot", depends_on: [Dependency { on: "put", put: :if_agreed }] },
-  ])
+  paper = Paper.load([Question { id: "put" }, conditional("moot", "put", [:if_agreed])])
 
   report = paper.settle(
     ["dan", "zoe", "ann", "eve", "bob", "dan", "cat", "zoe"],

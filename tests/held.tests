@@ -1,13 +1,12 @@
-import divisions { Condition, Dependency, Hold, Question, Sitting, Total }
-import ./house { Recorded, first_sitting, inquorate, outcomes, roll, set_aside, settle }
-
-fn after(on: Str, put: Condition) -> Dependency { Dependency { on, put } }
+import divisions { Condition, Hold, Question, Sitting }
+import ./helpers/house { Recorded, first_sitting, roll, settle }
+import ./helpers/papers { after }
+import ./helpers/reports { agreed, inquorate, outcomes, set_aside }
 
 test "an inquorate amendment holds its parent and its rival, and nothing else" {
   report = first_sitting()
   expect outcomes(report) == ["1 inquorate", "2a held", "2 held", "main held", "other agreed"]
-  expect report.totals()
-    == [inquorate("1", 1, 0), Total { question: "other", ayes: 2, noes: 0, is_agreed: true }]
+  expect report.totals() == [inquorate("1", 1, 0), agreed("other", 2, 0)]
   expect report.held() == [
     Hold { question: "2a", held_for: ["1"] },
     Hold { question: "2", held_for: ["1", "2a"] },

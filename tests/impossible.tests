@@ -1,8 +1,5 @@
-import divisions { Condition, Dependency, Paper, Question }
-
-fn question(id: Str, on: Str, conditions: [Condition], amends: Text? = none) -> Question {
-  Question { id, depends_on: conditions.map(put => Dependency { on, put }), amends }
-}
+import divisions { Dependency, Paper, Question }
+import ./helpers/papers { after, conditional }
 
 // Loads A and then these, and returns how many questions that makes.
 fn load_after_a(questions: [Question]) -> Int {
@@ -11,36 +8,36 @@ fn load_after_a(questions: [Question]) -> Int {
 
 test "conditions that allow no result of another question are refused" {
   expect load_after_a([
-    question("B", "A", [:if_agreed, :if_rejected]),
+    conditional("B", "A", [:if_agreed, :if_rejected]),
   ]) fails :impossible_conditions("B", "A")
 }
 
 test "conditions that allow only a lapse are accepted, until that's ruled out too" {
-  expect load_after_a([question("B", "A", [:unless_agreed, :unless_rejected])]) == 2
+  expect load_after_a([conditional("B", "A", [:unless_agreed, :unless_rejected])]) == 2
   expect load_after_a([
-    question("B", "A", [:unless_agreed, :unless_rejected, :unless_lapsed]),
+    conditional("B", "A", [:unless_agreed, :unless_rejected, :unless_lapsed]),
   ]) fails :impossible_conditions("B", "A")
 }
 
 test "an amendment's own condition can't contradict one that it takes on" {
-  parent = question("B", "A", [:if_agreed])
+  parent = conditional("B", "A", [:if_agreed])
   expect load_after_a([
     parent,
-    question("B1", "A", [:unless_agreed], amends: "B"),
+    conditional("B1", "A", [:unless_agreed], amends: "B"),
   ]) fails :impossible_conditions("B1", "A")
 }
 
 test "three conditions from three levels can rule out every result" {
   expect load_after_a([
-    question("B", "A", [:unless_agreed]),
-    question("B1", "A", [:unless_rejected], amends: "B"),
-    question("B1a", "A", [:unless_lapsed], amends: "B1"),
+    conditional("B", "A", [:unless_agreed]),
+    conditional("B1", "A", [:unless_rejected], amends: "B"),
+    conditional("B1a", "A", [:unless_lapsed], amends: "B1"),
   ]) fails :impossible_conditions("B1a", "A")
 }
 
 test "the question that's named isn't one whose parent has the fault, wherever that's listed" {
-  parent = question("B", "A", [:if_agreed, :if_rejected])
-  amendment = question("B1", "C", [:if_agreed, :if_rejected], amends: "B")
+  parent = conditional("B", "A", [:if_agreed, :if_rejected])
+  amendment = conditional("B1", "C", [:if_agreed, :if_rejected], amends: "B")
   others = [amendment, Question { id: "B1a", amends: "B1" }, Question { id: "C" }]
   place = each(0..=3)
   expect load_after_a(others[..place] + [parent] + others[place..]) fails :impossible_conditions(
@@ -50,9 +47,9 @@ test "the question that's named isn't one whose parent has the fault, wherever t
 }
 
 test "any other fault is reported first" {
-  impossible = question("B", "A", [:if_agreed, :if_rejected])
+  impossible = conditional("B", "A", [:if_agreed, :if_rejected])
   expect load_after_a([impossible, Question { id: "A" }]) fails :repeated_question("A")
-  expect load_after_a([impossible, question("C", "x", [:regardless])]) fails :unknown_dependency(
+  expect load_after_a([impossible, conditional("C", "x", [:regardless])]) fails :unknown_dependency(
     "C",
     "x",
   )
@@ -62,14 +59,11 @@ test "any other fault is reported first" {
   )
 
   // This circle is only closed by a condition that's taken on.
-  circle = [question("C", "C1", [:if_agreed]), Question { id: "C1", amends: "C" }]
+  circle = [conditional("C", "C1", [:if_agreed]), Question { id: "C1", amends: "C" }]
   expect load_after_a([impossible] + circle) fails :circular(["C1"])
 }
 
 test "an impossibility that runs through several questions isn't looked for" {
-  depends_on: List<Dependency> = [
-    Dependency { on: "A", put: :if_rejected },
-    Dependency { on: "B", put: :if_agreed },
-  ]
-  expect load_after_a([question("B", "A", [:if_agreed]), Question { id: "C", depends_on }]) == 3
+  depends_on: List<Dependency> = [after("A", :if_rejected), after("B", :if_agreed)]
+  expect load_after_a([conditional("B", "A", [:if_agreed]), Question { id: "C", depends_on }]) == 3
 }

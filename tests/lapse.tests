@@ -1,8 +1,6 @@
 import divisions { Condition, Dependency, Outcome, Paper, Question, Report, SetAside, Vote }
-
-fn question(id: Str, on: Str, put: Condition) -> Question {
-  Question { id, depends_on: [Dependency { on, put }] }
-}
+import ./helpers/papers { after, conditional }
+import ./helpers/reports { outcomes }
 
 // Ann and an ineligible member vote aye on every question but those that are listed.
 fn settle(questions: [Question], opposed: [Str] = []) -> Report {
@@ -13,17 +11,13 @@ fn settle(questions: [Question], opposed: [Str] = []) -> Report {
   )
 }
 
-fn outcomes(report: Report) -> List<Text> {
-  report.divisions.map(division => "{division.question} {division.outcome.name}")
-}
-
 test "an amendment lapses once its words are removed, and all its votes are set aside" {
-  report = settle([question("reword", "remove", :unless_agreed), Question { id: "remove" }])
+  report = settle([conditional("reword", "remove", [:unless_agreed]), Question { id: "remove" }])
   expect outcomes(report) == ["remove agreed", "reword lapsed"]
 
   reword = report.divisions[1]
   expect (reword.ayes, reword.noes, reword.counted.size) == (0, 0, 0)
-  expect reword.unmet == [Dependency { on: "remove", put: :unless_agreed }]
+  expect reword.unmet == [after("remove", :unless_agreed)]
   expect reword.set_aside == [
     SetAside { question: "reword", member: "ann", vote: :aye, reason: :question_lapsed },
     SetAside { question: "reword", member: "barred", vote: :aye, reason: :question_lapsed },
@@ -31,17 +25,17 @@ test "an amendment lapses once its words are removed, and all its votes are set 
 }
 
 test "the amendment is put if its words stay" {
-  questions = [question("reword", "remove", :unless_agreed), Question { id: "remove" }]
+  questions = [conditional("reword", "remove", [:unless_agreed]), Question { id: "remove" }]
   expect outcomes(settle(questions, opposed: ["remove"])) == ["remove rejected", "reword agreed"]
 }
 
 test "the ayes on a lapsed question don't carry it for the questions that depend on it" {
   report = settle([
     Question { id: "remove" },
-    question("reword", "remove", :unless_agreed),
-    question("consequential", "reword", :if_agreed),
-    question("rival", "reword", :unless_agreed),
-    question("main", "reword", :regardless),
+    conditional("reword", "remove", [:unless_agreed]),
+    conditional("consequential", "reword", [:if_agreed]),
+    conditional("rival", "reword", [:unless_agreed]),
+    conditional("main", "reword", [:regardless]),
   ])
 
   expect outcomes(report)
@@ -50,9 +44,9 @@ test "the ayes on a lapsed question don't carry it for the questions that depend
 
 test "one unmet condition is enough, and each of them is reported" {
   depends_on: List<Dependency> = [
-    Dependency { on: "a", put: :if_rejected },
-    Dependency { on: "a", put: :unless_lapsed },
-    Dependency { on: "b", put: :unless_agreed },
+    after("a", :if_rejected),
+    after("a", :unless_lapsed),
+    after("b", :unless_agreed),
   ]
 
   report = settle([Question { id: "a" }, Question { id: "b" }, Question { id: "c", depends_on }])
@@ -66,9 +60,9 @@ fn is_put_after_each(put: Condition) -> List<Bool> {
     earlier = [
       Question { id: "won" },
       Question { id: "lost" },
-      question("moot", "lost", :if_agreed),
+      conditional("moot", "lost", [:if_agreed]),
     ]
-    report = settle(earlier + [question("q", on, put)], opposed: ["lost"])
+    report = settle(earlier + [conditional("q", on, [put])], opposed: ["lost"])
     report.divisions[3].outcome != Outcome.lapsed
   })
 }

@@ -1,6 +1,7 @@
 // An office's lookups usually read its records through a port, which the proofs don't cover.
 
-import divisions { Ballot, Dependency, Paper, Proxy, Question, Report, SetAside, Sitting, Vote }
+import divisions { Ballot, Paper, Proxy, Question, Report, SetAside, Sitting, Vote }
+import ./helpers/papers { conditional }
 
 port Register {
   vote_of(member: Str, question: Str) readonly -> Vote?
@@ -15,7 +16,7 @@ AllInFavor is Register {
 }
 
 fn settle_rivals(roll: [Text]) -> Report {
-  second = Question { id: "second", depends_on: [Dependency { on: "first", put: :unless_agreed }] }
+  second = conditional("second", "first", [:unless_agreed])
   Paper.load([Question { id: "first" }, second])
     .settle(roll, Register.vote_of, Register.is_eligible)
 }

@@ -1,4 +1,6 @@
-import divisions { Dependency, Paper, Question, Share, Total, Vote }
+import divisions { Paper, Question, Share, Total, Vote }
+import ./helpers/papers { after, conditional }
+import ./helpers/reports { agreed, rejected }
 
 const two_thirds = Share { ayes: 2, of: 3 }
 
@@ -19,14 +21,11 @@ test "a question that falls short is rejected, and its amendment doesn't need it
   questions = [
     Question { id: "A", least_share: two_thirds },
     Question { id: "A1", amends: "A" },
-    Question { id: "B", depends_on: [Dependency { on: "A", put: :if_rejected }] },
+    conditional("B", "A", [:if_rejected]),
   ]
 
-  expect totals(questions, ayes: 3, noes: 2) == [
-    Total { question: "A1", ayes: 3, noes: 2, is_agreed: true },
-    Total { question: "A", ayes: 3, noes: 2, is_agreed: false },
-    Total { question: "B", ayes: 3, noes: 2, is_agreed: true },
-  ]
+  expect totals(questions, ayes: 3, noes: 2)
+    == [agreed("A1", 3, 2), rejected("A", 3, 2), agreed("B", 3, 2)]
 }
 
 test "a share is compared exactly" {
@@ -64,16 +63,10 @@ test "a share that isn't above nothing and at most the whole is refused" {
 test "only a repeated id is reported before an invalid share" {
   invalid = Question { id: "A", least_share: Share { ayes: 4, of: 3 } }
   others = [
-    Question { id: "unknown", depends_on: [Dependency { on: "x", put: :regardless }] },
+    conditional("unknown", "x", [:regardless]),
     Question { id: "orphan", amends: "x" },
     Question { id: "circle", amends: "circle" },
-    Question {
-      id: "impossible",
-      depends_on: [
-        Dependency { on: "A", put: :if_agreed },
-        Dependency { on: "A", put: :if_rejected },
-      ],
-    },
+    Question { id: "impossible", depends_on: [after("A", :if_agreed), after("A", :if_rejected)] },
   ]
 
   for other in others {

@@ -1,13 +1,13 @@
-import divisions { Dependency, Proxy, Question, Report, Sitting, Total }
-import ./house { Recorded, inquorate, missed, outcomes, roll, settle, vote_in, votes_in }
-
-const unless_a: List<Dependency> = [Dependency { on: "A", put: :unless_agreed }]
+import divisions { Proxy, Question, Report, Sitting }
+import ./helpers/house { Recorded, roll, settle, vote_in, votes_in }
+import ./helpers/papers { conditional }
+import ./helpers/reports { agreed, inquorate, missed, outcomes, rejected }
 
 test "a vote under an id that isn't exactly the paper's is named" {
   id: Text = each("A ", "a", "")
   records = [Recorded { on: "A", ayes: ["Bob"] }]
   report = settle([Question { id }], Sitting(roll, quorum: 0), records)
-  expect report.totals() == [Total { question: id, ayes: 0, noes: 0, is_agreed: false }]
+  expect report.totals() == [rejected(id, 0, 0)]
   expect missed(report, votes_in(records)) == ["A Bob aye"]
 }
 
@@ -15,16 +15,16 @@ test "a vote by someone who isn't exactly on the roll is named, and no other" {
   stranger: Text = each("Rob", "bob", "Bob ")
   records = [Recorded { on: "A", ayes: ["Bob"], noes: [stranger] }]
   report = settle([Question { id: "A" }], Sitting(roll, quorum: 0), records)
-  expect report.totals() == [Total { question: "A", ayes: 1, noes: 0, is_agreed: true }]
+  expect report.totals() == [agreed("A", 1, 0)]
   expect missed(report, votes_in(records)) == ["A {stranger} no"]
 }
 
 test "a vote that's set aside for any reason isn't named, and nor is a proxy vote" {
   paper = [
     Question { id: "A" },
-    Question { id: "B", depends_on: unless_a },
+    conditional("B", "A", [:unless_agreed]),
     Question { id: "C" },
-    Question { id: "D", depends_on: [Dependency { on: "C", put: :regardless }] },
+    conditional("D", "C", [:regardless]),
   ]
 
   records = ["A", "B", "C", "D"].map(on => Recorded {
@@ -36,8 +36,7 @@ test "a vote that's set aside for any reason isn't named, and nor is a proxy vot
   sitting =
     Sitting(roll, quorum: 2, chair: "Eve").with_proxies([Proxy { member: "Ann", holder: "Bob" }])
   report = settle(paper, sitting, records)
-  expect report.totals()
-    == [Total { question: "A", ayes: 2, noes: 0, is_agreed: true }, inquorate("C", 0, 0)]
+  expect report.totals() == [agreed("A", 2, 0), inquorate("C", 0, 0)]
   expect outcomes(report) == ["A agreed", "B lapsed", "C inquorate", "D held"]
   expect missed(report, votes_in(records)).is_empty()
 }
@@ -55,7 +54,7 @@ test "a vote that the lookup lost or changed is named, even if a proxy vote took
 
 // A is agreed, B lapses and C is inquorate.
 fn monday() -> Report {
-  paper = [Question { id: "A" }, Question { id: "B", depends_on: unless_a }, Question { id: "C" }]
+  paper = [Question { id: "A" }, conditional("B", "A", [:unless_agreed]), Question { id: "C" }]
   settle(paper, Sitting(roll, quorum: 2), [
     Recorded { on: "A", ayes: ["Ann", "Bob"], noes: ["Cat"] },
     Recorded { on: "B", ayes: ["Ann", "Cat"] },
@@ -86,7 +85,7 @@ test "a vote on a question that was already final is named, even if it repeats a
 
   second = resume(first, records)
   expect second.divisions[..2] == first.divisions[..2]
-  expect second.totals()[1] == Total { question: "C", ayes: 2, noes: 0, is_agreed: true }
+  expect second.totals()[1] == agreed("C", 2, 0)
   expect missed(second, votes_in(records), earlier: first) == ["A Ann aye", "B Dan no"]
 }
 

@@ -4,7 +4,7 @@ import divisions {
   Ballot, Condition, Dependency, Hold, InvalidProxy, Lapse, Outcome, Paper, Proxy, Question, Reason,
   Report, SetAside, Share, Sitting, Total, Vote,
 }
-import ./house { missed }
+import ./helpers/reports { missed }
 
 // With so few members, a roll often repeats one, or leaves one out.
 type Member = ann | bob | cat | dan

@@ -1,15 +1,13 @@
-import divisions { Dependency, Paper, PaperError, Question }
+import divisions { Paper, PaperError, Question }
+import ./helpers/papers { after, order_of }
 
-fn question(id: Str, after: [Str] = []) -> Question {
-  Question { id, depends_on: after.map(on => Dependency { on, put: :regardless }) }
+// A question that only has to follow these others, whatever their results.
+fn question(id: Str, follows: [Str] = []) -> Question {
+  Question { id, depends_on: follows.map(on => after(on, :regardless)) }
 }
 
-fn amendment(id: Str, parent: Str, after: [Str] = []) -> Question {
-  Question { ..question(id, after), amends: parent }
-}
-
-fn order_of(questions: [Question]) -> List<Text> {
-  Paper.load(questions).questions.map(loaded => loaded.id)
+fn amendment(id: Str, parent: Str, follows: [Str] = []) -> Question {
+  Question { ..question(id, follows), amends: parent }
 }
 
 test "an empty paper loads" { expect order_of([]).is_empty() }
@@ -167,7 +165,7 @@ fn expect_refusal_just_for_a_circle(questions: [Question]) {
   }
 }
 
-fn linked(id: Str, after: [Text]) -> Question { question(id, after.map(on => on[..])) }
+fn linked(id: Str, follows: [Text]) -> Question { question(id, follows.map(on => on[..])) }
 
 // Returns an id for each pick, from among the first `count` that have this prefix.
 fn picked(prefix: Str, count: Size, picks: [u8]) -> List<Text> {
@@ -179,10 +177,7 @@ test "of all papers with four questions, just those with a circle are refused, a
   for links in 0..65_536 {
     questions = List.filled_by(4, from => {
       targets = [0, 1, 2, 3].filter(to => (links >> (4 * from + to)) & 1 == 1)
-      Question {
-        id: "{from}",
-        depends_on: targets.map(to => Dependency { on: "{to}", put: :regardless }),
-      }
+      Question { id: "{from}", depends_on: targets.map(to => after("{to}", :regardless)) }
     })
 
     expect_refusal_just_for_a_circle(questions)
@@ -206,8 +201,8 @@ test "of all papers with three questions and any parents, just those with a circ
         for step in 0..2 {
           on: Text = "{(from + 1 + step) % 3}"
           kind = links / 3.pow(2 * from + step) % 3
-          if kind == 1 { asked.depends_on.push(Dependency { on, put: :regardless }) }
-          if kind == 2 { asked.depends_on.push(Dependency { on, put: :if_agreed }) }
+          if kind == 1 { asked.depends_on.push(after(on, :regardless)) }
+          if kind == 2 { asked.depends_on.push(after(on, :if_agreed)) }
         }
 
         asked
@@ -230,10 +225,10 @@ test "a circle of any length is named in full, wherever it is among other questi
   circle = [first] + rest
   var placed = List<(u8, Question)>()
   for at, draft in circle {
-    before = picked("awaited ", awaited.size, draft.picks_before)
-    after = picked("awaited ", awaited.size, draft.picks_after)
+    ahead = picked("awaited ", awaited.size, draft.picks_before)
+    behind = picked("awaited ", awaited.size, draft.picks_after)
     next: Text = "circle {(at + 1) % circle.size}"
-    placed.push((draft.place, linked("circle {at}", before + [next] + after)))
+    placed.push((draft.place, linked("circle {at}", ahead + [next] + behind)))
   }
 
   for at, draft in awaited {
@@ -241,9 +236,9 @@ test "a circle of any length is named in full, wherever it is among other questi
   }
 
   for at, draft in waiting {
-    before = picked("waiting ", at, draft.picks_before)
-    after = picked("circle ", circle.size, draft.picks_after)
-    placed.push((draft.place, linked("waiting {at}", before + after)))
+    ahead = picked("waiting ", at, draft.picks_before)
+    behind = picked("circle ", circle.size, draft.picks_after)
+    placed.push((draft.place, linked("waiting {at}", ahead + behind)))
   }
 
   questions = placed.sorted_by(((place, _)) => place).map(((_, asked)) => asked)

@@ -1,9 +1,10 @@
 import divisions {
-  Dependency, InvalidProxy, Paper, Proxy, Question, Report, Share, Sitting, Total, UnknownChair,
-  Vote,
+  InvalidProxy, Paper, Proxy, Question, Report, Share, Sitting, UnknownChair, Vote,
 }
-import ./house {
-  Recorded, counted, inquorate, is_eligible_in, missed, outcomes, roll, set_aside, settle, vote_in,
+import ./helpers/house { Recorded, is_eligible_in, roll, settle, vote_in }
+import ./helpers/papers { conditional }
+import ./helpers/reports {
+  agreed, counted, inquorate, missed, outcomes, rejected, set_aside, with_casting_vote,
 }
 
 // Each pair is a member and their holder.
@@ -15,14 +16,6 @@ fn sitting_with(proxies: List<(Text, Text)>, quorum: Size = 0, chair: Text? = no
 // Settles a paper whose one question is A.
 fn divide(sitting: Sitting, ayes: [Text], noes: [Text] = [], ineligible: [Text] = []) -> Report {
   settle([Question { id: "A" }], sitting, [Recorded { on: "A", ayes, noes, ineligible }])
-}
-
-fn agreed(question: Str, ayes: Size, noes: Size) -> Total {
-  Total { question, ayes, noes, is_agreed: true }
-}
-
-fn rejected(question: Str, ayes: Size, noes: Size) -> Total {
-  Total { question, ayes, noes, is_agreed: false }
 }
 
 test "a holder's vote is cast for the member too, at the member's place on the roll" {
@@ -49,7 +42,7 @@ test "several proxies make a special majority, and none is cast where the holder
 test "a proxy vote counts toward the quorum and a tie" {
   sitting = sitting_with([("Ann", "Bob")], quorum: 4, chair: "Eve")
   expect divide(sitting, ayes: ["Bob"], noes: ["Cat", "Dan", "Eve"]).totals()
-    == [Total { ..rejected("A", 2, 3), has_casting_vote: true }]
+    == [with_casting_vote(rejected("A", 2, 3))]
 
   short = divide(sitting, ayes: ["Bob"], noes: ["Cat", "Eve"])
   expect short.totals() == [inquorate("A", 2, 1)]
@@ -71,7 +64,7 @@ test "a proxy isn't passed on, either up or down the roll" {
 }
 
 test "a proxy vote on a lapsed question is set aside, and an ineligible holder still casts none" {
-  moot = Question { id: "B", depends_on: [Dependency { on: "A", put: :unless_agreed }] }
+  moot = conditional("B", "A", [:unless_agreed])
   is_barred = each(false, true)
   report = settle([Question { id: "A" }, moot], sitting_with([("Ann", "Bob")]), [
     Recorded { on: "A", ayes: ["Bob"] },
@@ -88,7 +81,7 @@ test "a proxy vote on a lapsed question is set aside, and an ineligible holder s
 }
 
 test "proxies belong to one sitting, and a final result keeps its proxy votes" {
-  after_b = Question { id: "C", depends_on: [Dependency { on: "B", put: :regardless }] }
+  after_b = conditional("C", "B", [:regardless])
   paper = [Question { id: "A" }, Question { id: "B" }, after_b]
   first = settle(paper, sitting_with([("Ann", "Bob")], quorum: 3), [
     Recorded { on: "A", ayes: ["Bob", "Cat"] },
@@ -134,7 +127,7 @@ test "an ineligible member isn't counted by proxy" {
 test "a proxy vote for the chair only breaks a tie, and doesn't make a quorum" {
   sitting = sitting_with([("Eve", "Bob")], quorum: 2, chair: "Eve")
   tied = divide(sitting, ayes: ["Bob"], noes: ["Cat"])
-  expect tied.totals() == [Total { ..agreed("A", 2, 1), has_casting_vote: true }]
+  expect tied.totals() == [with_casting_vote(agreed("A", 2, 1))]
   expect counted(tied) == ["A Bob aye", "A Cat no", "A Eve aye by Bob"]
 
   untied = divide(sitting, ayes: ["Bob"], noes: ["Cat", "Dan"])

@@ -1,11 +1,11 @@
-import divisions { Question, Sitting, Total, UnknownChair }
-import ./house { Recorded, inquorate, roll, set_aside, settle }
+import divisions { Question, Sitting, UnknownChair }
+import ./helpers/house { Recorded, roll, settle }
+import ./helpers/reports { agreed, inquorate, rejected, set_aside, with_casting_vote }
 
 test "a question needs its quorum, which an ineligible member doesn't help to make" {
   (paper, sitting) = ([Question { id: "A" }], Sitting(roll, quorum: 3))
   votes = Recorded { on: "A", ayes: ["Ann", "Bob"], noes: ["Cat"] }
-  expect settle(paper, sitting, [votes]).totals()
-    == [Total { question: "A", ayes: 2, noes: 1, is_agreed: true }]
+  expect settle(paper, sitting, [votes]).totals() == [agreed("A", 2, 1)]
 
   report = settle(paper, sitting, [Recorded { ..votes, ineligible: ["Cat"] }])
   expect report.totals() == [inquorate("A", 2, 0)]
@@ -23,10 +23,10 @@ test "the chair doesn't help to make a quorum, and casts a vote only on a tie" {
   ])
 
   expect report.totals() == [
-    Total { question: "A", ayes: 2, noes: 1, is_agreed: true, has_casting_vote: true },
-    Total { question: "B", ayes: 2, noes: 0, is_agreed: true },
+    with_casting_vote(agreed("A", 2, 1)),
+    agreed("B", 2, 0),
     inquorate("C", 1, 0),
-    Total { question: "D", ayes: 1, noes: 1, is_agreed: false },
+    rejected("D", 1, 1),
   ]
 
   expect set_aside(report) == [

@@ -1,10 +1,11 @@
-import divisions { Dependency, Lapse, Paper, Question, Report, SetAside, Total, Vote }
-import ./house { missed }
+import divisions { Lapse, Paper, Question, Report, SetAside, Vote }
+import ./helpers/papers { after, conditional }
+import ./helpers/reports { agreed, missed, rejected }
 
 test "a report has the totals, the lapsed questions and the votes that were set aside" {
-  words_stay = Dependency { on: "remove", put: :unless_agreed }
+  words_stay = after("remove", :unless_agreed)
   paper = Paper.load([
-    Question { id: "main", depends_on: [Dependency { on: "reword", put: :regardless }] },
+    conditional("main", "reword", [:regardless]),
     Question { id: "reword", depends_on: [words_stay] },
     Question { id: "remove" },
   ])
@@ -23,10 +24,7 @@ test "a report has the totals, the lapsed questions and the votes that were set 
     (member, _) => member != "barred",
   )
 
-  expect report.totals() == [
-    Total { question: "remove", ayes: 1, noes: 0, is_agreed: true },
-    Total { question: "main", ayes: 0, noes: 1, is_agreed: false },
-  ]
+  expect report.totals() == [agreed("remove", 1, 0), rejected("main", 0, 1)]
 
   expect report.lapsed() == [Lapse { question: "reword", unmet: [words_stay] }]
   expect report.set_aside() == [
@@ -53,7 +51,7 @@ test "get finds a question by its exact id, and not by one that's like it" {
 }
 
 test "get finds a lapsed question, with the votes that were set aside" {
-  words_stay = Dependency { on: "remove", put: :unless_agreed }
+  words_stay = after("remove", :unless_agreed)
   paper =
     Paper.load([Question { id: "remove" }, Question { id: "reword", depends_on: [words_stay] }])
   report = paper.settle(["ann"], (_, _) => Vote.aye, (_, _) => true)
@@ -62,7 +60,7 @@ test "get finds a lapsed question, with the votes that were set aside" {
 }
 
 test "an office notices a member who was left off the roll" {
-  words_stay = Dependency { on: "remove", put: :unless_agreed }
+  words_stay = after("remove", :unless_agreed)
   paper =
     Paper.load([Question { id: "remove" }, Question { id: "reword", depends_on: [words_stay] }])
   votes = Map<(Text, Text), Vote>.of_pairs([

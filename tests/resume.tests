@@ -1,7 +1,7 @@
-import divisions { Dependency, Hold, Lapse, Paper, Question, Report, Share, Sitting, Total, Vote }
-import ./house {
-  Recorded, first_sitting, inquorate, is_eligible_in, outcomes, roll, set_aside, settle, vote_in,
-}
+import divisions { Dependency, Hold, Lapse, Paper, Question, Report, Share, Sitting, Vote }
+import ./helpers/house { Recorded, first_sitting, is_eligible_in, roll, settle, vote_in }
+import ./helpers/papers { after, conditional }
+import ./helpers/reports { agreed, inquorate, outcomes, rejected, set_aside, with_casting_vote }
 
 data Closed { question: Text }
 
@@ -33,22 +33,21 @@ test "a second sitting takes the open questions afresh, and doesn't look up the 
 
   report = resume(first_sitting(), Sitting(roll, quorum: 2), records, closed: ["other"])
   expect outcomes(report) == ["1 agreed", "2a lapsed", "2 lapsed", "main agreed", "other agreed"]
-  expect report.totals()
-    == ["1", "main", "other"].map(question => Total { question, ayes: 2, noes: 0, is_agreed: true })
+  expect report.totals() == ["1", "main", "other"].map(question => agreed(question, 2, 0))
   expect counted_on(report, "1") == ["Bob", "Cat"] and counted_on(report, "other") == ["Ann", "Bob"]
 
-  unmet: List<Dependency> = [Dependency { on: "1", put: :unless_agreed }]
+  unmet: List<Dependency> = [after("1", :unless_agreed)]
   expect report.lapsed() == [Lapse { question: "2a", unmet }, Lapse { question: "2", unmet }]
   expect report.held().is_empty() and report.unfinished is none
   expect set_aside(report) == ["2 Cat aye question_lapsed"]
 }
 
 test "a question whose condition has failed is held until all that it waits for are final" {
-  if_x = Dependency { on: "X", put: :if_agreed }
+  if_x = after("X", :if_agreed)
   paper = [
     Question { id: "X" },
     Question { id: "Y" },
-    Question { id: "Z", depends_on: [if_x, Dependency { on: "Y", put: :regardless }] },
+    Question { id: "Z", depends_on: [if_x, after("Y", :regardless)] },
   ]
 
   sitting = Sitting(roll, quorum: 1)
@@ -58,8 +57,7 @@ test "a question whose condition has failed is held until all that it waits for 
   ])
   second = resume(first, sitting, [])
   for report in [first, second] {
-    expect report.totals()
-      == [Total { question: "X", ayes: 0, noes: 1, is_agreed: false }, inquorate("Y", 0, 0)]
+    expect report.totals() == [rejected("X", 0, 1), inquorate("Y", 0, 0)]
     expect report.held() == [Hold { question: "Z", held_for: ["Y"] }]
     expect report.lapsed().is_empty()
   }
@@ -74,7 +72,7 @@ test "a question whose condition has failed is held until all that it waits for 
 test "final results keep their votes under a new roll, quorum and chair, and open ones follow those" {
   paper = [
     Question { id: "A" },
-    Question { id: "B", depends_on: [Dependency { on: "A", put: :if_rejected }] },
+    conditional("B", "A", [:if_rejected]),
     Question { id: "C", least_share: Share { ayes: 2, of: 3 } },
   ]
 
@@ -89,8 +87,7 @@ test "final results keep their votes under a new roll, quorum and chair, and ope
   expect second.divisions[..2] == first.divisions[..2]
   expect set_aside(second) == ["A Dan aye member_ineligible", "B Cat aye question_lapsed"]
   expect counted_on(second, "C") == ["Fay", "Eve", "Cat", "Bob", "Ann"]
-  expect second.totals()[1]
-    == Total { question: "C", ayes: 3, noes: 2, is_agreed: false, has_casting_vote: true }
+  expect second.totals()[1] == with_casting_vote(rejected("C", 3, 2))
 }
 
 test "a lookup that fails on an open question stops the resumption, even if it's still held" {
@@ -113,7 +110,7 @@ test "finished reports with the same results are equal, however their papers wer
 }
 
 test "a later sitting goes by the quorum that it states, which may be 0" {
-  fallback = Question { id: "B", depends_on: [Dependency { on: "A", put: :if_rejected }] }
+  fallback = conditional("B", "A", [:if_rejected])
   first = settle([Question { id: "A" }, fallback], Sitting(roll, quorum: 3), [
     Recorded { on: "A", ayes: ["Ann"] },
   ])
@@ -124,8 +121,6 @@ test "a later sitting goes by the quorum that it states, which may be 0" {
   same = resume(first, Sitting(roll, quorum: 3), records)
   expect same.totals() == [inquorate("A", 0, 0)] and outcomes(same) == ["A inquorate", "B held"]
   expect set_aside(same) == ["B Ann aye question_held"]
-  expect resume(first, Sitting(roll, quorum: 0), records).totals() == [
-    Total { question: "A", ayes: 0, noes: 0, is_agreed: false },
-    Total { question: "B", ayes: 1, noes: 0, is_agreed: true },
-  ]
+  expect resume(first, Sitting(roll, quorum: 0), records).totals()
+    == [rejected("A", 0, 0), agreed("B", 1, 0)]
 }

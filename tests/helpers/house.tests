@@ -1,6 +1,7 @@
 // Helpers for the tests of sittings, in a house of five.
 
-import divisions { Dependency, Paper, Question, Report, Sitting, Total, Vote }
+import divisions { Paper, Question, Report, Sitting, Vote }
+import ./papers { after }
 
 pub const roll: List<Text> = ["Ann", "Bob", "Cat", "Dan", "Eve"]
 
@@ -45,7 +46,7 @@ pub fn first_sitting() -> Report {
   paper = [
     Question { id: "main" },
     Question { id: "1", amends: "main" },
-    Question { id: "2", amends: "main", depends_on: [Dependency { on: "1", put: :unless_agreed }] },
+    Question { id: "2", amends: "main", depends_on: [after("1", :unless_agreed)] },
     Question { id: "2a", amends: "2" },
     Question { id: "other" },
   ]
@@ -58,40 +59,4 @@ pub fn first_sitting() -> Report {
       ayes: if question.id == "1" { ["Ann"] } else { ["Ann", "Bob"] },
     }),
   )
-}
-
-pub fn inquorate(question: Str, ayes: Size, noes: Size) -> Total {
-  Total { question, ayes, noes, is_agreed: false, is_inquorate: true }
-}
-
-pub fn outcomes(report: Report) -> List<Text> {
-  report.divisions.map(division => "{division.question} {division.outcome.name}")
-}
-
-fn by(holder: Text?) -> Text {
-  if holder is some(name) { " by {name}" } else { "" }
-}
-
-// Describes each vote that was counted, as in "A Bob aye", or "A Ann aye by Bob" for a proxy vote.
-pub fn counted(report: Report) -> List<Text> {
-  report.divisions.flat_map(division => division.counted.map(ballot => {
-    "{division.question} {ballot.member} {ballot.vote.name}{by(ballot.cast_by)}"
-  }))
-}
-
-// Describes each vote that was set aside, as in "A Eve aye member_ineligible".
-pub fn set_aside(report: Report) -> List<Text> {
-  report.set_aside().map(entry => {
-    "{entry.question} {entry.member} {entry.vote.name}{by(entry.cast_by)} {entry.reason.name}"
-  })
-}
-
-// Describes each recorded vote that the sitting missed, as in "A Rob no".
-pub fn missed(
-  report: Report,
-  votes: Map<(Text, Text), Vote>,
-  earlier: Report? = none,
-) -> List<Text> {
-  report.missed_votes(votes, earlier)
-    .map(entry => { "{entry.question} {entry.member} {entry.vote.name}" })
 }
