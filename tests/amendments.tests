@@ -1,14 +1,18 @@
-import divisions { Lapse, Paper, Question, Report, SetAside, Vote }
+import divisions { Lapse, Paper, Question, Report, SetAside }
+import ./helpers/house { Recorded, settle }
 import ./helpers/papers { after, order_of }
 import ./helpers/reports { agreed, outcomes, rejected }
 
-// Everyone is eligible, and every member casts these votes and no others.
-fn settle(questions: [Question], roll: [Text], ayes: [Str], noes: [Str] = []) -> Report {
-  Paper.load(questions).settle(
-    roll,
-    (_, id) => if ayes.has(id) { Vote.aye } else if noes.has(id) { Vote.no } else { none },
-    (_, _) => true,
-  )
+// Every member votes aye on the questions in `ayes`, and no on those in `noes`.
+fn settle_unanimously(
+  questions: [Question],
+  members: [Text],
+  ayes: [Text],
+  noes: [Text] = [],
+) -> Report {
+  records =
+    ayes.map(on => Recorded { on, ayes: members }) + noes.map(on => Recorded { on, noes: members })
+  settle(questions, members, records)
 }
 
 fn lapsed_aye(question: Str, member: Str) -> SetAside {
@@ -25,7 +29,8 @@ fn rival_amendments() -> List<Question> {
 }
 
 test "an amendment lapses with its parent, and its votes are set aside" {
-  report = settle(rival_amendments(), ["Ann", "Bob", "Cat"], ayes: ["main", "1", "2", "2a"])
+  report =
+    settle_unanimously(rival_amendments(), ["Ann", "Bob", "Cat"], ayes: ["main", "1", "2", "2a"])
   expect outcomes(report) == ["1 agreed", "2a lapsed", "2 lapsed", "main agreed"]
   expect report.totals() == [agreed("1", 3, 0), agreed("main", 3, 0)]
 
@@ -39,7 +44,12 @@ test "an amendment lapses with its parent, and its votes are set aside" {
 }
 
 test "a parent is put although its amendment is rejected" {
-  report = settle(rival_amendments(), ["Ann", "Bob", "Cat"], ayes: ["main", "2"], noes: ["1", "2a"])
+  report = settle_unanimously(
+    rival_amendments(),
+    ["Ann", "Bob", "Cat"],
+    ayes: ["main", "2"],
+    noes: ["1", "2a"],
+  )
   expect report.totals()
     == [rejected("1", 0, 3), rejected("2a", 0, 3), agreed("2", 3, 0), agreed("main", 3, 0)]
 
@@ -56,7 +66,7 @@ test "a lapse names its own unmet dependencies first, and then those from above 
     Question { id: "1a", amends: "1", depends_on: [x] },
   ]
 
-  report = settle(questions, ["Ann"], ayes: ["Y", "1a"], noes: ["X"])
+  report = settle_unanimously(questions, ["Ann"], ayes: ["Y", "1a"], noes: ["X"])
   expect outcomes(report) == ["X rejected", "Y agreed", "1a lapsed", "1 lapsed", "main lapsed"]
   expect report.lapsed().map(lapse => lapse.unmet) == [[x, y], [y, x], [x]]
   expect report.set_aside() == [lapsed_aye("1a", "Ann")]
@@ -70,7 +80,7 @@ test "a condition that the parent names twice is taken on once, and another on t
     Question { id: "1", amends: "main", depends_on: [other, other] },
   ]
 
-  expect settle(questions, [], ayes: []).lapsed().map(lapse => lapse.unmet)
+  expect settle_unanimously(questions, [], ayes: []).lapsed().map(lapse => lapse.unmet)
     == [[other, other, twice], [twice, twice]]
 }
 
@@ -116,7 +126,7 @@ test "a wrecking amendment names no parent, and is brought forward by the condit
     Question { id: "R" },
   ]
 
-  report = settle(questions, ["Ann"], ayes: ["main", "1", "R"])
+  report = settle_unanimously(questions, ["Ann"], ayes: ["main", "1", "R"])
   expect outcomes(report) == ["R agreed", "1 lapsed", "main lapsed"]
   expect report.totals() == [agreed("R", 1, 0)]
   expect report.lapsed().map(lapse => lapse.unmet) == [[unless_wrecked], [unless_wrecked]]

@@ -1,50 +1,50 @@
-import divisions { Question, Report, Share, Sitting, UnknownChair }
-import ./helpers/house { Recorded, roll, settle }
+import divisions { Question, Share, Sitting, UnknownChair }
+import ./helpers/house { Recorded, divide, roll, settle_at }
 import ./helpers/papers { conditional }
 import ./helpers/reports { agreed, rejected, set_aside, with_casting_vote }
 
-// Settles a paper whose one question is A, with Eve in the chair.
-fn divide(ayes: [Text], noes: [Text], question: Question = Question { id: "A" }) -> Report {
-  settle([question], Sitting(roll, quorum: 0, chair: "Eve"), [Recorded { on: "A", ayes, noes }])
-}
+fn chaired() -> Sitting { Sitting(roll, quorum: 0, chair: "Eve") }
 
 test "the chair breaks a tie either way, even at 0 to 0" {
-  expect divide(["Ann", "Eve"], ["Bob"]).totals() == [with_casting_vote(agreed("A", 2, 1))]
-  expect divide(["Ann"], ["Bob", "Eve"]).totals() == [with_casting_vote(rejected("A", 1, 2))]
-  expect divide(["Eve"], []).totals() == [with_casting_vote(agreed("A", 1, 0))]
-  expect divide(["Eve"], []).set_aside().is_empty()
+  expect divide(chaired(), ["Ann", "Eve"], ["Bob"]).totals()
+    == [with_casting_vote(agreed("A", 2, 1))]
+  expect divide(chaired(), ["Ann"], ["Bob", "Eve"]).totals()
+    == [with_casting_vote(rejected("A", 1, 2))]
+  expect divide(chaired(), ["Eve"], []).totals() == [with_casting_vote(agreed("A", 1, 0))]
+  expect divide(chaired(), ["Eve"], []).set_aside().is_empty()
 }
 
 test "a tie with no casting vote is rejected" {
-  expect divide(["Ann"], ["Bob"]).totals() == [rejected("A", 1, 1)]
+  expect divide(chaired(), ["Ann"], ["Bob"]).totals() == [rejected("A", 1, 1)]
 }
 
 test "the chair can't make a tie" {
-  report = divide(["Ann"], ["Eve"])
+  report = divide(chaired(), ["Ann"], ["Eve"])
   expect report.totals() == [agreed("A", 1, 0)]
   expect set_aside(report) == ["A Eve no casting_vote_not_needed"]
 }
 
 test "a special majority is judged after the casting vote" {
   two_ayes = Question { id: "A", least_ayes: 2 }
-  expect divide(["Eve"], [], two_ayes).totals() == [with_casting_vote(rejected("A", 1, 0))]
-  expect divide(["Ann", "Eve"], ["Bob"], two_ayes).totals()
+  expect divide(chaired(), ["Eve"], [], question: two_ayes).totals()
+    == [with_casting_vote(rejected("A", 1, 0))]
+  expect divide(chaired(), ["Ann", "Eve"], ["Bob"], question: two_ayes).totals()
     == [with_casting_vote(agreed("A", 2, 1))]
 
   two_thirds = Question { id: "A", least_share: Share { ayes: 2, of: 3 } }
-  expect divide(["Ann", "Eve"], ["Bob"], two_thirds).totals()
+  expect divide(chaired(), ["Ann", "Eve"], ["Bob"], question: two_thirds).totals()
     == [with_casting_vote(agreed("A", 2, 1))]
-  expect divide(["Ann", "Cat", "Eve"], ["Bob", "Dan"], two_thirds).totals()
+  expect divide(chaired(), ["Ann", "Cat", "Eve"], ["Bob", "Dan"], question: two_thirds).totals()
     == [with_casting_vote(rejected("A", 3, 2))]
 }
 
 test "the chair can't make up a special majority where there's no tie" {
-  report = divide(["Ann", "Eve"], [], Question { id: "A", least_ayes: 2 })
+  report = divide(chaired(), ["Ann", "Eve"], [], question: Question { id: "A", least_ayes: 2 })
   expect report.totals() == [rejected("A", 1, 0)]
 }
 
 test "a tie is among the counted votes, and the chair's keeps its place in the roll" {
-  report = settle(
+  report = settle_at(
     [Question { id: "A" }, Question { id: "B" }],
     Sitting(roll, quorum: 0, chair: "Bob"),
     [
@@ -63,7 +63,7 @@ test "a tie is among the counted votes, and the chair's keeps its place in the r
 
 test "the chair's vote is set aside as not needed only if no other reason applies" {
   moot = conditional("B", "A", [:if_rejected])
-  report = settle([Question { id: "A" }, moot], Sitting(roll, quorum: 0, chair: "Eve"), [
+  report = settle_at([Question { id: "A" }, moot], chaired(), [
     Recorded { on: "A", ayes: ["Ann", "Eve"], ineligible: ["Eve"] },
     Recorded { on: "B", ayes: ["Eve"] },
   ])

@@ -1,5 +1,5 @@
 import divisions { Condition, Hold, Question, Sitting }
-import ./helpers/house { Recorded, first_sitting, roll, settle }
+import ./helpers/house { Recorded, first_sitting, roll, settle_at }
 import ./helpers/papers { after }
 import ./helpers/reports { agreed, inquorate, outcomes, set_aside }
 
@@ -22,7 +22,7 @@ test "an inquorate amendment holds its parent and its rival, and nothing else" {
 test "any condition on an open question holds, and an ineligible member's vote is held too" {
   put = each(Condition.all)
   paper = [Question { id: "A" }, Question { id: "B", depends_on: [after("A", put)] }]
-  report = settle(paper, Sitting(roll, quorum: 1, chair: "Eve"), [
+  report = settle_at(paper, Sitting(roll, quorum: 1, chair: "Eve"), [
     Recorded { on: "B", ayes: ["Ann", "Bob", "Eve"], ineligible: ["Bob"] },
   ])
 
@@ -43,7 +43,7 @@ test "a hold names each open question once, in the report's order" {
     Question { id: "C" },
   ]
 
-  report = settle(paper, Sitting(roll, quorum: 1), [Recorded { on: "put", ayes: ["Ann"] }])
+  report = settle_at(paper, Sitting(roll, quorum: 1), [Recorded { on: "put", ayes: ["Ann"] }])
   expect report.get("main")?.held_for == ["C", "B", "2", "1"]
 }
 
@@ -55,7 +55,7 @@ test "an amendment lapses while its parent is held for a question that only the 
     Question { id: "Y" },
   ]
 
-  report = settle(paper, Sitting(roll, quorum: 1), [Recorded { on: "X", noes: ["Ann"] }])
+  report = settle_at(paper, Sitting(roll, quorum: 1), [Recorded { on: "X", noes: ["Ann"] }])
   expect outcomes(report) == ["X rejected", "1 lapsed", "Y inquorate", "main held"]
   expect report.divisions[3].unmet.is_empty()
 }

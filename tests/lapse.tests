@@ -1,18 +1,22 @@
-import divisions { Condition, Dependency, Outcome, Paper, Question, Report, SetAside, Vote }
+import divisions { Condition, Dependency, Outcome, Question, Report, SetAside }
+import ./helpers/house { Recorded, settle }
 import ./helpers/papers { after, conditional }
 import ./helpers/reports { outcomes }
 
-// Ann and an ineligible member vote aye on every question but those that are listed.
-fn settle(questions: [Question], opposed: [Str] = []) -> Report {
-  Paper.load(questions).settle(
-    ["ann", "barred"],
-    (_, id) => if opposed.has(id) { Vote.no } else { Vote.aye },
-    (member, _) => member != "barred",
-  )
+// Ann and an ineligible member vote aye on every question but those that are `opposed`.
+fn settle_in_favor(questions: [Question], opposed: [Str] = []) -> Report {
+  members: List<Text> = ["ann", "barred"]
+  settle(questions, members, questions.map(question => Recorded {
+    on: question.id,
+    ayes: if opposed.has(question.id) { [] } else { members },
+    noes: if opposed.has(question.id) { members } else { [] },
+    ineligible: ["barred"],
+  }))
 }
 
 test "an amendment lapses once its words are removed, and all its votes are set aside" {
-  report = settle([conditional("reword", "remove", [:unless_agreed]), Question { id: "remove" }])
+  report =
+    settle_in_favor([conditional("reword", "remove", [:unless_agreed]), Question { id: "remove" }])
   expect outcomes(report) == ["remove agreed", "reword lapsed"]
 
   reword = report.divisions[1]
@@ -26,11 +30,12 @@ test "an amendment lapses once its words are removed, and all its votes are set 
 
 test "the amendment is put if its words stay" {
   questions = [conditional("reword", "remove", [:unless_agreed]), Question { id: "remove" }]
-  expect outcomes(settle(questions, opposed: ["remove"])) == ["remove rejected", "reword agreed"]
+  expect outcomes(settle_in_favor(questions, opposed: ["remove"]))
+    == ["remove rejected", "reword agreed"]
 }
 
 test "the ayes on a lapsed question don't carry it for the questions that depend on it" {
-  report = settle([
+  report = settle_in_favor([
     Question { id: "remove" },
     conditional("reword", "remove", [:unless_agreed]),
     conditional("consequential", "reword", [:if_agreed]),
@@ -49,7 +54,8 @@ test "one unmet condition is enough, and each of them is reported" {
     after("b", :unless_agreed),
   ]
 
-  report = settle([Question { id: "a" }, Question { id: "b" }, Question { id: "c", depends_on }])
+  report =
+    settle_in_favor([Question { id: "a" }, Question { id: "b" }, Question { id: "c", depends_on }])
   expect report.divisions[2].outcome == :lapsed
   expect report.divisions[2].unmet == [depends_on[0], depends_on[2]]
 }
@@ -62,7 +68,7 @@ fn is_put_after_each(put: Condition) -> List<Bool> {
       Question { id: "lost" },
       conditional("moot", "lost", [:if_agreed]),
     ]
-    report = settle(earlier + [conditional("q", on, [put])], opposed: ["lost"])
+    report = settle_in_favor(earlier + [conditional("q", on, [put])], opposed: ["lost"])
     report.divisions[3].outcome != Outcome.lapsed
   })
 }

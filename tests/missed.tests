@@ -1,12 +1,12 @@
 import divisions { Proxy, Question, Report, Sitting }
-import ./helpers/house { Recorded, roll, settle, vote_in, votes_in }
+import ./helpers/house { Recorded, resume, roll, settle_at, votes_in }
 import ./helpers/papers { conditional }
 import ./helpers/reports { agreed, inquorate, missed, outcomes, rejected }
 
 test "a vote under an id that isn't exactly the paper's is named" {
   id: Text = each("A ", "a", "")
   records = [Recorded { on: "A", ayes: ["Bob"] }]
-  report = settle([Question { id }], Sitting(roll, quorum: 0), records)
+  report = settle_at([Question { id }], Sitting(roll, quorum: 0), records)
   expect report.totals() == [rejected(id, 0, 0)]
   expect missed(report, votes_in(records)) == ["A Bob aye"]
 }
@@ -14,7 +14,7 @@ test "a vote under an id that isn't exactly the paper's is named" {
 test "a vote by someone who isn't exactly on the roll is named, and no other" {
   stranger: Text = each("Rob", "bob", "Bob ")
   records = [Recorded { on: "A", ayes: ["Bob"], noes: [stranger] }]
-  report = settle([Question { id: "A" }], Sitting(roll, quorum: 0), records)
+  report = settle_at([Question { id: "A" }], Sitting(roll, quorum: 0), records)
   expect report.totals() == [agreed("A", 1, 0)]
   expect missed(report, votes_in(records)) == ["A {stranger} no"]
 }
@@ -35,7 +35,7 @@ test "a vote that's set aside for any reason isn't named, and nor is a proxy vot
 
   sitting =
     Sitting(roll, quorum: 2, chair: "Eve").with_proxies([Proxy { member: "Ann", holder: "Bob" }])
-  report = settle(paper, sitting, records)
+  report = settle_at(paper, sitting, records)
   expect report.totals() == [agreed("A", 2, 0), inquorate("C", 0, 0)]
   expect outcomes(report) == ["A agreed", "B lapsed", "C inquorate", "D held"]
   expect missed(report, votes_in(records)).is_empty()
@@ -44,7 +44,7 @@ test "a vote that's set aside for any reason isn't named, and nor is a proxy vot
 test "a vote that the lookup lost or changed is named, even if a proxy vote took its place" {
   is_eligible = each(true, false)
   sitting = Sitting(roll, quorum: 0).with_proxies([Proxy { member: "Ann", holder: "Bob" }])
-  report = settle([Question { id: "A" }], sitting, [
+  report = settle_at([Question { id: "A" }], sitting, [
     Recorded { on: "A", ayes: ["Bob", "Cat"], ineligible: if is_eligible { [] } else { ["Ann"] } },
   ])
 
@@ -55,19 +55,11 @@ test "a vote that the lookup lost or changed is named, even if a proxy vote took
 // A is agreed, B lapses and C is inquorate.
 fn monday() -> Report {
   paper = [Question { id: "A" }, conditional("B", "A", [:unless_agreed]), Question { id: "C" }]
-  settle(paper, Sitting(roll, quorum: 2), [
+  settle_at(paper, Sitting(roll, quorum: 2), [
     Recorded { on: "A", ayes: ["Ann", "Bob"], noes: ["Cat"] },
     Recorded { on: "B", ayes: ["Ann", "Cat"] },
     Recorded { on: "C", ayes: ["Ann"] },
   ])
-}
-
-fn resume(report: Report, records: [Recorded]) -> Report {
-  report.resume(
-    Sitting(roll, quorum: 2),
-    (member, question) => vote_in(records, member, question),
-    (_, _) => true,
-  )
 }
 
 test "a vote on a question that was already final is named, even if it repeats an earlier one" {
@@ -83,7 +75,7 @@ test "a vote on a question that was already final is named, even if it repeats a
       .map(division => division.question)
     == ["C"]
 
-  second = resume(first, records)
+  second = resume(first, Sitting(roll, quorum: 2), records)
   expect second.divisions[..2] == first.divisions[..2]
   expect second.totals()[1] == agreed("C", 2, 0)
   expect missed(second, votes_in(records), earlier: first) == ["A Ann aye", "B Dan no"]
@@ -91,7 +83,8 @@ test "a vote on a question that was already final is named, even if it repeats a
 
 test "a finished report that's resumed misses every vote" {
   records = [Recorded { on: "C", ayes: ["Ann", "Dan"] }]
-  finished = resume(monday(), records)
-  expect missed(resume(finished, records), votes_in(records), earlier: finished)
+  sitting = Sitting(roll, quorum: 2)
+  finished = resume(monday(), sitting, records)
+  expect missed(resume(finished, sitting, records), votes_in(records), earlier: finished)
     == ["C Ann aye", "C Dan aye"]
 }

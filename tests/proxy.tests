@@ -1,21 +1,8 @@
-import divisions {
-  InvalidProxy, Paper, Proxy, Question, Report, Share, Sitting, UnknownChair, Vote,
-}
-import ./helpers/house { Recorded, is_eligible_in, roll, settle, vote_in }
+import divisions { InvalidProxy, Paper, Proxy, Question, Share, Sitting, UnknownChair, Vote }
+import ./helpers/house { Recorded, Unreadable, divide, resume, roll, settle_at, sitting_with }
 import ./helpers/papers { conditional }
 import ./helpers/reports {
   agreed, counted, inquorate, missed, outcomes, rejected, set_aside, with_casting_vote,
-}
-
-// Each pair is a member and their holder.
-fn sitting_with(proxies: List<(Text, Text)>, quorum: Size = 0, chair: Text? = none) -> Sitting {
-  Sitting(roll, quorum, chair)
-    .with_proxies(proxies.map(((member, holder)) => Proxy { member, holder }))
-}
-
-// Settles a paper whose one question is A.
-fn divide(sitting: Sitting, ayes: [Text], noes: [Text] = [], ineligible: [Text] = []) -> Report {
-  settle([Question { id: "A" }], sitting, [Recorded { on: "A", ayes, noes, ineligible }])
 }
 
 test "a holder's vote is cast for the member too, at the member's place on the roll" {
@@ -28,7 +15,7 @@ test "a holder's vote is cast for the member too, at the member's place on the r
 
 test "several proxies make a special majority, and none is cast where the holder didn't vote" {
   paper = [Question { id: "A", least_share: Share { ayes: 3, of: 5 } }, Question { id: "B" }]
-  report = settle(paper, sitting_with([("Dan", "Ann"), ("Eve", "Ann")]), [
+  report = settle_at(paper, sitting_with([("Dan", "Ann"), ("Eve", "Ann")]), [
     Recorded { on: "A", ayes: ["Ann"], noes: ["Bob", "Cat"] },
     Recorded { on: "B", ayes: ["Bob"] },
   ])
@@ -66,7 +53,7 @@ test "a proxy isn't passed on, either up or down the roll" {
 test "a proxy vote on a lapsed question is set aside, and an ineligible holder still casts none" {
   moot = conditional("B", "A", [:unless_agreed])
   is_barred = each(false, true)
-  report = settle([Question { id: "A" }, moot], sitting_with([("Ann", "Bob")]), [
+  report = settle_at([Question { id: "A" }, moot], sitting_with([("Ann", "Bob")]), [
     Recorded { on: "A", ayes: ["Bob"] },
     Recorded { on: "B", noes: ["Bob"], ineligible: if is_barred { ["Bob"] } else { [] } },
   ])
@@ -83,7 +70,7 @@ test "a proxy vote on a lapsed question is set aside, and an ineligible holder s
 test "proxies belong to one sitting, and a final result keeps its proxy votes" {
   after_b = conditional("C", "B", [:regardless])
   paper = [Question { id: "A" }, Question { id: "B" }, after_b]
-  first = settle(paper, sitting_with([("Ann", "Bob")], quorum: 3), [
+  first = settle_at(paper, sitting_with([("Ann", "Bob")], quorum: 3), [
     Recorded { on: "A", ayes: ["Bob", "Cat"] },
     Recorded { on: "B", ayes: ["Bob"] },
     Recorded { on: "C", ayes: ["Bob"] },
@@ -94,11 +81,7 @@ test "proxies belong to one sitting, and a final result keeps its proxy votes" {
   expect set_aside(first) == ["C Ann aye by Bob question_held", "C Bob aye question_held"]
 
   records = [Recorded { on: "B", noes: ["Bob", "Cat"] }, Recorded { on: "C", ayes: ["Bob", "Cat"] }]
-  second = first.resume(
-    sitting_with([("Dan", "Cat")], quorum: 3),
-    (member, question) => vote_in(records, member, question),
-    (member, question) => is_eligible_in(records, member, question),
-  )
+  second = resume(first, sitting_with([("Dan", "Cat")], quorum: 3), records)
 
   expect second.totals() == [agreed("A", 3, 0), rejected("B", 0, 3), agreed("C", 3, 0)]
   expect counted(second) == [
@@ -136,10 +119,8 @@ test "a proxy vote for the chair only breaks a tie, and doesn't make a quorum" {
   expect divide(sitting, ayes: ["Bob"]).totals() == [inquorate("A", 1, 0)]
 }
 
-data Unreadable { member: Text }
-
-fn is_eligible_but_ann(member: Str, _question: Str) -> Bool {
-  if member == "Ann" { fail Unreadable { member } }
+fn is_eligible_but_ann(member: Str, question: Str) -> Bool {
+  if member == "Ann" { fail Unreadable { member, question } }
   true
 }
 
@@ -150,7 +131,7 @@ test "a failed lookup of a member's eligibility stops the report only if a vote 
     sitting,
     (member, _) => if member == "Bob" { Vote.aye } else { none },
     is_eligible_but_ann,
-  ) fails Unreadable { member: "Ann" }
+  ) fails Unreadable { member: "Ann", question: "A" }
   expect counted(
     paper.settle_at(
       sitting,

@@ -1,13 +1,13 @@
 import divisions { Question, Sitting, UnknownChair }
-import ./helpers/house { Recorded, roll, settle }
+import ./helpers/house { Recorded, roll, settle_at }
 import ./helpers/reports { agreed, inquorate, rejected, set_aside, with_casting_vote }
 
 test "a question needs its quorum, which an ineligible member doesn't help to make" {
   (paper, sitting) = ([Question { id: "A" }], Sitting(roll, quorum: 3))
   votes = Recorded { on: "A", ayes: ["Ann", "Bob"], noes: ["Cat"] }
-  expect settle(paper, sitting, [votes]).totals() == [agreed("A", 2, 1)]
+  expect settle_at(paper, sitting, [votes]).totals() == [agreed("A", 2, 1)]
 
-  report = settle(paper, sitting, [Recorded { ..votes, ineligible: ["Cat"] }])
+  report = settle_at(paper, sitting, [Recorded { ..votes, ineligible: ["Cat"] }])
   expect report.totals() == [inquorate("A", 2, 0)]
   expect report.get("A")?.outcome == :inquorate
   expect set_aside(report) == ["A Cat no member_ineligible"]
@@ -15,7 +15,7 @@ test "a question needs its quorum, which an ineligible member doesn't help to ma
 
 test "the chair doesn't help to make a quorum, and casts a vote only on a tie" {
   paper = ["A", "B", "C", "D"].map(id => Question { id })
-  report = settle(paper, Sitting(roll, quorum: 2, chair: "Eve"), [
+  report = settle_at(paper, Sitting(roll, quorum: 2, chair: "Eve"), [
     Recorded { on: "A", ayes: ["Ann", "Eve"], noes: ["Bob"] },
     Recorded { on: "B", ayes: ["Ann", "Bob"], noes: ["Eve"] },
     Recorded { on: "C", ayes: ["Ann", "Eve"] },
@@ -39,7 +39,7 @@ test "the chair doesn't help to make a quorum, and casts a vote only on a tie" {
 }
 
 test "a tie that's one short of the quorum gets no casting vote" {
-  report = settle([Question { id: "A" }], Sitting(roll, quorum: 3, chair: "Eve"), [
+  report = settle_at([Question { id: "A" }], Sitting(roll, quorum: 3, chair: "Eve"), [
     Recorded { on: "A", ayes: ["Ann", "Eve"], noes: ["Bob"] },
   ])
 
@@ -48,7 +48,7 @@ test "a tie that's one short of the quorum gets no casting vote" {
 }
 
 test "a member who is on the roll twice is one toward the quorum" {
-  report = settle([Question { id: "A" }], Sitting(["Ann", "Ann"], quorum: 2), [
+  report = settle_at([Question { id: "A" }], Sitting(["Ann", "Ann"], quorum: 2), [
     Recorded { on: "A", ayes: ["Ann"] },
   ])
 

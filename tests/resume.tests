@@ -1,24 +1,7 @@
 import divisions { Dependency, Hold, Lapse, Paper, Question, Report, Share, Sitting, Vote }
-import ./helpers/house { Recorded, first_sitting, is_eligible_in, roll, settle, vote_in }
+import ./helpers/house { Recorded, Unreadable, first_sitting, resume, roll, settle_at }
 import ./helpers/papers { after, conditional }
 import ./helpers/reports { agreed, inquorate, outcomes, rejected, set_aside, with_casting_vote }
-
-data Closed { question: Text }
-
-// Any lookup about a question that's `closed` fails.
-fn resume(report: Report, sitting: Sitting, records: [Recorded], closed: [Str] = []) -> Report {
-  report.resume(
-    sitting,
-    (member, question) => {
-      if closed.has(question) { fail Closed { question } }
-      vote_in(records, member, question)
-    },
-    (member, question) => {
-      if closed.has(question) { fail Closed { question } }
-      is_eligible_in(records, member, question)
-    },
-  )
-}
 
 fn counted_on(report: Report, question: Str) -> List<Text>? {
   report.get(question).map(division => division.counted.map(ballot => ballot.member))
@@ -31,7 +14,7 @@ test "a second sitting takes the open questions afresh, and doesn't look up the 
     Recorded { on: "2", ayes: ["Cat"] },
   ]
 
-  report = resume(first_sitting(), Sitting(roll, quorum: 2), records, closed: ["other"])
+  report = resume(first_sitting(), Sitting(roll, quorum: 2), records, unreadable: ["other"])
   expect outcomes(report) == ["1 agreed", "2a lapsed", "2 lapsed", "main agreed", "other agreed"]
   expect report.totals() == ["1", "main", "other"].map(question => agreed(question, 2, 0))
   expect counted_on(report, "1") == ["Bob", "Cat"] and counted_on(report, "other") == ["Ann", "Bob"]
@@ -51,7 +34,7 @@ test "a question whose condition has failed is held until all that it waits for 
   ]
 
   sitting = Sitting(roll, quorum: 1)
-  first = settle(paper, sitting, [
+  first = settle_at(paper, sitting, [
     Recorded { on: "X", noes: ["Ann"] },
     Recorded { on: "Z", ayes: ["Ann"] },
   ])
@@ -76,14 +59,14 @@ test "final results keep their votes under a new roll, quorum and chair, and ope
     Question { id: "C", least_share: Share { ayes: 2, of: 3 } },
   ]
 
-  first = settle(paper, Sitting(roll, quorum: 2, chair: "Eve"), [
+  first = settle_at(paper, Sitting(roll, quorum: 2, chair: "Eve"), [
     Recorded { on: "A", ayes: ["Ann", "Dan", "Eve"], noes: ["Bob"], ineligible: ["Dan"] },
     Recorded { on: "B", ayes: ["Cat"] },
   ])
 
   sitting = Sitting(["Fay", "Eve", "Cat", "Bob", "Ann"], quorum: 4, chair: "Ann")
   votes = Recorded { on: "C", ayes: ["Ann", "Eve", "Fay"], noes: ["Bob", "Cat", "Dan"] }
-  second = resume(first, sitting, [votes], closed: ["A", "B"])
+  second = resume(first, sitting, [votes], unreadable: ["A", "B"])
   expect second.divisions[..2] == first.divisions[..2]
   expect set_aside(second) == ["A Dan aye member_ineligible", "B Cat aye question_lapsed"]
   expect counted_on(second, "C") == ["Fay", "Eve", "Cat", "Bob", "Ann"]
@@ -91,15 +74,18 @@ test "final results keep their votes under a new roll, quorum and chair, and ope
 }
 
 test "a lookup that fails on an open question stops the resumption, even if it's still held" {
-  expect resume(first_sitting(), Sitting(roll, quorum: 2), [], closed: ["main"]) fails Closed {
+  first = first_sitting()
+  expect resume(first, Sitting(roll, quorum: 2), [], unreadable: ["main"]) fails Unreadable {
     question: "main",
+    ..,
   }
 }
 
 test "resuming a finished report gives the same one, and looks nothing up" {
-  report =
-    settle([Question { id: "A" }], Sitting(roll, quorum: 0), [Recorded { on: "A", ayes: ["Ann"] }])
-  expect resume(report, Sitting([], quorum: 9), [], closed: ["A"]) == report
+  report = settle_at([Question { id: "A" }], Sitting(roll, quorum: 0), [
+    Recorded { on: "A", ayes: ["Ann"] },
+  ])
+  expect resume(report, Sitting([], quorum: 9), [], unreadable: ["A"]) == report
 }
 
 test "finished reports with the same results are equal, however their papers were written" {
@@ -111,7 +97,7 @@ test "finished reports with the same results are equal, however their papers wer
 
 test "a later sitting goes by the quorum that it states, which may be 0" {
   fallback = conditional("B", "A", [:if_rejected])
-  first = settle([Question { id: "A" }, fallback], Sitting(roll, quorum: 3), [
+  first = settle_at([Question { id: "A" }, fallback], Sitting(roll, quorum: 3), [
     Recorded { on: "A", ayes: ["Ann"] },
   ])
 

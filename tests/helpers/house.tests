@@ -1,6 +1,7 @@
-// Helpers for the tests of sittings, in a house of five.
+// A house of five, its records, and short ways to run its sittings.
+// `settle`, `settle_at` and `resume` each make the package's call of the same name.
 
-import divisions { Paper, Question, Report, Sitting, Vote }
+import divisions { Paper, Proxy, Question, Report, Sitting, Vote }
 import ./papers { after }
 
 pub const roll: List<Text> = ["Ann", "Bob", "Cat", "Dan", "Eve"]
@@ -13,12 +14,12 @@ pub data Recorded {
   ineligible: List<Text> = [],
 }
 
-pub fn vote_in(records: [Recorded], member: Str, question: Str) -> Vote? {
+fn vote_in(records: [Recorded], member: Str, question: Str) -> Vote? {
   recorded = try records.first_where(record => record.on == question)
   if recorded.ayes.has(member) { :aye } else if recorded.noes.has(member) { :no } else { none }
 }
 
-pub fn is_eligible_in(records: [Recorded], member: Str, question: Str) -> Bool {
+fn is_eligible_in(records: [Recorded], member: Str, question: Str) -> Bool {
   not records.any(record => record.on == question and record.ineligible.has(member))
 }
 
@@ -33,12 +34,60 @@ pub fn votes_in(records: [Recorded]) -> Map<(Text, Text), Vote> {
   votes
 }
 
-pub fn settle(questions: [Question], sitting: Sitting, records: [Recorded]) -> Report {
+// Each pair is a member and their holder.
+pub fn sitting_with(proxies: List<(Text, Text)>, quorum: Size = 0, chair: Text? = none) -> Sitting {
+  Sitting(roll, quorum, chair)
+    .with_proxies(proxies.map(((member, holder)) => Proxy { member, holder }))
+}
+
+pub fn settle(questions: [Question], members: [Text], records: [Recorded]) -> Report {
+  Paper.load(questions).settle(
+    members,
+    (member, question) => vote_in(records, member, question),
+    (member, question) => is_eligible_in(records, member, question),
+  )
+}
+
+pub fn settle_at(questions: [Question], sitting: Sitting, records: [Recorded]) -> Report {
   Paper.load(questions).settle_at(
     sitting,
     (member, question) => vote_in(records, member, question),
     (member, question) => is_eligible_in(records, member, question),
   )
+}
+
+// What a lookup fails with.
+pub data Unreadable { member: Text, question: Text }
+
+// Any lookup about a question that's `unreadable` fails.
+pub fn resume(
+  report: Report,
+  sitting: Sitting,
+  records: [Recorded],
+  unreadable: [Str] = [],
+) -> Report {
+  report.resume(
+    sitting,
+    (member, question) => {
+      if unreadable.has(question) { fail Unreadable { member, question } }
+      vote_in(records, member, question)
+    },
+    (member, question) => {
+      if unreadable.has(question) { fail Unreadable { member, question } }
+      is_eligible_in(records, member, question)
+    },
+  )
+}
+
+// Settles a paper that has just one question.
+pub fn divide(
+  sitting: Sitting,
+  ayes: [Text],
+  noes: [Text] = [],
+  ineligible: [Text] = [],
+  question: Question = Question { id: "A" },
+) -> Report {
+  settle_at([question], sitting, [Recorded { on: question.id, ayes, noes, ineligible }])
 }
 
 // Settles a paper whose first amendment is one vote short of its quorum.
@@ -51,7 +100,7 @@ pub fn first_sitting() -> Report {
     Question { id: "other" },
   ]
 
-  settle(
+  settle_at(
     paper,
     Sitting(roll, quorum: 2),
     paper.map(question => Recorded {
