@@ -73,7 +73,7 @@ test "the chair's vote is set aside as not needed only if no other reason applie
 
 test "a chair who isn't on the roll is refused" {
   chair: Text = each("Eva", "eve", "")
-  expect Sitting(roll, quorum: 0, chair: chair) fails UnknownChair { chair }
+  expect Sitting(roll, quorum: each(0, 2), chair: chair) fails UnknownChair { chair }
 }
 
 expect "{UnknownChair { chair: "Eva" }}" == "the chair, Eva, isn't on the roll"

@@ -1,5 +1,5 @@
 import divisions { Division, Paper, Question, SetAside, Vote }
-import ./helpers/house { Recorded, Unreadable, settle }
+import ./helpers/house { Recorded, settle }
 import ./helpers/papers { conditional }
 
 // Returns the result of a paper's one question, on which only "barred" is ineligible.
@@ -58,20 +58,4 @@ test "a member may be eligible on one question and not on another" {
   report = paper.settle(["ann"], (_, _) => Vote.aye, (_, question) => question != "own pay")
   expect report.get("roads")?.ayes == 1 and report.get("own pay")?.ayes == 0
   expect report.get("rail") is none
-}
-
-fn unreadable(member: Str, question: Str) -> Bool { fail Unreadable { member, question } }
-
-test "a lookup that fails isn't taken for an abstention, or for an ineligible member" {
-  paper = Paper.load([Question { id: "q" }])
-  expect paper.settle(
-    ["ann"],
-    (_, _) => Vote.aye,
-    (member, question) => unreadable(member, question),
-  ) fails Unreadable { member: "ann", question: "q" }
-  expect paper.settle(
-    ["ann"],
-    (member, question) => fail Unreadable { member, question },
-    (_, _) => true,
-  ) fails Unreadable { member: "ann", question: "q" }
 }

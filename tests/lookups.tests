@@ -1,8 +1,57 @@
-// An office's lookups usually read its records through a port, which the proofs don't cover.
+// Which lookups are made, and what happens when one fails.
 
 import divisions { Ballot, Paper, Proxy, Question, Report, SetAside, Sitting, Vote }
+import ./helpers/house { Unreadable, first_sitting, resume, roll, sitting_with }
 import ./helpers/papers { conditional }
+import ./helpers/reports { counted }
 
+fn unreadable(member: Str, question: Str) -> Bool { fail Unreadable { member, question } }
+
+test "a lookup that fails isn't taken for an abstention, or for an ineligible member" {
+  paper = Paper.load([Question { id: "q" }])
+  expect paper.settle(
+    ["ann"],
+    (_, _) => Vote.aye,
+    (member, question) => unreadable(member, question),
+  ) fails Unreadable { member: "ann", question: "q" }
+  expect paper.settle(
+    ["ann"],
+    (member, question) => fail Unreadable { member, question },
+    (_, _) => true,
+  ) fails Unreadable { member: "ann", question: "q" }
+}
+
+fn is_eligible_but_ann(member: Str, question: Str) -> Bool {
+  if member == "Ann" { fail Unreadable { member, question } }
+  true
+}
+
+test "a failed lookup of a member's eligibility stops the report only if a vote is cast for them" {
+  paper = Paper.load([Question { id: "A" }])
+  sitting = sitting_with([("Ann", "Bob")])
+  expect paper.settle_at(
+    sitting,
+    (member, _) => if member == "Bob" { Vote.aye } else { none },
+    is_eligible_but_ann,
+  ) fails Unreadable { member: "Ann", question: "A" }
+  expect counted(
+    paper.settle_at(
+      sitting,
+      (member, _) => if member == "Cat" { Vote.aye } else { none },
+      is_eligible_but_ann,
+    )
+  ) == ["A Cat aye"]
+}
+
+test "a lookup that fails on an open question stops the resumption, even if it's still held" {
+  first = first_sitting()
+  expect resume(first, Sitting(roll, quorum: 2), [], unreadable: ["main"]) fails Unreadable {
+    question: "main",
+    ..,
+  }
+}
+
+// An office's lookups usually read its records through a port, which the proofs don't cover.
 port Register {
   vote_of(member: Str, question: Str) readonly -> Vote?
   is_eligible(member: Str, question: Str) readonly -> Bool
@@ -15,10 +64,10 @@ AllInFavor is Register {
   fn is_eligible(self, _member: Str, _question: Str) -> Bool { true }
 }
 
-fn settle_rivals(roll: [Text]) -> Report {
+fn settle_rivals(members: [Text]) -> Report {
   second = conditional("second", "first", [:unless_agreed])
   Paper.load([Question { id: "first" }, second])
-    .settle(roll, Register.vote_of, Register.is_eligible)
+    .settle(members, Register.vote_of, Register.is_eligible)
 }
 
 test "each record is read once, and eligibility only for a member who voted"
@@ -57,12 +106,12 @@ test "a holder's records are read once, and a member's eligibility only if they 
 test "each answer from a port is used once, for the member and the question that it was about" (
   names: List<u8>,
 ) {
-  roll = names.map(name => "member {name % 8}")
-  report = settle_rivals(roll)
+  members = names.map(name => "member {name % 8}")
+  report = settle_rivals(members)
 
   asked = Register.vote_of.calls.map(call => (call.args.member, call.args.question))
   expect asked
-    == ["first", "second"].flat_map(id => Set.of(roll).keys().map(name => (name, Text(id))))
+    == ["first", "second"].flat_map(id => Set.of(members).keys().map(name => (name, Text(id))))
 
   cast = Register.vote_of.calls.filter(call => call.result is some(some(_)))
   expect Register.is_eligible.calls.size == cast.size

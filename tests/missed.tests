@@ -1,6 +1,6 @@
-import divisions { Proxy, Question, Report, Sitting }
-import ./helpers/house { Recorded, resume, roll, settle_at, votes_in }
-import ./helpers/papers { conditional }
+import divisions { Paper, Proxy, Question, Report, Sitting, Vote }
+import ./helpers/house { Recorded, resume, roll, settle_at, sitting_with, votes_in }
+import ./helpers/papers { after, conditional }
 import ./helpers/reports { agreed, inquorate, missed, outcomes, rejected }
 
 test "a vote under an id that isn't exactly the paper's is named" {
@@ -50,6 +50,47 @@ test "a vote that the lookup lost or changed is named, even if a proxy vote took
 
   votes = votes_in([Recorded { on: "A", ayes: ["Ann", "Bob"], noes: ["Cat"] }])
   expect missed(report, votes) == ["A Ann aye", "A Cat no"]
+}
+
+test "an office notices a member who was left off the roll" {
+  words_stay = after("remove", :unless_agreed)
+  paper =
+    Paper.load([Question { id: "remove" }, Question { id: "reword", depends_on: [words_stay] }])
+  votes = Map<(Text, Text), Vote>.of_pairs([
+    (("ann", "remove"), :aye),
+    (("barred", "remove"), :no),
+    (("ann", "reword"), :aye),
+    (("bob", "reword"), :no),
+  ])
+
+  has_bob = each(true, false)
+  members: List<Text> = if has_bob { ["ann", "barred", "bob"] } else { ["ann", "barred"] }
+  report = paper.settle(
+    members,
+    (member, question) => votes.get((member, question)),
+    (member, _) => member != "barred",
+  )
+
+  expect missed(report, votes) == if has_bob { [] } else { ["reword bob no"] }
+}
+
+// A proxy vote mustn't set the check off, or hide a missed member.
+test "an office with proxies still notices a member who was left off the roll" {
+  votes = Map<(Text, Text), Vote>.of_pairs([
+    (("Bob", "A"), :aye),
+    (("Fay", "A"), :no),
+    (("Bob", "B"), :no),
+    (("Bob", "C"), :no),
+    (("Ann", "C"), :aye),
+  ])
+
+  report = Paper.load([Question { id: "A" }, Question { id: "B" }, Question { id: "C" }]).settle_at(
+    sitting_with([("Ann", "Bob")]),
+    (member, question) => votes.get((member, question)),
+    (member, question) => member != "Ann" or question != "B",
+  )
+
+  expect missed(report, votes) == ["A Fay no"]
 }
 
 // A is agreed, B lapses and C is inquorate.

@@ -1,4 +1,4 @@
-import divisions { Question, Sitting, UnknownChair }
+import divisions { Question, Sitting }
 import ./helpers/house { Recorded, roll, settle_at }
 import ./helpers/reports { agreed, inquorate, rejected, set_aside, with_casting_vote }
 
@@ -34,8 +34,6 @@ test "the chair doesn't help to make a quorum, and casts a vote only on a tie" {
     "C Eve aye casting_vote_not_needed",
     "D Eve aye member_ineligible",
   ]
-
-  expect Sitting(roll, quorum: 2, chair: "Eva") fails UnknownChair { chair: "Eva" }
 }
 
 test "a tie that's one short of the quorum gets no casting vote" {

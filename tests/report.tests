@@ -1,6 +1,6 @@
 import divisions { Lapse, Paper, Question, Report, SetAside, Vote }
 import ./helpers/papers { after, conditional }
-import ./helpers/reports { agreed, missed, rejected }
+import ./helpers/reports { agreed, rejected }
 
 test "a report has the totals, the lapsed questions and the votes that were set aside" {
   words_stay = after("remove", :unless_agreed)
@@ -57,26 +57,4 @@ test "get finds a lapsed question, with the votes that were set aside" {
   report = paper.settle(["ann"], (_, _) => Vote.aye, (_, _) => true)
   expect report.get("reword")?.outcome == :lapsed
   expect report.get("reword")?.set_aside.size == 1
-}
-
-test "an office notices a member who was left off the roll" {
-  words_stay = after("remove", :unless_agreed)
-  paper =
-    Paper.load([Question { id: "remove" }, Question { id: "reword", depends_on: [words_stay] }])
-  votes = Map<(Text, Text), Vote>.of_pairs([
-    (("ann", "remove"), :aye),
-    (("barred", "remove"), :no),
-    (("ann", "reword"), :aye),
-    (("bob", "reword"), :no),
-  ])
-
-  has_bob = each(true, false)
-  roll: List<Text> = if has_bob { ["ann", "barred", "bob"] } else { ["ann", "barred"] }
-  report = paper.settle(
-    roll,
-    (member, question) => votes.get((member, question)),
-    (member, _) => member != "barred",
-  )
-
-  expect missed(report, votes) == if has_bob { [] } else { ["reword bob no"] }
 }

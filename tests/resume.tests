@@ -1,5 +1,5 @@
 import divisions { Dependency, Hold, Lapse, Paper, Question, Report, Share, Sitting, Vote }
-import ./helpers/house { Recorded, Unreadable, first_sitting, resume, roll, settle_at }
+import ./helpers/house { Recorded, first_sitting, resume, roll, settle_at }
 import ./helpers/papers { after, conditional }
 import ./helpers/reports { agreed, inquorate, outcomes, rejected, set_aside, with_casting_vote }
 
@@ -71,14 +71,6 @@ test "final results keep their votes under a new roll, quorum and chair, and ope
   expect set_aside(second) == ["A Dan aye member_ineligible", "B Cat aye question_lapsed"]
   expect counted_on(second, "C") == ["Fay", "Eve", "Cat", "Bob", "Ann"]
   expect second.totals()[1] == with_casting_vote(rejected("C", 3, 2))
-}
-
-test "a lookup that fails on an open question stops the resumption, even if it's still held" {
-  first = first_sitting()
-  expect resume(first, Sitting(roll, quorum: 2), [], unreadable: ["main"]) fails Unreadable {
-    question: "main",
-    ..,
-  }
 }
 
 test "resuming a finished report gives the same one, and looks nothing up" {

@@ -1,8 +1,8 @@
-import divisions { InvalidProxy, Paper, Proxy, Question, Share, Sitting, UnknownChair, Vote }
-import ./helpers/house { Recorded, Unreadable, divide, resume, roll, settle_at, sitting_with }
+import divisions { InvalidProxy, Proxy, Question, Share, Sitting, UnknownChair }
+import ./helpers/house { Recorded, divide, resume, roll, settle_at, sitting_with }
 import ./helpers/papers { conditional }
 import ./helpers/reports {
-  agreed, counted, inquorate, missed, outcomes, rejected, set_aside, with_casting_vote,
+  agreed, counted, inquorate, outcomes, rejected, set_aside, with_casting_vote,
 }
 
 test "a holder's vote is cast for the member too, at the member's place on the roll" {
@@ -117,47 +117,6 @@ test "a proxy vote for the chair only breaks a tie, and doesn't make a quorum" {
   expect untied.totals() == [rejected("A", 1, 2)]
   expect set_aside(untied) == ["A Eve aye by Bob casting_vote_not_needed"]
   expect divide(sitting, ayes: ["Bob"]).totals() == [inquorate("A", 1, 0)]
-}
-
-fn is_eligible_but_ann(member: Str, question: Str) -> Bool {
-  if member == "Ann" { fail Unreadable { member, question } }
-  true
-}
-
-test "a failed lookup of a member's eligibility stops the report only if a vote is cast for them" {
-  paper = Paper.load([Question { id: "A" }])
-  sitting = sitting_with([("Ann", "Bob")])
-  expect paper.settle_at(
-    sitting,
-    (member, _) => if member == "Bob" { Vote.aye } else { none },
-    is_eligible_but_ann,
-  ) fails Unreadable { member: "Ann", question: "A" }
-  expect counted(
-    paper.settle_at(
-      sitting,
-      (member, _) => if member == "Cat" { Vote.aye } else { none },
-      is_eligible_but_ann,
-    )
-  ) == ["A Cat aye"]
-}
-
-// A proxy vote mustn't set the check off, or hide a missed member.
-test "an office with proxies still notices a member who was left off the roll" {
-  votes = Map<(Text, Text), Vote>.of_pairs([
-    (("Bob", "A"), :aye),
-    (("Fay", "A"), :no),
-    (("Bob", "B"), :no),
-    (("Bob", "C"), :no),
-    (("Ann", "C"), :aye),
-  ])
-
-  report = Paper.load([Question { id: "A" }, Question { id: "B" }, Question { id: "C" }]).settle_at(
-    sitting_with([("Ann", "Bob")]),
-    (member, question) => votes.get((member, question)),
-    (member, question) => member != "Ann" or question != "B",
-  )
-
-  expect missed(report, votes) == ["A Fay no"]
 }
 
 test "a proxy can't be held by a stranger, by its own member or by the chair" {
