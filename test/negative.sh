@@ -1,13 +1,10 @@
 #!/bin/sh
 # The compiler has to refuse a negative quorum or number of ayes, and accept a zero.
-set -eu
-mkdir -p tmp
-folder=$(mktemp -d tmp/negative.XXXXXX)
-trap 'rm -rf "$folder"' EXIT
+. test/helpers/compile.sh
 
-# Checks a program with this quorum and this least number of ayes.
-check() {
-  cat > "$folder/office.stet" <<END
+# Prints a program with this quorum and this least number of ayes.
+program() {
+  cat <<END
 import divisions { Paper, Question, Sitting, Vote }
 
 fn main() {
@@ -15,17 +12,8 @@ fn main() {
   _ = paper.settle_at(Sitting(["ann"], quorum: $1), (_, _) => Vote.aye, (_, _) => true)
 }
 END
-  stet check "$folder/office.stet" > "$folder/log" 2>&1
 }
 
-expect_refusal() {
-  if check "$1" "$2" || ! grep -q "error: literal-range" "$folder/log"; then
-    echo "a quorum of $1 and $2 ayes weren't refused"
-    cat "$folder/log"
-    exit 1
-  fi
-}
-
-check 0 0 || { cat "$folder/log"; exit 1; }
-expect_refusal -1 0
-expect_refusal 0 -1
+expect_accepted 0 0
+expect_refused literal-range -1 0
+expect_refused literal-range 0 -1

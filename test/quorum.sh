@@ -1,13 +1,10 @@
 #!/bin/sh
 # The compiler has to refuse a later sitting that states no quorum, and accept one that states 0.
-set -eu
-mkdir -p tmp
-folder=$(mktemp -d tmp/quorum.XXXXXX)
-trap 'rm -rf "$folder"' EXIT
+. test/helpers/compile.sh
 
-# Checks a program that leaves A inquorate and its fallback held, and resumes at this sitting.
-check() {
-  cat > "$folder/office.stet" <<END
+# Prints a program that leaves A inquorate and its fallback held, and resumes at this sitting.
+program() {
+  cat <<END
 import divisions { Dependency, Paper, Question, Sitting, Vote }
 
 fn main() {
@@ -26,23 +23,13 @@ fn main() {
   )
 }
 END
-  stet check "$folder/office.stet" > "$folder/log" 2>&1
 }
 
-# Takes the error's code, and then the sitting.
-expect_refusal() {
-  if check "$2" || ! grep -q "error: $1" "$folder/log"; then
-    echo "resuming at $2 wasn't refused with $1"
-    cat "$folder/log"
-    exit 1
-  fi
-}
-
-check 'Sitting(roll, quorum: 0)' || { cat "$folder/log"; exit 1; }
-expect_refusal arg-count 'Sitting(roll)'
-expect_refusal arg-count 'Sitting(roll, chair: "Eve")'
-expect_refusal arg-count 'Sitting(roll).with_proxies([])'
-expect_refusal type-mismatch 'Sitting(roll, quorum: none)'
-expect_refusal type-mismatch 'roll'
-expect_refusal not-public 'Sitting.plain(roll)'
-expect_refusal private-field 'Sitting { roll }'
+expect_accepted 'Sitting(roll, quorum: 0)'
+expect_refused arg-count 'Sitting(roll)'
+expect_refused arg-count 'Sitting(roll, chair: "Eve")'
+expect_refused arg-count 'Sitting(roll).with_proxies([])'
+expect_refused type-mismatch 'Sitting(roll, quorum: none)'
+expect_refused type-mismatch 'roll'
+expect_refused not-public 'Sitting.plain(roll)'
+expect_refused private-field 'Sitting { roll }'
