@@ -15,7 +15,7 @@ fn day_of(votes: List<((Text, Text), Vote)>) -> Day {
 }
 
 // A is agreed, 2 to 1, B lapses, and C is inquorate.
-fn first_sitting() -> Past {
+fn published_monday() -> Past {
   day = day_of([
     (("Ann", "A"), :aye),
     (("Bob", "A"), :aye),
@@ -42,9 +42,28 @@ test "suspending a member after Monday changes none of Monday's results" {
 }
 
 test "a restart stops, naming A, if Bob is now recorded as ineligible on Monday too" {
-  var monday = first_sitting()
+  var monday = published_monday()
   monday.day.suspended.add("Bob")
   expect refusal([monday]) == "question A isn't as it was published"
+}
+
+test "a restart needs Monday's proxies, even where the result would be the same without them" {
+  paper = Paper.load([Question { id: "A" }, Question { id: "B" }])
+  day = Day {
+    ..day_of([(("Bob", "A"), :aye), (("Cat", "A"), :aye), (("Cat", "B"), :aye)]),
+    proxies: [Proxy { member: "Ann", holder: "Bob" }],
+  }
+
+  published = Map<Text, Figures>.of_pairs([
+    ("A", Figures { outcome: :agreed, ayes: 3 }),
+    ("B", Figures { outcome: :inquorate, ayes: 1 }),
+  ])
+
+  expect restart(paper, [Past { day, published }]) == sit(paper, none, day)
+
+  without = Day { ..day, proxies: [] }
+  expect sit(paper, none, without).get("A")?.outcome == :agreed
+  expect restart(paper, [Past { day: without, published }]) fails NotAsPublished { question: "A" }
 }
 
 type Member = Int where 0 <= it < 5
@@ -105,7 +124,7 @@ test "a restart ends as an unbroken run would, or stops at the first result that
 }
 
 test "a restart stops at a question that's only on the paper, or only in what was published" {
-  var dropped = first_sitting(), added = first_sitting()
+  var dropped = published_monday(), added = published_monday()
   dropped.published.swap_remove("B")
   added.published["D"] = Figures { outcome: :lapsed }
   expect refusal([dropped]) == "question B isn't as it was published"

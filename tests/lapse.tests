@@ -1,7 +1,7 @@
-import divisions { Condition, Dependency, Outcome, Question, Report, SetAside }
-import ./helpers/house { Recorded, settle }
+import divisions { Condition, Dependency, Lapse, Outcome, Question, Report, SetAside }
+import ./helpers/house { Recorded, roll, settle }
 import ./helpers/papers { after, conditional }
-import ./helpers/reports { outcomes }
+import ./helpers/reports { agreed, outcomes, rejected }
 
 // Ann and an ineligible member vote aye on every question but those that are `opposed`.
 fn settle_in_favor(questions: [Question], opposed: [Str] = []) -> Report {
@@ -80,4 +80,21 @@ test "each condition, after each result" {
   expect is_put_after_each(:unless_agreed) == [false, true, true]
   expect is_put_after_each(:unless_rejected) == [true, false, true]
   expect is_put_after_each(:unless_lapsed) == [true, true, false]
+}
+
+test "a question that needs another to lapse is put just then, or names what wasn't met" {
+  paper = [
+    Question { id: "A" },
+    conditional("B", "A", [:if_agreed]),
+    conditional("C", "B", [:unless_agreed, :unless_rejected]),
+  ]
+
+  votes = [Recorded { on: "B", ayes: ["Ann"] }, Recorded { on: "C", ayes: ["Ann"] }]
+  opposed = settle(paper, roll, votes + [Recorded { on: "A", noes: ["Ann"] }])
+  expect outcomes(opposed) == ["A rejected", "B lapsed", "C agreed"]
+  expect opposed.totals() == [rejected("A", 0, 1), agreed("C", 1, 0)]
+
+  in_favor = settle(paper, roll, votes + [Recorded { on: "A", ayes: ["Ann"] }])
+  expect outcomes(in_favor) == ["A agreed", "B agreed", "C lapsed"]
+  expect in_favor.lapsed() == [Lapse { question: "C", unmet: [after("B", :unless_agreed)] }]
 }

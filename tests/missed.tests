@@ -129,3 +129,26 @@ test "a finished report that's resumed misses every vote" {
   expect missed(resume(finished, sitting, records), votes_in(records), earlier: finished)
     == ["C Ann aye", "C Dan aye"]
 }
+
+test "a third sitting's missed votes are named in the order of its records" {
+  sitting = Sitting(roll, quorum: 2)
+  first = settle_at([Question { id: "A" }, Question { id: "B" }], sitting, [])
+  second = resume(first, sitting, [Recorded { on: "A", ayes: ["Ann", "Bob"] }])
+  expect outcomes(second) == ["A agreed", "B inquorate"]
+
+  votes = Map<(Text, Text), Vote>.of_pairs([
+    (("Eve", "B"), :aye),
+    (("Ann", "A"), :aye),
+    (("Bob", "B"), :no),
+    (("Cat", "B"), :no),
+  ])
+
+  third = second.resume(
+    Sitting(["Ann", "Bob", "Cat", "Dan"], quorum: 2),
+    (member, question) => votes.get((member, question)),
+    (_, _) => true,
+  )
+
+  expect third.totals() == [agreed("A", 2, 0), rejected("B", 0, 2)]
+  expect missed(third, votes, earlier: second) == ["B Eve aye", "A Ann aye"]
+}

@@ -119,6 +119,29 @@ test "a proxy vote for the chair only breaks a tie, and doesn't make a quorum" {
   expect divide(sitting, ayes: ["Bob"]).totals() == [inquorate("A", 1, 0)]
 }
 
+test "an ineligible member's proxy vote makes no quorum, and on a held question it's held" {
+  paper = [Question { id: "A" }, conditional("B", "A", [:regardless])]
+  records = ["A", "B"].map(on => Recorded { on, ayes: ["Bob"], ineligible: ["Ann"] })
+  report = settle_at(paper, sitting_with([("Ann", "Bob")], quorum: 2), records)
+  expect report.totals() == [inquorate("A", 1, 0)] and outcomes(report) == ["A inquorate", "B held"]
+  expect set_aside(report) == [
+    "A Ann aye by Bob member_ineligible",
+    "B Ann aye by Bob question_held",
+    "B Bob aye question_held",
+  ]
+}
+
+test "a special majority is judged after a casting vote that's cast by proxy" {
+  paper = [
+    Question { id: "A", least_share: Share { ayes: 2, of: 3 } },
+    Question { id: "B", least_share: Share { ayes: 3, of: 4 } },
+  ]
+
+  records = ["A", "B"].map(on => Recorded { on, ayes: ["Bob"], noes: ["Cat"] })
+  expect settle_at(paper, sitting_with([("Eve", "Bob")], chair: "Eve"), records).totals()
+    == [with_casting_vote(agreed("A", 2, 1)), with_casting_vote(rejected("B", 2, 1))]
+}
+
 test "a proxy can't be held by a stranger, by its own member or by the chair" {
   holder: Text = each("Rob", "bob", "", "Ann", "Eve")
   expect sitting_with([("Ann", holder)], chair: "Eve") fails InvalidProxy {

@@ -102,3 +102,22 @@ test "a later sitting goes by the quorum that it states, which may be 0" {
   expect resume(first, Sitting(roll, quorum: 0), records).totals()
     == [rejected("A", 0, 0), agreed("B", 1, 0)]
 }
+
+test "a dependency that's listed twice is named once in a hold, and twice in the later lapse" {
+  sitting = Sitting(roll, quorum: 2)
+  paper = [Question { id: "A" }, conditional("B", "A", [:if_agreed, :if_agreed])]
+  monday = settle_at(paper, sitting, [
+    Recorded { on: "A", noes: ["Ann"] },
+    Recorded { on: "B", ayes: ["Bob", "Cat"] },
+  ])
+
+  expect monday.totals() == [inquorate("A", 0, 1)]
+  expect monday.held() == [Hold { question: "B", held_for: ["A"] }]
+  expect set_aside(monday) == ["B Bob aye question_held", "B Cat aye question_held"]
+
+  tuesday = resume(monday, sitting, [Recorded { on: "A", noes: ["Ann", "Bob"] }])
+  if_a = after("A", :if_agreed)
+  expect tuesday.totals() == [rejected("A", 0, 2)]
+  expect tuesday.lapsed() == [Lapse { question: "B", unmet: [if_a, if_a] }]
+  expect tuesday.set_aside().is_empty()
+}
