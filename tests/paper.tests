@@ -212,15 +212,15 @@ test "of all papers with three questions and any parents, just those with a circ
 }
 
 // A question to be. The paper lists its questions by `place`.
-data Draft { place: u8, picks_before: List<u8>, picks_after: List<u8> }
+data Placed { place: u8, picks_before: List<u8>, picks_after: List<u8> }
 
 // Links at random seldom make a long circle, so this builds one. The other questions are either
 // ones that it waits for, or ones that wait for it, so they make no second circle.
 test "a circle of any length is named in full, wherever it is among other questions" (
-  first: Draft,
-  rest: List<Draft>,
-  awaited: List<Draft>,
-  waiting: List<Draft>,
+  first: Placed,
+  rest: List<Placed>,
+  awaited: List<Placed>,
+  waiting: List<Placed>,
 ) {
   circle = [first] + rest
   var placed = List<(u8, Question)>()
