@@ -7,8 +7,7 @@ import ./inputs {
   records_of, sitting_of, sitting_under,
 }
 import ./model {
-  Expected, holders_of, model_clashes, model_has_valid_proxy, model_may_hold, model_missed,
-  model_order, model_sitting,
+  Expected, model_clashes, model_may_hold, model_missed, model_order, model_refusal, model_sitting,
 }
 
 test "the questions are settled in the model's order" (drafts: List<Draft>) {
@@ -31,30 +30,19 @@ test "a paper is refused just if the model finds impossible conditions, where th
   for at in 0..plans.size { expect model_clashes(plans, at).is_empty() }
 }
 
-test "a sitting is refused just if the model finds an invalid proxy, and for the first" (day: Day) {
-  asked = day.asked_proxies()
-  if asked.first_where(((who, holder)) => not model_may_hold(day, who, holder))
-      is some((first, _)) {
-    member = Text(first.name)
-    expect sitting_under(day, asked) fails InvalidProxy { member, has_several_holders: false }
-  } else {
-    expect sitting_under(day, asked).proxies.size == asked.size
-  }
-}
-
 test "a register is refused for the first member with an invalid proxy, or else kept whole" (
   day: Day,
-  lines: List<Line>,
 ) {
-  register = lines.map(line => (line.who, line.holder))
-  if register.first_where(((who, _)) => not model_has_valid_proxy(day, who, register))
-      is some((first, _)) {
-    member = Text(first.name)
-    has_several_holders = holders_of(first, register).size > 1
-    expect sitting_under(day, register) fails InvalidProxy { member, has_several_holders }
-  } else {
-    expect Set.of(sitting_under(day, register).proxies.into_list())
-      == Set.of(register.map(((who, holder)) => (Text(who.name), Text(holder.name))))
+  // A whole drawn register is mostly refused for several holders, which would hide the other
+  // faults, so each is also tried with one line for each member, and with just the valid ones.
+  for register in [day.register, day.first_lines(), day.proxies()] {
+    if model_refusal(day, register) is some(refusal) {
+      InvalidProxy { member, has_several_holders } = refusal
+      expect sitting_under(day, register) fails InvalidProxy { member, has_several_holders }
+    } else {
+      expect Set.of(sitting_under(day, register).proxies.into_list())
+        == Set.of(register.map(line => (Text(line.who.name), Text(line.holder.name))))
+    }
   }
 }
 
@@ -169,22 +157,18 @@ test "each recorded vote is counted or set aside, or else named by the check, an
 }
 
 // Returns none if the register is refused.
-fn settle_with(drafts: [Draft], day: Day, lines: [Line]) -> Report? {
-  sitting = sitting_under(day, lines.map(line => (line.who, line.holder))) catch InvalidProxy(_) {
-    return none
-  }
-
+fn settle_under(drafts: [Draft], day: Day, register: [Line]) -> Report? {
+  sitting = sitting_under(day, register) catch InvalidProxy(_) { return none }
   settle_day(drafts, day, sitting)
 }
 
 test "the order of the register changes no result, nor whether it's accepted" (
   drafts: List<Draft>,
   day: Day,
-  lines: List<Line>,
 ) {
   // Few drawn registers are accepted, so each is also tried with just the lines that could be.
-  for register in [lines, lines.filter(line => model_may_hold(day, line.who, line.holder))] {
-    expect settle_with(drafts, day, register)
-      == settle_with(drafts, day, register.sorted_by(line => line.place))
+  for register in [day.register, day.register.filter(line => model_may_hold(day, line))] {
+    expect settle_under(drafts, day, register)
+      == settle_under(drafts, day, register.sorted_by(line => line.place))
   }
 }

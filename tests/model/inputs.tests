@@ -81,41 +81,45 @@ pub fn paper_of(drafts: [Draft], plans: [Plan]) -> Paper {
   }))
 }
 
+// A line of the register to be. Sorting the lines by `place` gives another order.
+pub data Line { who: Member, holder: Member, place: u8 }
+
 // A sitting to be. The chair is picked from the roll, and `entries` replaces the first drafts'
-// votes. `holders` has who's asked to hold each member's proxy.
+// votes. Its register may have any fault.
 pub data Day {
   roll: List<Member>,
   quorum: Few = 0,
   chair: u8? = none,
-  holders: [Member?; 4] = [none, none, none, none],
+  register: List<Line> = [],
   entries: List<[Entry; 4]> = [],
 }
 
 pub type LaterDays = List<Day> where it.size <= 5
-
-// A line of the register to be. Sorting the lines by `place` gives another order.
-pub data Line { who: Member, holder: Member, place: u8 }
 
 pub fn Day.chair_of(self) -> Member? {
   pick = try @chair
   if @roll.is_empty() { none } else { @roll[Int(pick) % @roll.size] }
 }
 
-// Each pair is a member and their holder.
-pub fn Day.asked_proxies(self) -> List<(Member, Member)> {
-  Member.all.filter_map(who => @holders[Int(who)].map(holder => (who, holder)))
+// Each member's first line, so that nobody has several holders.
+pub fn Day.first_lines(self) -> List<Line> {
+  var lines = List<Line>()
+  for line in @register {
+    if not lines.any(other => other.who == line.who) { lines.push(line) }
+  }
+
+  lines
 }
 
-pub fn Day.proxies(self) -> List<(Member, Member)> {
-  @asked_proxies().filter(((who, holder)) => model_may_hold(self, who, holder))
-}
+// The lines that the day's own sitting is given, which it has to accept.
+pub fn Day.proxies(self) -> List<Line> { @first_lines().filter(line => model_may_hold(self, line)) }
 
-pub fn sitting_under(day: Day, proxies: [(Member, Member)]) -> Sitting {
+pub fn sitting_under(day: Day, register: [Line]) -> Sitting {
   Sitting(
     day.roll.map(member => Text(member.name)),
     day.quorum,
     day.chair_of().map(who => Text(who.name)),
-  ).with_proxies(proxies.map(((who, holder)) => Proxy { member: who.name, holder: holder.name }))
+  ).with_proxies(register.map(line => Proxy { member: line.who.name, holder: line.holder.name }))
 }
 
 pub fn sitting_of(day: Day) -> Sitting { sitting_under(day, day.proxies()) }

@@ -2,9 +2,9 @@
 // the paper's conditions and order, the register of proxies, a sitting, and the missed votes.
 
 import divisions {
-  Ballot, Condition, Dependency, Hold, Lapse, Outcome, Reason, SetAside, Total, Vote,
+  Ballot, Condition, Dependency, Hold, InvalidProxy, Lapse, Outcome, Reason, SetAside, Total, Vote,
 }
-import ./inputs { Day, Draft, Member, Needs, Plan, entry_of, listing_of }
+import ./inputs { Day, Draft, Line, Member, Needs, Plan, entry_of, listing_of }
 
 // A question's own dependencies, then those that it takes from its parent, and so on upward.
 fn model_conditions(plans: [Plan], at: Int) -> List<(Int, Condition)> {
@@ -62,17 +62,22 @@ pub fn model_order(drafts: [Draft], plans: [Plan]) -> List<Text> {
 }
 
 // A proxy is between two different members of the roll, and the chair can't hold one.
-pub fn model_may_hold(day: Day, who: Member, holder: Member) -> Bool {
+pub fn model_may_hold(day: Day, line: Line) -> Bool {
+  (who, holder) = (line.who, line.holder)
   who != holder and day.roll.has(who) and day.roll.has(holder) and day.chair_of() != holder
 }
 
-pub fn holders_of(who: Member, register: [(Member, Member)]) -> Set<Member> {
-  Set.of(register.filter(line => line.0 == who).map(line => line.1))
-}
+// Returns the refusal of the first line that's invalid, or whose member has several holders.
+pub fn model_refusal(day: Day, register: [Line]) -> InvalidProxy? {
+  for line in register {
+    has_several_holders =
+      register.any(other => other.who == line.who and other.holder != line.holder)
+    if has_several_holders or not model_may_hold(day, line) {
+      return InvalidProxy { member: line.who.name, has_several_holders }
+    }
+  }
 
-pub fn model_has_valid_proxy(day: Day, who: Member, register: [(Member, Member)]) -> Bool {
-  holders = holders_of(who, register)
-  holders.size == 1 and holders.all(holder => model_may_hold(day, who, holder))
+  none
 }
 
 // What the report should say about one question.
@@ -94,11 +99,11 @@ fn model_ballots(drafts: [Draft], day: Day, question: Str) -> List<Ballot> {
     entry = entry_of(drafts, day, voter.name, question)
     vote = entry.vote else continue
     ballots.push(Ballot { member: voter.name, vote, is_eligible: entry.is_eligible })
-    for (who, holder) in day.proxies() {
-      absent = entry_of(drafts, day, who.name, question)
-      if holder == voter and entry.is_eligible and absent.vote is none {
+    for line in day.proxies() {
+      absent = entry_of(drafts, day, line.who.name, question)
+      if line.holder == voter and entry.is_eligible and absent.vote is none {
         ballots.push(Ballot {
-          member: who.name,
+          member: line.who.name,
           vote,
           is_eligible: absent.is_eligible,
           cast_by: voter.name,
