@@ -2,12 +2,6 @@
 
 part of divisions
 
-pub type Vote = aye | no
-
-// A member's vote, and whether they were eligible to vote on that question. If it's a proxy vote,
-// `cast_by` is the holder who recorded it.
-pub data Ballot { member: Text, vote: Vote, is_eligible: Bool, cast_by: Text? = none }
-
 // On a lapsed or held question, the reason is always the lapse or the hold, even for an ineligible
 // member's vote. An ineligible chair's vote is set aside like any other ineligible member's.
 pub type Reason = question_lapsed | member_ineligible | question_held | casting_vote_not_needed
