@@ -2,6 +2,45 @@
 
 part of divisions
 
+// Names a question that has to be settled first, and says which of its results let this one be put.
+pub data Dependency { on: Text, put: Condition }
+
+// When a question is put, given the result of one that it depends on.
+pub type Condition =
+  | regardless
+  | if_agreed
+  | if_rejected
+  | unless_agreed
+  | unless_rejected
+  | unless_lapsed
+
+// Whether a question with this condition can still be put after that result. After an open one
+// it can't be put yet, and is held.
+pub table Condition.allows(self, earlier: Outcome) -> Bool {
+  _                | :inquorate or :held  => false
+  :regardless      | _                    => true
+  :if_agreed       | :agreed              => true
+  :if_rejected     | :rejected            => true
+  :unless_agreed   | :rejected or :lapsed => true
+  :unless_rejected | :agreed or :lapsed   => true
+  :unless_lapsed   | :agreed or :rejected => true
+  _                | _                    => false
+}
+
+// Each condition means what its name says.
+claim every earlier: Outcome {
+  if earlier.is_final {
+    Condition.regardless.allows(earlier)
+      and Condition.if_agreed.allows(earlier) == (earlier == :agreed)
+      and Condition.if_rejected.allows(earlier) == (earlier == :rejected)
+      and Condition.unless_agreed.allows(earlier) == (earlier != :agreed)
+      and Condition.unless_rejected.allows(earlier) == (earlier != :rejected)
+      and Condition.unless_lapsed.allows(earlier) == (earlier != :lapsed)
+  } else {
+    every put: Condition { not put.allows(earlier) }
+  }
+}
+
 // A question's own dependencies, and then those that it takes on from up to `levels` questions
 // above it. This has a meaning even on a paper whose parents form a circle.
 spec fn conditions_within(questions: [Question], question: Question, levels: Int) -> [Dependency] {
@@ -86,49 +125,49 @@ fn take_on(own: [Dependency], parents: [Dependency]) -> List<Dependency> {
   conditions
 }
 
-// An amendment takes on its parent's impossible conditions, so this goes backward, to meet the
-// parent first.
-fn Paper.check_conditions(self) fails PaperError {
-  claim succeeds == every conditions in @conditions { are_possible(conditions) }
-  claim if fails PaperError(fault) {
-    fault is :impossible_conditions(id, on) and any at, question in @questions {
-      question.id == id
-        and is_impossible(@conditions[at], on)
-        and every later in at + 1..@questions.size { are_possible(@conditions[later]) }
-    }
-  }
+// Whatever is taken on is some question's own dependency.
+proof fn condition_is_named(questions: [Question], at: Int, levels: Int, dependency: Dependency) {
+  require 0 <= at < questions.size,
+    conditions_within(questions, questions[at], levels).has(dependency)
+  claim any question in questions { question.depends_on.has(dependency) }
+  decreases levels
 
-  for at, question in reverse @questions {
-    if impossible_on(@conditions[at]) is some(on) { fail :impossible_conditions(question.id, on) }
+  if levels > 0
+      and not questions[at].depends_on.has(dependency)
+      and questions[at].amends is some(id) {
+    if questions.find_where(other => other.id == id) is some(above) {
+      condition_is_named(questions, above, levels - 1, dependency)
+    }
   }
 }
 
-// Returns a question that can have no result which meets all of these conditions, if there's one.
-fn impossible_on(conditions: [Dependency]) -> Text? {
-  claim if result is some(on) { is_impossible(conditions, on) } else { are_possible(conditions) }
+// Each parent is settled later, so a question has no more levels above it than turns after it.
+proof fn more_levels_add_nothing(questions: [Question], order: [u32], turn: Int, levels: Int) {
+  require questions.all_distinct(question => question.id), amendments_are_first(questions, order)
+  require 0 <= turn < order.size, levels >= order.size - 1 - turn
+  claim conditions_within(questions, questions[order[turn]], levels + 1)
+    == conditions_within(questions, questions[order[turn]], levels)
+  decreases levels
 
-  // Each condition allows some result, so it takes two to allow none.
-  if conditions.size < 2 { return none }
-
-  var allowed = Map<Text, Allowed>()
-  for at, dependency in conditions {
-    invariant every done in conditions[..at] { allowed.has(done.on) }
-    invariant every on, results in allowed {
-      results.agreed != rules_out(conditions[..at], on, :agreed)
-        and results.rejected != rules_out(conditions[..at], on, :rejected)
-        and results.lapsed != rules_out(conditions[..at], on, :lapsed)
-        and (results.agreed or results.rejected or results.lapsed)
+  if questions[order[turn]].amends is some(id) {
+    prove every later in turn + 1..order.size {
+      conditions_within(questions, questions[order[later]], levels)
+        == conditions_within(questions, questions[order[later]], levels - 1)
+    } by {
+      more_levels_add_nothing(questions, order, later, levels - 1)
     }
-
-    edit left = allowed.get_or_insert(dependency.on, Allowed {})
-    left.agreed = left.agreed and dependency.put.allows(:agreed)
-    left.rejected = left.rejected and dependency.put.allows(:rejected)
-    left.lapsed = left.lapsed and dependency.put.allows(:lapsed)
-    if not (left.agreed or left.rejected or left.lapsed) { return dependency.on }
   }
-
-  none
 }
 
-// The results of one question that some conditions on it still allow.
-data Allowed { agreed: Bool = true, rejected: Bool = true, lapsed: Bool = true }
+proof fn parent_is_taken_on(questions: [Question], order: [u32], at: Int, above: Int) {
+  require questions.all_distinct(question => question.id), amendments_are_first(questions, order)
+  require order_has_each_once(order, questions.size)
+  require 0 <= at < questions.size, 0 <= above < questions.size
+  require questions[at].amends == questions[above].id
+  claim conditions_of(questions, questions[at])
+    == with_taken_on(questions[at].depends_on, conditions_of(questions, questions[above]))
+
+  if order.find_where(other => other == at) is some(turn) {
+    more_levels_add_nothing(questions, order, turn, questions.size)
+  }
+}

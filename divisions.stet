@@ -6,7 +6,9 @@ must be proved
 must only panic explicitly
 
 part paper
+part outcome
 part conditions
+part impossible
 part majority
 part faults
 part edges

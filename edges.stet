@@ -102,22 +102,6 @@ proof fn dependency_is_awaited(questions: [Question], at: Int, dependency: Depen
   claim waits_for(questions, questions[at].id, dependency.on)
 }
 
-// Whatever is taken on is some question's own dependency.
-proof fn condition_is_named(questions: [Question], at: Int, levels: Int, dependency: Dependency) {
-  require 0 <= at < questions.size,
-    conditions_within(questions, questions[at], levels).has(dependency)
-  claim any question in questions { question.depends_on.has(dependency) }
-  decreases levels
-
-  if levels > 0
-      and not questions[at].depends_on.has(dependency)
-      and questions[at].amends is some(id) {
-    if questions.find_where(other => other.id == id) is some(above) {
-      condition_is_named(questions, above, levels - 1, dependency)
-    }
-  }
-}
-
 proof fn edges_put_amendments_first(questions: [Question], edges: [(Int, Int)], order: [u32]) {
   require has_named_edges(questions, edges)
   require order_has_each_once(order, questions.size), follows_edges(order, edges)
@@ -149,37 +133,6 @@ proof fn edge_puts_amendment_first(
         prove turn < later
       }
     }
-  }
-}
-
-// Each parent is settled later, so a question has no more levels above it than turns after it.
-proof fn more_levels_add_nothing(questions: [Question], order: [u32], turn: Int, levels: Int) {
-  require questions.all_distinct(question => question.id), amendments_are_first(questions, order)
-  require 0 <= turn < order.size, levels >= order.size - 1 - turn
-  claim conditions_within(questions, questions[order[turn]], levels + 1)
-    == conditions_within(questions, questions[order[turn]], levels)
-  decreases levels
-
-  if questions[order[turn]].amends is some(id) {
-    prove every later in turn + 1..order.size {
-      conditions_within(questions, questions[order[later]], levels)
-        == conditions_within(questions, questions[order[later]], levels - 1)
-    } by {
-      more_levels_add_nothing(questions, order, later, levels - 1)
-    }
-  }
-}
-
-proof fn parent_is_taken_on(questions: [Question], order: [u32], at: Int, above: Int) {
-  require questions.all_distinct(question => question.id), amendments_are_first(questions, order)
-  require order_has_each_once(order, questions.size)
-  require 0 <= at < questions.size, 0 <= above < questions.size
-  require questions[at].amends == questions[above].id
-  claim conditions_of(questions, questions[at])
-    == with_taken_on(questions[at].depends_on, conditions_of(questions, questions[above]))
-
-  if order.find_where(other => other == at) is some(turn) {
-    more_levels_add_nothing(questions, order, turn, questions.size)
   }
 }
 

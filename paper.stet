@@ -15,59 +15,6 @@ pub data Question {
   least_share: Share? = none,
 }
 
-// Names a question that has to be settled first, and says which of its results let this one be put.
-pub data Dependency { on: Text, put: Condition }
-
-// A result that isn't final is open, and is taken afresh if the report is resumed.
-pub table Outcome | is_put: Bool | is_final: Bool {
-  agreed          | true         | true
-  rejected        | true         | true
-  lapsed          | false        | true
-  inquorate       | true         | false
-  held            | false        | false
-}
-
-claim every outcome: Outcome {
-  outcome.is_final == (outcome is not :inquorate | :held)
-    and outcome.is_put == (outcome is not :lapsed | :held)
-}
-
-// When a question is put, given the result of one that it depends on.
-pub type Condition =
-  | regardless
-  | if_agreed
-  | if_rejected
-  | unless_agreed
-  | unless_rejected
-  | unless_lapsed
-
-// Whether a question with this condition can still be put after that result. After an open one
-// it can't be put yet, and is held.
-pub table Condition.allows(self, earlier: Outcome) -> Bool {
-  _                | :inquorate or :held  => false
-  :regardless      | _                    => true
-  :if_agreed       | :agreed              => true
-  :if_rejected     | :rejected            => true
-  :unless_agreed   | :rejected or :lapsed => true
-  :unless_rejected | :agreed or :lapsed   => true
-  :unless_lapsed   | :agreed or :rejected => true
-  _                | _                    => false
-}
-
-// Each condition means what its name says.
-claim every earlier: Outcome {
-  if earlier.is_final {
-    Condition.regardless.allows(earlier)
-      and Condition.if_agreed.allows(earlier) == (earlier == :agreed)
-      and Condition.if_rejected.allows(earlier) == (earlier == :rejected)
-      and Condition.unless_agreed.allows(earlier) == (earlier != :agreed)
-      and Condition.unless_rejected.allows(earlier) == (earlier != :rejected)
-      and Condition.unless_lapsed.allows(earlier) == (earlier != :lapsed)
-  } else {
-    every put: Condition { not put.allows(earlier) }
-  }
-}
-
 // A paper that can be settled. Its questions are in the order that they will be.
 pub type Paper {
   pub readonly questions: List<Question>,
