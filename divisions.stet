@@ -5,24 +5,32 @@ pub module
 must be proved
 must only panic explicitly
 
+// Loading a paper.
 part paper
-part outcome
 part conditions
 part impossible
 part majority
-part faults
 part edges
+part order
+
+// Settling it at a sitting.
 part sitting
-part roll
-part records
-part ballots
 part proxies
-part count
-part holds
+part ballots
 part settling
-part results
+part holds
+part count
+part outcome
+
+// What's published.
 part report
 part missed
+
+// The terms that the claims use, and their lemmas.
+part terms/faults
+part terms/results
+part terms/records
+part terms/roll_order
 
 // Settles every question on the paper, at a sitting with no quorum, chair or proxies.
 //

@@ -1,8 +1,6 @@
-// The day's paper: its questions, and the order that they're settled in.
+// The day's paper: its questions, and how it's loaded or refused.
 
 part of divisions
-
-import graph
 
 // Ids are compared exactly, so "A1" and "a1" are different questions.
 pub data Question {
@@ -163,123 +161,6 @@ fn Paper.in_order(questions: [Question]) -> Paper fails PaperError {
   Paper { questions: ordered, conditions: ordered_conditions }
 }
 
-// Returns the position of each question, after all those that it has an edge to.
-fn settling_order(questions: [Question], edges: [(Int, Int)]) -> List<u32> fails PaperError {
-  proved require are_waits(questions, edges)
-  claim if fails PaperError(fault) { has_fault(questions, fault) and fault is :circular(_) }
-  claim if succeeds { order_has_each_once(result, questions.size) }
-  claim if succeeds { follows_edges(result, edges) }
-
-  needs = graph.Graph.from_edges(questions.size, edges) else {
-    panic("a paper has at most 2^30 questions, and 2^30 links between them")
-  }
-
-  order = needs.reverse_toposort() catch cycle {
-    fail :circular(checked_circle(questions, edges, cycle.nodes))
-  }
-
-  proof pigeonhole(range_list(0, questions.size), at => at, order.map(at => Int(at)))
-  order
-}
-
-// Returns the ids of the questions at these positions. The graph library doesn't prove that a cycle
-// which it reports is one, so this checks each link, and panics sooner than give a false reason.
-fn checked_circle(questions: [Question], edges: [(Int, Int)], positions: [u32]) -> List<Text> {
-  proved require are_waits(questions, edges)
-  claim is_circle(questions, result)
-
-  if positions.is_empty() { panic("a cycle has a node") }
-  ids = positions.map(at => questions.get(at)?.id else panic("each node is a question"))
-  links = Set.of(edges)
-  for turn, at in positions {
-    next = positions.get(turn + 1) else positions[0]
-    if not links.has((Int(at), Int(next))) { panic("each node in a cycle leads to the next") }
-  }
-
-  ids
-}
-
-// Returns an edge from each question's position to that of each of its dependencies and amendments.
-fn named_edges(questions: [Question], positions: Map<Text, Int>) -> List<(Int, Int)>
-    fails PaperError {
-  proved require are_positions(questions, positions)
-  claim if fails PaperError(fault) {
-    has_fault(questions, fault) and fault is not :impossible_conditions(_, _)
-  }
-
-  claim if succeeds { are_waits(questions, result) }
-  claim if succeeds { names_are_known(questions, positions) }
-  claim if succeeds { has_named_edges(questions, result) }
-
-  var edges = List<(Int, Int)>()
-  for at, question in questions {
-    for nth, dependency in question.depends_on {
-      invariant every done in 0..at { has_parent_edge(questions, edges, done) }
-      invariant every done in 0..at {
-        every other in questions[done].depends_on { has_edge(questions, edges, done, other) }
-      }
-
-      invariant every other in question.depends_on[..nth] {
-        positions.has(other.on) and has_edge(questions, edges, at, other)
-      }
-
-      target =
-        positions.get(dependency.on) else fail :unknown_dependency(question.id, dependency.on)
-
-      edges.push((at, target))
-    }
-
-    if question.amends is some(parent) {
-      source = positions.get(parent) else fail :unknown_parent(question.id, parent)
-      edges.push((source, at))
-    }
-  }
-
-  edges
-}
-
-// Returns the named edges, and one for each dependency that's taken on. A question's edges are
-// followed in turn, so they're sorted, to bring others forward in the paper's order.
-fn all_edges(
-  questions: [Question],
-  positions: Map<Text, Int>,
-  conditions: [List<Dependency>],
-  named: [(Int, Int)],
-) -> List<(Int, Int)> {
-  proved require are_positions(questions, positions), names_are_known(questions, positions)
-  proved require are_conditions(questions, questions, conditions)
-  proved require are_waits(questions, named), has_named_edges(questions, named)
-  claim are_waits(questions, result), has_named_edges(questions, result)
-  claim has_condition_edges(questions, conditions, result)
-
-  var edges = copy named
-  for at, question in questions {
-    invariant are_waits(questions, edges), named.is_prefix_of(edges)
-    invariant has_condition_edges(questions, conditions[..at], edges)
-
-    prove conditions[at] == conditions_of(questions, question)
-    prove every dependency in question.depends_on { has_edge(questions, named, at, dependency) }
-    prove every dependency in question.depends_on { has_edge(questions, edges, at, dependency) }
-    for nth in question.depends_on.size..conditions[at].size {
-      invariant are_waits(questions, edges), named.is_prefix_of(edges)
-      invariant has_condition_edges(questions, conditions[..at], edges)
-      invariant every done in 0..nth { has_edge(questions, edges, at, conditions[at][done]) }
-
-      dependency = conditions[at][nth]
-      proof dependency_is_awaited(questions, at, dependency)
-      proof condition_is_named(questions, at, questions.size, dependency)
-      edges.push((at, positions[dependency.on]))
-    }
-  }
-
-  spec unsorted = edges
-  edges.sort()
-  prove every edge in edges { unsorted.has(edge) }
-  prove every edge in unsorted { edges.has(edge) }
-  prove every edge in named { edges.has(edge) }
-  edges
-}
-
 fn positions_by_id(questions: [Question]) -> Map<Text, Int> fails PaperError {
   claim if fails PaperError(fault) {
     has_fault(questions, fault) and fault is :repeated_question(_)
@@ -297,4 +178,10 @@ fn positions_by_id(questions: [Question]) -> Map<Text, Int> fails PaperError {
   }
 
   positions
+}
+
+spec fn are_positions(questions: [Question], positions: Map<Text, Int>) -> Bool {
+  questions.all_distinct(question => question.id)
+    and (every question in questions { positions.has(question.id) })
+    and every id, at in positions { 0 <= at < questions.size and questions[at].id == id }
 }

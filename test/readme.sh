@@ -19,7 +19,7 @@ sed '1d; s|^import divisions|import clerks/divisions|' demo/restart.stet |
   diff - "$(grep -l '^fn restart' "$folder"/*.stet)"
 
 mkdir "$folder/divisions"
-cp ./*.stet "$folder/divisions"
+cp -R ./*.stet terms "$folder/divisions"
 cd "$folder"
 stet new office tool empty > /dev/null
 cd office
