@@ -10,7 +10,7 @@ fn named_edges(questions: [Question], positions: Map<Text, Int>) -> List<(Int, I
     has_fault(questions, fault) and fault is not :impossible_conditions(_, _)
   }
 
-  claim if succeeds { are_waits(questions, result) }
+  claim if succeeds { edges_are_waits(questions, result) }
   claim if succeeds { names_are_known(questions, positions) }
   claim if succeeds { has_named_edges(questions, result) }
 
@@ -51,25 +51,25 @@ fn all_edges(
 ) -> List<(Int, Int)> {
   proved require are_positions(questions, positions), names_are_known(questions, positions)
   proved require are_conditions(questions, questions, conditions)
-  proved require are_waits(questions, named), has_named_edges(questions, named)
-  claim are_waits(questions, result), has_named_edges(questions, result)
+  proved require edges_are_waits(questions, named), has_named_edges(questions, named)
+  claim edges_are_waits(questions, result), has_named_edges(questions, result)
   claim has_condition_edges(questions, conditions, result)
 
   var edges = copy named
   for at, question in questions {
-    invariant are_waits(questions, edges), named.is_prefix_of(edges)
+    invariant edges_are_waits(questions, edges), named.is_prefix_of(edges)
     invariant has_condition_edges(questions, conditions[..at], edges)
 
     prove conditions[at] == conditions_of(questions, question)
     prove every dependency in question.depends_on { has_edge(questions, named, at, dependency) }
     prove every dependency in question.depends_on { has_edge(questions, edges, at, dependency) }
     for nth in question.depends_on.size..conditions[at].size {
-      invariant are_waits(questions, edges), named.is_prefix_of(edges)
+      invariant edges_are_waits(questions, edges), named.is_prefix_of(edges)
       invariant has_condition_edges(questions, conditions[..at], edges)
       invariant every done in 0..nth { has_edge(questions, edges, at, conditions[at][done]) }
 
       dependency = conditions[at][nth]
-      proof dependency_is_awaited(questions, at, dependency)
+      proof dependency_is_waited_for(questions, at, dependency)
       proof condition_is_named(questions, at, questions.size, dependency)
       edges.push((at, positions[dependency.on]))
     }
@@ -92,11 +92,11 @@ spec fn names_are_known(questions: [Question], positions: Map<Text, Int>) -> Boo
 }
 
 // Each edge leads from a question to one that it really waits for.
-spec fn are_waits(questions: [Question], edges: [(Int, Int)]) -> Bool {
+spec fn edges_are_waits(questions: [Question], edges: [(Int, Int)]) -> Bool {
   every edge in edges {
     0 <= edge.0 < questions.size
       and 0 <= edge.1 < questions.size
-      and waits_for(questions, questions[edge.0].id, questions[edge.1].id)
+      and waits_for_id(questions, questions[edge.0].id, questions[edge.1].id)
   }
 }
 
@@ -136,9 +136,9 @@ spec fn has_condition_edges(
   }
 }
 
-proof fn dependency_is_awaited(questions: [Question], at: Int, dependency: Dependency) {
+proof fn dependency_is_waited_for(questions: [Question], at: Int, dependency: Dependency) {
   require 0 <= at < questions.size
   require questions[at].depends_on.has(dependency)
     or conditions_of(questions, questions[at]).has(dependency)
-  claim waits_for(questions, questions[at].id, dependency.on)
+  claim waits_for_id(questions, questions[at].id, dependency.on)
 }

@@ -10,19 +10,25 @@ fn OpenQuestions.add(edit self, question: Question, at: Int) {
   if question.amends is some(parent) { @by_parent.get_or_insert(parent, []).push(at) }
 }
 
-// Returns the positions of those that a question directly waits for, in order and once each.
-fn OpenQuestions.awaited_by(self, question: Str, conditions: [Dependency]) -> List<Int> {
+// Returns the positions of the open questions that this one directly waits for, in order and once
+// each.
+fn OpenQuestions.open_waits_of(self, question: Str, conditions: [Dependency]) -> List<Int> {
   claim result.strictly_sorted((a, b) => a < b)
-  claim every at: Int { result.has(at) == @is_awaited(at, question, conditions) }
+  claim every at: Int { result.has(at) == @is_open_wait_of(at, question, conditions) }
 
-  var awaited = conditions.filter_map(dependency => @by_id.get(dependency.on))
-  if @by_parent.get(question) is some(amendments) { awaited.extend(amendments) }
-  awaited.sort()
-  awaited.dedup()
-  awaited
+  var open_waits = conditions.filter_map(dependency => @by_id.get(dependency.on))
+  if @by_parent.get(question) is some(amendments) { open_waits.extend(amendments) }
+  open_waits.sort()
+  open_waits.dedup()
+  open_waits
 }
 
-spec fn OpenQuestions.is_awaited(self, at: Int, question: Str, conditions: [Dependency]) -> Bool {
+spec fn OpenQuestions.is_open_wait_of(
+  self,
+  at: Int,
+  question: Str,
+  conditions: [Dependency],
+) -> Bool {
   @is_amendment(at, question) or any dependency in conditions { @by_id.get(dependency.on) == at }
 }
 
@@ -51,23 +57,26 @@ spec fn is_open_at(divisions: [Division], at: Int) -> Bool {
   0 <= at < divisions.size and not divisions[at].outcome.is_final
 }
 
-proof fn awaited_are_open_waits(
+proof fn open_waits_are_found(
   open: OpenQuestions,
   done: [Division],
   paper: Paper,
-  awaited: [Int],
+  open_waits: [Int],
 ) {
   require done.size < paper.questions.size, open.are_those_of(done, paper)
-  require awaited.strictly_sorted((a, b) => a < b)
+  require open_waits.strictly_sorted((a, b) => a < b)
   require every at: Int {
-    awaited.has(at)
-      == open.is_awaited(at, paper.questions[done.size].id, paper.conditions[done.size])
+    open_waits.has(at)
+      == open.is_open_wait_of(at, paper.questions[done.size].id, paper.conditions[done.size])
   }
 
-  claim awaited == open_waits(done, paper)
+  claim open_waits == open_waits_after(done, paper)
 
-  prove every at in awaited { is_open_at(done, at) and paper.awaits(done.size, at) }
-  prove every at in open_waits(done, paper) { awaited.has(at) }
+  prove every at in open_waits {
+    is_open_at(done, at) and paper.waits_for_position(done.size, at)
+  }
 
-  same_members_sorted(awaited, open_waits(done, paper), (a, b) => a < b)
+  prove every at in open_waits_after(done, paper) { open_waits.has(at) }
+
+  same_members_sorted(open_waits, open_waits_after(done, paper), (a, b) => a < b)
 }

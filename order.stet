@@ -6,7 +6,7 @@ import graph
 
 // Returns the position of each question, after all those that it has an edge to.
 fn settling_order(questions: [Question], edges: [(Int, Int)]) -> List<u32> fails PaperError {
-  proved require are_waits(questions, edges)
+  proved require edges_are_waits(questions, edges)
   claim if fails PaperError(fault) { has_fault(questions, fault) and fault is :circular(_) }
   claim if succeeds { order_has_each_once(result, questions.size) }
   claim if succeeds { follows_edges(result, edges) }
@@ -26,7 +26,7 @@ fn settling_order(questions: [Question], edges: [(Int, Int)]) -> List<u32> fails
 // Returns the ids of the questions at these positions. The graph library doesn't prove that a cycle
 // which it reports is one, so this checks each link, and panics sooner than give a false reason.
 fn checked_circle(questions: [Question], edges: [(Int, Int)], positions: [u32]) -> List<Text> {
-  proved require are_waits(questions, edges)
+  proved require edges_are_waits(questions, edges)
   claim is_circle(questions, result)
 
   if positions.is_empty() { panic("a cycle has a node") }
@@ -115,7 +115,7 @@ spec fn is_arranged(questions: [Question], order: [u32], ordered: [Question]) ->
     and every turn, at in order { ordered[turn] == questions[at] }
 }
 
-proof fn order_meets_waits(
+proof fn order_puts_waits_first(
   questions: [Question],
   conditions: [List<Dependency>],
   edges: [(Int, Int)],
@@ -127,7 +127,7 @@ proof fn order_meets_waits(
   require has_condition_edges(questions, conditions, edges), follows_edges(order, edges)
   require conditions.size == questions.size, ordered_conditions.size == order.size
   require every turn, at in order { ordered_conditions[turn] == conditions[at] }
-  claim waits_are_met(ordered, ordered_conditions)
+  claim waits_come_first(ordered, ordered_conditions)
 }
 
 proof fn order_keeps_conditions(

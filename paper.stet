@@ -21,7 +21,7 @@ pub type Paper {
 }
   claim @conditions.size == @questions.size
   claim @questions.all_distinct(question => question.id)
-  claim waits_are_met(@questions, @conditions)
+  claim waits_come_first(@questions, @conditions)
   // A question with no parent takes on nothing, and any other takes on its parent's conditions.
   claim every at, question in @questions {
     if question.amends is none { @conditions[at] == question.depends_on }
@@ -35,7 +35,7 @@ pub type Paper {
   }
 
 // Each question comes after all those that its conditions name, and before its parent.
-spec fn waits_are_met(questions: [Question], conditions: [List<Dependency>]) -> Bool {
+spec fn waits_come_first(questions: [Question], conditions: [List<Dependency>]) -> Bool {
   conditions.size == questions.size and every at, question in questions {
     (every dependency in conditions[at] {
       any earlier in 0..at { questions[earlier].id == dependency.on }
@@ -156,7 +156,7 @@ fn Paper.in_order(questions: [Question]) -> Paper fails PaperError {
 
   ordered = order.map(at => questions[at])
   ordered_conditions = order.map(at => conditions[at])
-  proof order_meets_waits(questions, conditions, edges, order, ordered, ordered_conditions)
+  proof order_puts_waits_first(questions, conditions, edges, order, ordered, ordered_conditions)
   proof order_keeps_conditions(questions, conditions, order, ordered, ordered_conditions)
   Paper { questions: ordered, conditions: ordered_conditions }
 }

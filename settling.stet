@@ -120,10 +120,10 @@ fn Paper.divide_next(
 
   question = @questions[done.size]
   conditions = @conditions[done.size]
-  awaited = open.awaited_by(question.id, conditions)
-  proof awaited_are_open_waits(open, done, self, awaited)
-  if not awaited.is_empty() {
-    return Division.hold(question.id, awaited.map(at => done[at].question), ballots)
+  open_waits = open.open_waits_of(question.id, conditions)
+  proof open_waits_are_found(open, done, self, open_waits)
+  if not open_waits.is_empty() {
+    return Division.hold(question.id, open_waits.map(at => done[at].question), ballots)
   }
 
   unmet = unmet_dependencies(conditions, outcomes)

@@ -68,7 +68,8 @@ spec fn amends(questions: [Question], id: Str, parent: Str) -> Bool {
   }
 }
 
-spec fn waits_for(questions: [Question], id: Str, other: Str) -> Bool {
+// On a paper that isn't loaded yet, `id` has a condition on `other`, or is amended by it.
+spec fn waits_for_id(questions: [Question], id: Str, other: Str) -> Bool {
   opaque
 
   amends(questions, other, id) or any question in questions {
@@ -78,7 +79,7 @@ spec fn waits_for(questions: [Question], id: Str, other: Str) -> Bool {
 }
 
 spec fn is_circle(questions: [Question], ids: [Text]) -> Bool {
-  ids.size > 0 and every at, id in ids { waits_for(questions, id, next_in_circle(ids, at)) }
+  ids.size > 0 and every at, id in ids { waits_for_id(questions, id, next_in_circle(ids, at)) }
 }
 
 spec fn next_in_circle(ids: [Text], at: Int) -> Text { ids.get(at + 1) else ids.first() else "" }
@@ -91,7 +92,7 @@ spec fn can_be_settled_as(questions: [Question], ordered: [Question]) -> Bool {
     and ordered.all_distinct(question => question.id)
     and (every question in questions { ordered.has(question) })
     and (every question in ordered { questions.has(question) })
-    and waits_are_met(ordered, ordered.map(question => conditions_of(questions, question)))
+    and waits_come_first(ordered, ordered.map(question => conditions_of(questions, question)))
 }
 
 // The first question of a circle to be settled would have to come after another one of them.

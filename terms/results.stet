@@ -24,15 +24,16 @@ spec fn Division.follows(self, earlier: [Division], paper: Paper) -> Bool {
   opaque
 
   earlier.size < paper.questions.size
-    and @held_for == open_waits(earlier, paper).map(at => earlier[at].question)
-    and (@outcome == :held) == (open_waits(earlier, paper).size > 0)
+    and @held_for == open_waits_after(earlier, paper).map(at => earlier[at].question)
+    and (@outcome == :held) == (open_waits_after(earlier, paper).size > 0)
     and (@outcome == :held
       or (@unmet == unmet_after(paper.conditions[earlier.size], earlier)
         and (@outcome == :lapsed) == is_moot(paper.conditions[earlier.size], earlier)))
 }
 
-// The question at `at` has a condition on the other one, or is amended by it.
-spec fn Paper.awaits(self, at: Int, other: Int) -> Bool {
+// On a loaded paper, the question at `at` has a condition on the one at `other`, or is amended by
+// it.
+spec fn Paper.waits_for_position(self, at: Int, other: Int) -> Bool {
   0 <= at < @questions.size
     and 0 <= other < @questions.size
     and (@questions[other].amends == @questions[at].id
@@ -40,18 +41,18 @@ spec fn Paper.awaits(self, at: Int, other: Int) -> Bool {
 }
 
 // The positions of the open questions that the next one waits for.
-spec fn open_waits(earlier: [Division], paper: Paper) -> [Int] {
+spec fn open_waits_after(earlier: [Division], paper: Paper) -> [Int] {
   opaque
 
   claim every at in result { 0 <= at < earlier.size }
   claim every at, division in earlier {
-    result.has(at) == (not division.outcome.is_final and paper.awaits(earlier.size, at))
+    result.has(at) == (not division.outcome.is_final and paper.waits_for_position(earlier.size, at))
   }
 
   claim result.strictly_sorted((a, b) => a < b)
 
   range_list(0, earlier.size)
-    .filter(at => not earlier[at].outcome.is_final and paper.awaits(earlier.size, at))
+    .filter(at => not earlier[at].outcome.is_final and paper.waits_for_position(earlier.size, at))
 }
 
 spec fn is_moot(conditions: [Dependency], earlier: [Division]) -> Bool {
@@ -81,8 +82,10 @@ spec fn finals_wait_for_finals(divisions: [Division], paper: Paper) -> Bool {
   opaque
 
   every at, division in divisions {
-    every other, awaited in divisions {
-      if division.outcome != :held and paper.awaits(at, other) { awaited.outcome.is_final }
+    every other, waited_for in divisions {
+      if division.outcome != :held and paper.waits_for_position(at, other) {
+        waited_for.outcome.is_final
+      }
     }
   }
 }
@@ -94,7 +97,7 @@ proof fn holds_follow_open_results(divisions: [Division], paper: Paper) {
 
 proof fn open_result_holds(divisions: [Division], paper: Paper, at: Int, other: Int) {
   require follows_paper(divisions, paper), 0 <= at < divisions.size, 0 <= other < divisions.size
-  claim if divisions[at].outcome != :held and paper.awaits(at, other) {
+  claim if divisions[at].outcome != :held and paper.waits_for_position(at, other) {
     divisions[other].outcome.is_final
   }
 }
@@ -117,8 +120,8 @@ proof fn final_result_still_follows(divisions: [Division], earlier: [Division], 
   at = divisions.size
 
   prove earlier[at].follows(earlier[..at], paper)
-  prove every other in open_waits(divisions, paper) { divisions[other].outcome.is_final }
-  prove open_waits(divisions, paper).size == 0
+  prove every other in open_waits_after(divisions, paper) { divisions[other].outcome.is_final }
+  prove open_waits_after(divisions, paper).size == 0
 
   filter_same(
     paper.conditions[at],
@@ -188,7 +191,7 @@ proof fn holds_begin_with_inquorate(divisions: [Division], paper: Paper, count: 
   if count > 0 {
     holds_begin_with_inquorate(divisions, paper, count - 1)
     prove divisions[count - 1].follows(divisions[..count - 1], paper)
-    prove every other in open_waits(divisions[..count - 1], paper) {
+    prove every other in open_waits_after(divisions[..count - 1], paper) {
       divisions[other].outcome.is_final
     }
   }

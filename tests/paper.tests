@@ -219,20 +219,20 @@ data Placed { place: u8, picks_before: List<u8>, picks_after: List<u8> }
 test "a circle of any length is named in full, wherever it is among other questions" (
   first: Placed,
   rest: List<Placed>,
-  awaited: List<Placed>,
+  waited_for: List<Placed>,
   waiting: List<Placed>,
 ) {
   circle = [first] + rest
   var placed = List<(u8, Question)>()
   for at, draft in circle {
-    ahead = picked("awaited ", awaited.size, draft.picks_before)
-    behind = picked("awaited ", awaited.size, draft.picks_after)
+    ahead = picked("ahead ", waited_for.size, draft.picks_before)
+    behind = picked("ahead ", waited_for.size, draft.picks_after)
     next: Text = "circle {(at + 1) % circle.size}"
     placed.push((draft.place, linked("circle {at}", ahead + [next] + behind)))
   }
 
-  for at, draft in awaited {
-    placed.push((draft.place, linked("awaited {at}", picked("awaited ", at, draft.picks_before))))
+  for at, draft in waited_for {
+    placed.push((draft.place, linked("ahead {at}", picked("ahead ", at, draft.picks_before))))
   }
 
   for at, draft in waiting {

@@ -44,9 +44,9 @@ pub fn model_clashes(plans: [Plan], at: Int) -> List<Int> {
 // Adds a question to the order unless it's there, after each that it waits for, as they're listed.
 fn bring_forward(edit order: List<Text>, listing: [Int], plans: [Plan], at: Int) {
   if order.has("{at}") { return }
-  awaited = model_conditions(plans, at).map(((on, _)) => on)
+  waited_for = model_conditions(plans, at).map(((on, _)) => on)
   for other in listing {
-    if awaited.has(other) or plans[other].parent == at {
+    if waited_for.has(other) or plans[other].parent == at {
       bring_forward(edit order, listing, plans, other)
     }
   }
@@ -177,8 +177,8 @@ pub fn model_sitting(
 
     conditions = model_conditions(plans, at).map(((on, put)) => Dependency { on: "{on}", put })
     amendments = List.filled_by(at, other => other).filter(other => plans[other].parent == at)
-    awaited = conditions.map(dependency => dependency.on) + amendments.map(other => "{other}")
-    held_for = order.filter(id => awaited.has(id) and results[id].is_open())
+    waited_for = conditions.map(dependency => dependency.on) + amendments.map(other => "{other}")
+    held_for = order.filter(id => waited_for.has(id) and results[id].is_open())
     unmet = conditions.filter(dependency => {
       results_that_make_moot(dependency.put).has(results[dependency.on].outcome)
     })
