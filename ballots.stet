@@ -9,7 +9,7 @@ pub type Vote = aye | no
 pub data Ballot { member: Text, vote: Vote, is_eligible: Bool, cast_by: Text? = none }
 
 // Returns a ballot for each member who voted on the question, or has a proxy vote on it.
-fn collect_ballots<E>(
+fn read_own_and_proxy_ballots<E>(
   question: Str,
   members: [Text],
   sitting: Sitting,
@@ -22,20 +22,20 @@ fn collect_ballots<E>(
   claim if succeeds { result.all_distinct(ballot => ballot.member) }
   claim if succeeds { are_in_roll_order(result, members) }
   claim if succeeds {
-    are_recorded(result, question, sitting, vote_of, is_eligible)
+    ballots_match_records(result, question, sitting, vote_of, is_eligible)
   }
 
   claim if fails failure {
-    is_failure_at(failure, question, sitting, vote_of, is_eligible)
+    is_own_or_proxy_vote_failure(failure, question, sitting, vote_of, is_eligible)
   }
 
-  recorded = read_ballots(question, members, vote_of, is_eligible)
-  if sitting.proxies.is_empty() { return recorded }
-  with_proxy_votes(recorded, question, members, sitting, is_eligible)
+  own_ballots = read_own_ballots(question, members, vote_of, is_eligible)
+  if sitting.proxies.is_empty() { return own_ballots }
+  with_proxy_votes(own_ballots, question, members, sitting, is_eligible)
 }
 
 // Returns a ballot for each member who voted on the question.
-fn read_ballots<E>(
+fn read_own_ballots<E>(
   question: Str,
   members: [Text],
   vote_of: readonly fn(member: Str, question: Str) -> Vote? fails E,
@@ -45,7 +45,7 @@ fn read_ballots<E>(
   claim if succeeds { result.all_distinct(ballot => ballot.member) }
   claim if succeeds { are_in_roll_order(result, members) }
   claim if fails failure {
-    is_failure_on(failure, question, members, vote_of, is_eligible)
+    is_own_vote_failure(failure, question, members, vote_of, is_eligible)
   }
 
   claim if succeeds {

@@ -113,12 +113,12 @@ fn all_conditions(
 fn take_on(own: [Dependency], parents: [Dependency]) -> List<Dependency> {
   claim result == with_taken_on(own, parents)
 
-  var conditions = copy own, held = Set.of(own)
+  var conditions = copy own, present = Set.of(own)
   for dependency in parents {
-    invariant every other: Dependency { held.has(other) == conditions.has(other) }
+    invariant every other: Dependency { present.has(other) == conditions.has(other) }
 
-    if dependency.put == :regardless or held.has(dependency) { continue }
-    held.add(dependency)
+    if dependency.put == :regardless or present.has(dependency) { continue }
+    present.add(dependency)
     conditions.push(dependency)
   }
 

@@ -58,7 +58,7 @@ fn Division.put(question: Question, sitting: Sitting, ballots: [Ballot]) -> Divi
   counted = ballots.filter(ballot => ballot.is_counted(sitting, may_cast))
   ayes = counted.count(ballot => ballot.vote == :aye)
   noes = counted.size - ayes
-  refused = ballots.filter(ballot => not ballot.is_counted(sitting, may_cast))
+  uncounted = ballots.filter(ballot => not ballot.is_counted(sitting, may_cast))
   proof floor_is_counted(ballots, sitting, may_cast, counted)
 
   division = Division {
@@ -76,7 +76,7 @@ fn Division.put(question: Question, sitting: Sitting, ballots: [Ballot]) -> Divi
     noes,
     has_casting_vote: counted.size > floor,
     counted,
-    set_aside: refused.map(
+    set_aside: uncounted.map(
       ballot => ballot.set_aside(
         question.id,
         if ballot.is_eligible { :casting_vote_not_needed } else { :member_ineligible },
@@ -101,7 +101,10 @@ fn Division.put(question: Question, sitting: Sitting, ballots: [Ballot]) -> Divi
     ballot => not division.counted.has(ballot),
     ballot => not ballot.is_counted(sitting, may_cast),
   )
-  prove every at, ballot in refused { division.sets_aside(ballot, division.set_aside[at], sitting) }
+  prove every at, ballot in uncounted {
+    division.sets_aside(ballot, division.set_aside[at], sitting)
+  }
+
   division
 }
 
@@ -244,11 +247,11 @@ spec fn Division.sets_aside(self, ballot: Ballot, entry: SetAside, sitting: Sitt
 spec fn Division.keeps_order_of(self, ballots: [Ballot]) -> Bool {
   opaque
 
-  refused = ballots.filter(ballot => not @counted.has(ballot))
+  uncounted = ballots.filter(ballot => not @counted.has(ballot))
 
   @counted == ballots.filter(ballot => @counted.has(ballot))
-    and @set_aside.size == refused.size
-    and every at, entry in @set_aside { entry.member == refused[at].member }
+    and @set_aside.size == uncounted.size
+    and every at, entry in @set_aside { entry.member == uncounted[at].member }
 }
 
 // The counted votes are those from the floor, and at most the chair's besides.

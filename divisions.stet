@@ -46,7 +46,7 @@ pub fn Paper.settle<E>(
   claim if succeeds { result.is_of(self) }
   claim if succeeds {
     every at, division in result.divisions {
-      division.is_taken(@questions[at], Sitting.plain(roll), vote_of, is_eligible)
+      division.is_settled_at(@questions[at], Sitting.plain(roll), vote_of, is_eligible)
     }
   }
 
@@ -57,7 +57,7 @@ pub fn Paper.settle<E>(
 
   claim if fails failure {
     any question in @questions {
-      is_failure_on(failure, question.id, roll, vote_of, is_eligible)
+      is_own_vote_failure(failure, question.id, roll, vote_of, is_eligible)
     }
   }
 
@@ -77,21 +77,21 @@ pub fn Paper.settle_at<E>(
   claim if succeeds { result.is_of(self) }
   claim if succeeds {
     every at, division in result.divisions {
-      division.is_taken(@questions[at], sitting, vote_of, is_eligible)
+      division.is_settled_at(@questions[at], sitting, vote_of, is_eligible)
     }
   }
 
   claim if fails failure {
     any question in @questions {
-      is_failure_at(failure, question.id, sitting, vote_of, is_eligible)
+      is_own_or_proxy_vote_failure(failure, question.id, sitting, vote_of, is_eligible)
     }
   }
 
-  @take_up([], sitting, vote_of, is_eligible)
+  @settle_remaining([], sitting, vote_of, is_eligible)
 }
 
 // Returns a new report of the whole paper. Final results stand, and nothing about them is looked
-// up. Open questions are taken afresh, from this sitting's votes alone.
+// up. Open questions are settled afresh, from this sitting's votes alone.
 pub fn Report.resume<E>(
   self,
   sitting: Sitting,
@@ -115,7 +115,7 @@ pub fn Report.resume<E>(
       } else {
         @unfinished is some(paper)
           and division.question == @divisions[at].question
-          and division.is_taken(paper.questions[at], sitting, vote_of, is_eligible)
+          and division.is_settled_at(paper.questions[at], sitting, vote_of, is_eligible)
       }
     }
   }
@@ -124,10 +124,10 @@ pub fn Report.resume<E>(
   claim if fails failure {
     any division in @divisions {
       not division.outcome.is_final
-        and is_failure_at(failure, division.question, sitting, vote_of, is_eligible)
+        and is_own_or_proxy_vote_failure(failure, division.question, sitting, vote_of, is_eligible)
     }
   }
 
   paper = @unfinished else return self
-  paper.take_up(@divisions, sitting, vote_of, is_eligible)
+  paper.settle_remaining(@divisions, sitting, vote_of, is_eligible)
 }

@@ -17,29 +17,29 @@ pub fn Report.missed_votes(
 ) -> List<MissedVote> {
   claim every entry in result {
     votes.get((entry.member, entry.question)) == entry.vote
-      and not @took(entry.member, entry.question, entry.vote, earlier)
+      and not @newly_lists(entry.member, entry.question, entry.vote, earlier)
   }
 
   claim every key, vote in votes {
-    @took(key.0, key.1, vote, earlier)
+    @newly_lists(key.0, key.1, vote, earlier)
       or result.has(MissedVote { question: key.1, member: key.0, vote })
   }
 
-  taken = @votes_taken(earlier)
+  listed = @newly_listed_votes(earlier)
   var missed = List<MissedVote>()
   for (member, question), vote in votes {
     invariant every entry in missed {
       votes.get((entry.member, entry.question)) == entry.vote
-        and not @took(entry.member, entry.question, entry.vote, earlier)
+        and not @newly_lists(entry.member, entry.question, entry.vote, earlier)
     }
 
     invariant every key, side in votes {
       _rest.has(key)
-        or @took(key.0, key.1, side, earlier)
+        or @newly_lists(key.0, key.1, side, earlier)
         or missed.has(MissedVote { question: key.1, member: key.0, vote: side })
     }
 
-    if not (taken.get(question) is some(own) and own.has((member, vote))) {
+    if not (listed.get(question) is some(own) and own.has((member, vote))) {
       missed.push(MissedVote { question, member, vote })
     }
   }
@@ -47,27 +47,27 @@ pub fn Report.missed_votes(
   missed
 }
 
-// For each question that the sitting took up, returns the votes that it counted or set aside.
-fn Report.votes_taken(self, earlier: read Report?) -> Map<Text, Set<(Text, Vote)>> {
+// For each question that wasn't already final, returns the members' own votes that are listed.
+fn Report.newly_listed_votes(self, earlier: read Report?) -> Map<Text, Set<(Text, Vote)>> {
   claim every member: Text, question: Text, vote: Vote {
     (result.get(question) is some(own) and own.has((member, vote)))
-      == @took(member, question, vote, earlier)
+      == @newly_lists(member, question, vote, earlier)
   }
 
-  closed = if earlier is some(report) { report.final_questions() } else { Set() }
-  var taken = Map<Text, Set<(Text, Vote)>>()
+  already_final = if earlier is some(report) { report.final_questions() } else { Set() }
+  var listed = Map<Text, Set<(Text, Vote)>>()
   for at, division in @divisions {
     invariant every member: Text, question: Text, vote: Vote {
-      (taken.get(question) is some(own) and own.has((member, vote)))
-        == (not closed.has(question) and any done in @divisions[..at] {
+      (listed.get(question) is some(own) and own.has((member, vote)))
+        == (not already_final.has(question) and any done in @divisions[..at] {
           done.question == question and done.has_own_vote(member, vote)
         })
     }
 
-    if not closed.has(division.question) { taken[division.question] = division.own_votes() }
+    if not already_final.has(division.question) { listed[division.question] = division.own_votes() }
   }
 
-  taken
+  listed
 }
 
 fn Report.final_questions(self) -> Set<Text> {
@@ -106,8 +106,14 @@ spec fn Division.has_own_vote(self, member: Text, vote: Vote) -> Bool {
     }
 }
 
-// The sitting that followed `earlier` counted this vote or set it aside.
-spec fn Report.took(self, member: Text, question: Text, vote: Vote, earlier: read Report?) -> Bool {
+// The sitting that followed `earlier` listed this vote, as counted or as set aside.
+spec fn Report.newly_lists(
+  self,
+  member: Text,
+  question: Text,
+  vote: Vote,
+  earlier: read Report?,
+) -> Bool {
   not was_final(question, earlier) and any division in @divisions {
     division.question == question and division.has_own_vote(member, vote)
   }

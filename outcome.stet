@@ -2,7 +2,7 @@
 
 part of divisions
 
-// A result that isn't final is open, and is taken afresh if the report is resumed.
+// A result that isn't final is open, and is settled afresh if the report is resumed.
 pub table Outcome | is_put: Bool | is_final: Bool {
   agreed          | true         | true
   rejected        | true         | true

@@ -131,14 +131,14 @@ fn with_proxy_votes<E>(
       }
     }
 
-    if by_member.get(member) is some(own) {
-      ballots.push(own)
+    if by_member.get(member) is some(own_ballot) {
+      ballots.push(own_ballot)
     } else if sitting.proxies.get(member) is some(holder)
-        and by_member.get(holder) is some(holders)
-        and holders.is_eligible {
+        and by_member.get(holder) is some(holder_ballot)
+        and holder_ballot.is_eligible {
       ballots.push(Ballot {
         member,
-        vote: holders.vote,
+        vote: holder_ballot.vote,
         is_eligible: is_eligible(member, question),
         cast_by: holder,
       })

@@ -28,7 +28,7 @@ pub data Total {
 // A question that wasn't put, and the dependencies whose conditions weren't met.
 pub data Lapse { question: Text, unmet: List<Dependency> }
 
-// A question that can't be taken yet, and the open ones that it directly waits for.
+// A question that can't be put yet, and the open ones that it directly waits for.
 pub data Hold { question: Text, held_for: List<Text> }
 
 // Returns the result of a question, or none if it wasn't on the paper.
@@ -68,10 +68,10 @@ pub fn Report.totals(self) -> List<Total> {
 }
 
 pub fn Report.lapsed(self) -> List<Lapse> {
-  spec moot = @divisions.filter(division => division.outcome == :lapsed)
+  spec lapsed = @divisions.filter(division => division.outcome == :lapsed)
 
-  claim result.size == moot.size and every at, lapse in result {
-    lapse.question == moot[at].question and lapse.unmet == moot[at].unmet
+  claim result.size == lapsed.size and every at, lapse in result {
+    lapse.question == lapsed[at].question and lapse.unmet == lapsed[at].unmet
   }
 
   @divisions.filter_map(division => {
@@ -81,10 +81,10 @@ pub fn Report.lapsed(self) -> List<Lapse> {
 }
 
 pub fn Report.held(self) -> List<Hold> {
-  spec waiting = @divisions.filter(division => division.outcome == :held)
+  spec held = @divisions.filter(division => division.outcome == :held)
 
-  claim result.size == waiting.size and every at, hold in result {
-    hold.question == waiting[at].question and hold.held_for == waiting[at].held_for
+  claim result.size == held.size and every at, hold in result {
+    hold.question == held[at].question and hold.held_for == held[at].held_for
   }
 
   @divisions.filter_map(division => {

@@ -2,8 +2,8 @@
 
 part of divisions
 
-// Takes each question that has no final result in `earlier`, which is empty at the first sitting.
-fn Paper.take_up<E>(
+// Settles each question that has no final result in `earlier`, which is empty at the first sitting.
+fn Paper.settle_remaining<E>(
   self,
   earlier: [Division],
   sitting: Sitting,
@@ -17,13 +17,14 @@ fn Paper.take_up<E>(
 
   claim if succeeds {
     every at, division in result.divisions {
-      stands(earlier, at) or division.is_taken(@questions[at], sitting, vote_of, is_eligible)
+      stands(earlier, at) or division.is_settled_at(@questions[at], sitting, vote_of, is_eligible)
     }
   }
 
   claim if fails failure {
     any at, question in @questions {
-      not stands(earlier, at) and is_failure_at(failure, question.id, sitting, vote_of, is_eligible)
+      not stands(earlier, at)
+        and is_own_or_proxy_vote_failure(failure, question.id, sitting, vote_of, is_eligible)
     }
   }
 
@@ -34,7 +35,7 @@ fn Paper.take_up<E>(
     if stands(earlier, at) {
       []
     } else {
-      collect_ballots(@questions[at].id, members, sitting, vote_of, is_eligible)
+      read_own_and_proxy_ballots(@questions[at].id, members, sitting, vote_of, is_eligible)
     }
   })
 
@@ -43,13 +44,14 @@ fn Paper.take_up<E>(
   }
 
   prove every at, cast in ballots {
-    stands(earlier, at) or are_recorded(cast, @questions[at].id, sitting, vote_of, is_eligible)
+    stands(earlier, at)
+      or ballots_match_records(cast, @questions[at].id, sitting, vote_of, is_eligible)
   }
 
-  report = @divide(earlier, sitting, ballots)
+  report = @settle_from_ballots(earlier, sitting, ballots)
   prove every at, division in report.divisions {
     if not stands(earlier, at) {
-      division.is_taken(@questions[at], sitting, vote_of, is_eligible)
+      division.is_settled_at(@questions[at], sitting, vote_of, is_eligible)
     }
   } by {
     records_are_kept(division, ballots[at], sitting, vote_of, is_eligible)
@@ -66,7 +68,12 @@ fn stands(earlier: [Division], at: Int) -> Bool {
 }
 
 // Settles each question from the ballots at the same position, unless its earlier result stands.
-fn Paper.divide(self, earlier: [Division], sitting: Sitting, ballots: [List<Ballot>]) -> Report {
+fn Paper.settle_from_ballots(
+  self,
+  earlier: [Division],
+  sitting: Sitting,
+  ballots: [List<Ballot>],
+) -> Report {
   require ballots.size == @questions.size
   proved require every cast in ballots { cast.all_distinct(ballot => ballot.member) }
   proved require follows_paper(earlier, self)
@@ -92,7 +99,7 @@ fn Paper.divide(self, earlier: [Division], sitting: Sitting, ballots: [List<Ball
       proof final_result_still_follows(divisions, earlier, self)
       earlier[at]
     } else {
-      @divide_next(divisions, outcomes, open, sitting, ballots[at])
+      @settle_next(divisions, outcomes, open, sitting, ballots[at])
     }
 
     outcomes[question.id] = division.outcome
@@ -104,7 +111,7 @@ fn Paper.divide(self, earlier: [Division], sitting: Sitting, ballots: [List<Ball
 }
 
 // Holds, lapses or puts the question that comes after those that are `done`.
-fn Paper.divide_next(
+fn Paper.settle_next(
   self,
   done: [Division],
   outcomes: Map<Text, Outcome>,

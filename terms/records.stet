@@ -38,7 +38,7 @@ spec fn is_cast<E>(
 
 // The ballots are just those that the roll's members recorded on the question, or had cast for
 // them.
-spec fn are_recorded<E>(
+spec fn ballots_match_records<E>(
   ballots: [Ballot],
   question: Str,
   sitting: Sitting,
@@ -63,7 +63,7 @@ spec fn are_recorded<E>(
 }
 
 // A lookup that's needed for the members' own votes on the question fails like this.
-spec fn is_failure_on<E>(
+spec fn is_own_vote_failure<E>(
   failure: E,
   question: Str,
   roll: [Text],
@@ -79,14 +79,14 @@ spec fn is_failure_on<E>(
 }
 
 // A lookup that the question needs at this sitting fails like this.
-spec fn is_failure_at<E>(
+spec fn is_own_or_proxy_vote_failure<E>(
   failure: E,
   question: Str,
   sitting: Sitting,
   vote_of: readonly fn(member: Str, question: Str) -> Vote? fails E,
   is_eligible: readonly fn(member: Str, question: Str) -> Bool fails E,
 ) -> Bool {
-  is_failure_on(failure, question, sitting.roll, vote_of, is_eligible)
+  is_own_vote_failure(failure, question, sitting.roll, vote_of, is_eligible)
     or any member in sitting.roll {
       has_proxy_vote(member, question, sitting, vote_of, is_eligible)
         and is_eligible(member, question) fails cause
@@ -94,10 +94,10 @@ spec fn is_failure_at<E>(
     }
 }
 
-// The question was taken at this sitting. It's decided by the House's rules, each recorded vote is
-// counted or set aside as they say, and the votes are in the order of the roll, so none is
+// The question was settled at this sitting. It's decided by the House's rules, each recorded vote
+// is counted or set aside as they say, and the votes are in the order of the roll, so none is
 // repeated.
-spec fn Division.is_taken<E>(
+spec fn Division.is_settled_at<E>(
   self,
   question: Question,
   sitting: Sitting,
@@ -105,13 +105,13 @@ spec fn Division.is_taken<E>(
   is_eligible: readonly fn(member: Str, question: Str) -> Bool fails E,
 ) -> Bool {
   @is_decided_by(question, sitting)
-    and @matches_records(sitting, vote_of, is_eligible)
+    and @listed_votes_match_records(sitting, vote_of, is_eligible)
     and @follows_roll(sitting.roll)
 }
 
 // The division has just the votes that the roll's members recorded or had cast for them, each in
 // its right place.
-spec fn Division.matches_records<E>(
+spec fn Division.listed_votes_match_records<E>(
   self,
   sitting: Sitting,
   vote_of: readonly fn(member: Str, question: Str) -> Vote? fails E,
@@ -155,7 +155,7 @@ proof fn records_are_kept<E>(
   vote_of: readonly fn(member: Str, question: Str) -> Vote? fails E,
   is_eligible: readonly fn(member: Str, question: Str) -> Bool fails E,
 ) {
-  require are_recorded(ballots, division.question, sitting, vote_of, is_eligible)
+  require ballots_match_records(ballots, division.question, sitting, vote_of, is_eligible)
   require division.accounts_for(ballots, sitting)
-  claim division.matches_records(sitting, vote_of, is_eligible)
+  claim division.listed_votes_match_records(sitting, vote_of, is_eligible)
 }

@@ -7,7 +7,7 @@ spec fn Report.is_of(self, paper: Paper) -> Bool {
   @divisions.size == paper.questions.size
     and follows_paper(@divisions, paper)
     and finals_wait_for_finals(@divisions, paper)
-    and amendments_fall_with_parents(@divisions, paper.questions)
+    and amendments_lapse_with_parents(@divisions, paper.questions)
     and (@unfinished is none or @unfinished == paper)
 }
 
@@ -130,7 +130,7 @@ proof fn final_result_still_follows(divisions: [Division], earlier: [Division], 
   )
 }
 
-spec fn amendments_fall_with_parents(divisions: [Division], questions: [Question]) -> Bool {
+spec fn amendments_lapse_with_parents(divisions: [Division], questions: [Question]) -> Bool {
   opaque
 
   divisions.size == questions.size and every at, question in questions {
@@ -144,7 +144,7 @@ spec fn amendments_fall_with_parents(divisions: [Division], questions: [Question
 
 proof fn lapses_reach_amendments(divisions: [Division], paper: Paper) {
   require divisions.size == paper.questions.size, follows_paper(divisions, paper)
-  claim amendments_fall_with_parents(divisions, paper.questions)
+  claim amendments_lapse_with_parents(divisions, paper.questions)
 
   prove every at, question in paper.questions {
     every above, parent in divisions {

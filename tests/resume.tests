@@ -7,7 +7,7 @@ fn counted_on(report: Report, question: Str) -> List<Text>? {
   report.get(question).map(division => division.counted.map(ballot => ballot.member))
 }
 
-test "a second sitting takes the open questions afresh, and doesn't look up the final ones" {
+test "a second sitting settles the open questions afresh, and doesn't look up the final ones" {
   records = [
     Recorded { on: "1", ayes: ["Bob", "Cat"] },
     Recorded { on: "main", ayes: ["Bob", "Cat"] },

@@ -200,10 +200,11 @@ pub fn model_sitting(
   }
 }
 
-// Describes the votes that the model neither counts nor sets aside on the questions that it took.
-pub fn model_missed(votes: Map<(Text, Text), Vote>, taken: Map<Text, Expected>) -> List<Text> {
+// Describes the votes that the model neither counts nor sets aside on the questions that it
+// settled.
+pub fn model_missed(votes: Map<(Text, Text), Vote>, settled: Map<Text, Expected>) -> List<Text> {
   votes.filter_map(((member, question), vote) => {
-    is_listed = taken.get(question) is some(expected)
+    is_listed = settled.get(question) is some(expected)
       and (expected.counted.any(ballot => ballot.member == member)
         or expected.set_aside.any(entry => entry.member == member))
     if is_listed { none } else { "{question} {member} {vote.name}" }
