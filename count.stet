@@ -108,37 +108,26 @@ fn Division.put(question: Question, sitting: Sitting, ballots: [Ballot]) -> Divi
   division
 }
 
-fn Division.lapse(question: Str, take unmet: List<Dependency>, ballots: [Ballot]) -> Division {
-  proved require unmet.size > 0
-  claim result.question == question and result.unmet == unmet and not result.has_casting_vote
+// The result of a question that's either held for some open ones, or lapses for unmet dependencies.
+fn Division.not_put(
+  question: Str,
+  ballots: [Ballot],
+  take held_for: List<Text> = [],
+  take unmet: List<Dependency> = [],
+) -> Division {
+  proved require held_for.is_empty() != unmet.is_empty()
+  claim result.question == question and result.held_for == held_for and result.unmet == unmet
+  claim not result.has_casting_vote
   claim every sitting: Sitting { result.accounts_for(ballots, sitting) }
   claim result.keeps_order_of(ballots)
 
-  set_aside = ballots.map(ballot => ballot.set_aside(question, :question_lapsed))
+  is_held = not held_for.is_empty()
+  reason: Reason = if is_held { :question_held } else { :question_lapsed }
+  set_aside = ballots.map(ballot => ballot.set_aside(question, reason))
   Division {
     question,
-    outcome: :lapsed,
+    outcome: if is_held { :held } else { :lapsed },
     unmet,
-    held_for: [],
-    ayes: 0,
-    noes: 0,
-    has_casting_vote: false,
-    counted: [],
-    set_aside,
-  }
-}
-
-fn Division.hold(question: Str, take held_for: List<Text>, ballots: [Ballot]) -> Division {
-  proved require held_for.size > 0
-  claim result.question == question and result.held_for == held_for and not result.has_casting_vote
-  claim every sitting: Sitting { result.accounts_for(ballots, sitting) }
-  claim result.keeps_order_of(ballots)
-
-  set_aside = ballots.map(ballot => ballot.set_aside(question, :question_held))
-  Division {
-    question,
-    outcome: :held,
-    unmet: [],
     held_for,
     ayes: 0,
     noes: 0,

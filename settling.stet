@@ -130,7 +130,7 @@ fn Paper.settle_next(
   open_waits = open.open_waits_of(question.id, conditions)
   proof open_waits_are_found(open, done, self, open_waits)
   if not open_waits.is_empty() {
-    return Division.hold(question.id, open_waits.map(at => done[at].question), ballots)
+    return Division.not_put(question.id, ballots, held_for: open_waits.map(at => done[at].question))
   }
 
   unmet = unmet_dependencies(conditions, outcomes)
@@ -145,7 +145,7 @@ fn Paper.settle_next(
   if unmet.is_empty() {
     Division.put(question, sitting, ballots)
   } else {
-    Division.lapse(question.id, unmet, ballots)
+    Division.not_put(question.id, ballots, unmet: unmet)
   }
 }
 
