@@ -59,7 +59,6 @@ fn Division.put(question: Question, sitting: Sitting, ballots: [Ballot]) -> Divi
   ayes = counted.count(ballot => ballot.vote == :aye)
   noes = counted.size - ayes
   uncounted = ballots.filter(ballot => not ballot.is_counted(sitting, may_cast))
-  proof floor_is_counted(ballots, sitting, may_cast, counted)
 
   division = Division {
     question: question.id,
@@ -76,35 +75,10 @@ fn Division.put(question: Question, sitting: Sitting, ballots: [Ballot]) -> Divi
     noes,
     has_casting_vote: counted.size > floor,
     counted,
-    set_aside: uncounted.map(
-      ballot => ballot.set_aside(
-        question.id,
-        if ballot.is_eligible { :casting_vote_not_needed } else { :member_ineligible },
-      )
-    ),
+    set_aside: uncounted.map(ballot => ballot.set_aside(question.id, ballot.why_uncounted())),
   }
 
-  prove division.floor_votes(sitting, :aye) == floor_ayes
-  prove division.floor_votes(sitting, :no) == floor - floor_ayes
-  prove division.needs_casting_vote(sitting) == may_cast
-  prove every ballot in ballots {
-    division.counted.has(ballot) == ballot.is_counted(sitting, may_cast)
-  }
-
-  proof filter_same(
-    ballots,
-    ballot => division.counted.has(ballot),
-    ballot => ballot.is_counted(sitting, may_cast),
-  )
-  proof filter_same(
-    ballots,
-    ballot => not division.counted.has(ballot),
-    ballot => not ballot.is_counted(sitting, may_cast),
-  )
-  prove every at, ballot in uncounted {
-    division.sets_aside(ballot, division.set_aside[at], sitting)
-  }
-
+  proof count_follows_rules(division, ballots, sitting, may_cast)
   division
 }
 
@@ -145,115 +119,11 @@ fn Ballot.is_counted(self, sitting: Sitting, may_cast: Bool) -> Bool {
   @is_eligible and (may_cast or not sitting.is_chair(@member))
 }
 
+// On a question that's put, the only eligible member who isn't counted is the chair.
+fn Ballot.why_uncounted(self) -> Reason {
+  if @is_eligible { :casting_vote_not_needed } else { :member_ineligible }
+}
+
 fn Ballot.set_aside(self, question: Str, reason: Reason) -> SetAside {
   SetAside { question, member: @member, vote: @vote, reason, cast_by: @cast_by }
-}
-
-// The counted votes of everyone but the chair that are on this side.
-spec fn Division.floor_votes(self, sitting: Sitting, side: Vote) -> Int {
-  @counted.count(ballot => sitting.chair != ballot.member and ballot.vote == side)
-}
-
-spec fn Division.has_quorum(self, sitting: Sitting) -> Bool {
-  @floor_votes(sitting, :aye) + @floor_votes(sitting, :no) >= sitting.quorum
-}
-
-spec fn Division.needs_casting_vote(self, sitting: Sitting) -> Bool {
-  @has_quorum(sitting) and @floor_votes(sitting, :aye) == @floor_votes(sitting, :no)
-}
-
-// It's agreed just if it's put and has its quorum and its majority, and the chair is counted only
-// to break a tie.
-spec fn Division.is_decided_by(self, question: Question, sitting: Sitting) -> Bool {
-  (@outcome == :inquorate) == (@outcome.is_put and not @has_quorum(sitting))
-    and (@outcome == :agreed)
-      == (@outcome.is_put and @has_quorum(sitting) and is_majority(question, @ayes, @noes))
-    and @has_casting_vote == (any ballot in @counted { sitting.chair == ballot.member })
-    and if @has_casting_vote { @needs_casting_vote(sitting) }
-}
-
-// Whether this member's vote has to be counted, if they're eligible.
-spec fn Division.admits(self, member: Text, sitting: Sitting) -> Bool {
-  @outcome.is_put and (sitting.chair != member or @needs_casting_vote(sitting))
-}
-
-spec fn Division.is_true_reason(
-  self,
-  entry: SetAside,
-  is_eligible: Bool,
-  sitting: Sitting,
-) -> Bool {
-  match entry.reason {
-    :question_lapsed => @outcome == :lapsed
-    :question_held => @outcome == :held
-    :member_ineligible => @outcome.is_put and not is_eligible
-    :casting_vote_not_needed => @outcome.is_put
-      and is_eligible
-      and sitting.chair == entry.member
-      and not @needs_casting_vote(sitting)
-  }
-}
-
-spec fn Division.is_count_of(
-  self,
-  ballots: [Ballot],
-  question: Question,
-  sitting: Sitting,
-) -> Bool {
-  opaque
-
-  @is_decided_by(question, sitting) and @accounts_for(ballots, sitting) and @keeps_order_of(ballots)
-}
-
-// Each ballot is either counted or set aside for the right reason, and nothing else is.
-spec fn Division.accounts_for(self, ballots: [Ballot], sitting: Sitting) -> Bool {
-  @counted.size + @set_aside.size == ballots.size
-    and (every ballot in @counted { ballots.has(ballot) and @admits(ballot.member, sitting) })
-    and (every entry in @set_aside {
-      any ballot in ballots { @sets_aside(ballot, entry, sitting) }
-    })
-    and every ballot in ballots {
-      if ballot.is_eligible and @admits(ballot.member, sitting) {
-        @counted.has(ballot)
-      } else {
-        any entry in @set_aside { @sets_aside(ballot, entry, sitting) }
-      }
-    }
-}
-
-// The ballot mustn't be counted, and this is its entry in the set-aside record.
-spec fn Division.sets_aside(self, ballot: Ballot, entry: SetAside, sitting: Sitting) -> Bool {
-  opaque
-
-  entry.question == @question
-    and entry.member == ballot.member
-    and entry.vote == ballot.vote
-    and entry.cast_by == ballot.cast_by
-    and @is_true_reason(entry, ballot.is_eligible, sitting)
-}
-
-// The counted votes are in the same order as the ballots, and so are those that were set aside.
-spec fn Division.keeps_order_of(self, ballots: [Ballot]) -> Bool {
-  opaque
-
-  uncounted = ballots.filter(ballot => not @counted.has(ballot))
-
-  @counted == ballots.filter(ballot => @counted.has(ballot))
-    and @set_aside.size == uncounted.size
-    and every at, entry in @set_aside { entry.member == uncounted[at].member }
-}
-
-// The counted votes are those from the floor, and at most the chair's besides.
-proof fn floor_is_counted(ballots: [Ballot], sitting: Sitting, may_cast: Bool, counted: [Ballot]) {
-  require counted == ballots.filter(ballot => ballot.is_counted(sitting, may_cast))
-
-  spec floor = ballots.count(ballot => ballot.is_from_floor(sitting))
-  spec floor_ayes = ballots.count(ballot => ballot.is_from_floor(sitting) and ballot.vote == :aye)
-
-  claim counted.count(ballot => sitting.chair != ballot.member and ballot.vote == :aye)
-    == floor_ayes
-  claim counted.count(ballot => sitting.chair != ballot.member and ballot.vote == :no)
-    == floor - floor_ayes
-  claim counted.size == floor + counted.count(ballot => sitting.chair == ballot.member)
-  claim (counted.size > floor) == any ballot in counted { sitting.chair == ballot.member }
 }

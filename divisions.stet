@@ -29,6 +29,7 @@ part missed
 // The terms that the claims use, and their lemmas.
 part terms/faults
 part terms/results
+part terms/counting
 part terms/records
 part terms/roll_order
 
