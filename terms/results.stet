@@ -19,7 +19,7 @@ spec fn follows_paper(divisions: [Division], paper: Paper) -> Bool {
 }
 
 // A hold names just the open questions that it waits for, in order. A question that isn't held
-// lapses if it's moot, and names just the dependencies that weren't met, in their order.
+// lapses if any of its conditions isn't met, and names just those, in their order.
 spec fn Division.follows(self, earlier: [Division], paper: Paper) -> Bool {
   opaque
 
@@ -28,7 +28,7 @@ spec fn Division.follows(self, earlier: [Division], paper: Paper) -> Bool {
     and (@outcome == :held) == (open_waits_after(earlier, paper).size > 0)
     and (@outcome == :held
       or (@unmet == unmet_after(paper.conditions[earlier.size], earlier)
-        and (@outcome == :lapsed) == is_moot(paper.conditions[earlier.size], earlier)))
+        and (@outcome == :lapsed) == has_unmet(paper.conditions[earlier.size], earlier)))
 }
 
 // On a loaded paper, the question at `at` has a condition on the one at `other`, or is amended by
@@ -55,14 +55,10 @@ spec fn open_waits_after(earlier: [Division], paper: Paper) -> [Int] {
     .filter(at => not earlier[at].outcome.is_final and paper.waits_for_position(earlier.size, at))
 }
 
-spec fn is_moot(conditions: [Dependency], earlier: [Division]) -> Bool {
+spec fn has_unmet(conditions: [Dependency], earlier: [Division]) -> Bool {
   opaque
 
-  any dependency in conditions {
-    any division in earlier {
-      division.question == dependency.on and not dependency.put.allows(division.outcome)
-    }
-  }
+  any dependency in conditions { is_unmet(dependency, earlier) }
 }
 
 spec fn unmet_after(conditions: [Dependency], earlier: [Division]) -> [Dependency] {
