@@ -43,6 +43,9 @@ fn Records.read_eligibility(self, member: Str, question: Str) -> Bool fails Unre
   @is_eligible(member, question)
 }
 
+// The two functions after this one get the rules about votes from `are_kept_in`, but here they're
+// written out. `settle` takes no Sitting to give that term, and these are SPEC.md's rules as they
+// stand with no chair or proxies, so a slip in `vote_for` or `must_count` can't weaken them.
 pub fn settle_from(paper: Paper, roll: [Text], records: Records) -> Report fails Unreadable {
   // Unless a lookup fails, each question gets a result.
   claim never panics
@@ -161,6 +164,7 @@ pub fn settle_at_from(paper: Paper, sitting: Sitting, records: Records) -> Repor
     (member, question) => records.read_eligibility(member, question),
   )
 
+  // Whoever has a vote is listed, and what's listed is theirs, so each vote is kept.
   prove every division in report.divisions { records.bear_out_proxies(division, sitting) }
   prove every division in report.divisions { records.are_listed_in(division, sitting) }
   report
@@ -197,6 +201,7 @@ pub fn resume_from(report: Report, sitting: Sitting, records: Records) -> Report
     (member, question) => records.read_eligibility(member, question),
   )
 
+  // These are the same two steps as in `settle_at_from`.
   prove every at, division in resumed.divisions {
     report.divisions[at].outcome.is_final or records.bear_out_proxies(division, sitting)
   }
@@ -282,7 +287,9 @@ spec fn Records.are_kept_in(self, division: Division, sitting: Sitting) -> Bool 
     }
 }
 
-// Each member who has a vote is among those counted or those set aside.
+// Each member who has a vote is among those counted or those set aside. No claim uses this, since
+// `are_kept_in` says more. It's a step toward that, without which the proofs take a far longer
+// search.
 spec fn Records.are_listed_in(self, division: Division, sitting: Sitting) -> Bool {
   every member in sitting.roll {
     if @vote_for(member, division.question, sitting) is not none {
