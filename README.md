@@ -1,7 +1,8 @@
 # divisions
-A Stet package that settles a deferred-division ballot paper in dependency order. A question that an earlier result has made moot lapses, and the votes on it are set aside. You give it the day's questions, the roll of members and two lookups, and get back the totals, the lapsed questions and the set-aside record. A sitting may have a quorum, a chair and proxies, a question may need a special majority, and a paper that's left unfinished can be resumed.
+Some legislatures defer their late-night votes, or divisions, to a ballot paper that members fill in the next day. This Stet package counts such a paper for the clerk's office. It settles each question after those that it depends on. If an earlier result has made a question moot, that question *lapses*, and the votes on it are *set aside*, which means that they're published but not counted. A question whose votes are counted is said to be *put*.
 
-Add it to a program with `stet add DIR clerks/divisions`, where DIR is this folder.
+## Settling a paper
+Add the package to a program with `stet add DIR clerks/divisions`, where DIR is this folder. Load the questions, and then settle them, giving the *roll* of members' names and two *lookups*, which are functions that read your records.
 
 ```stet
 import clerks/divisions { Dependency, Paper, Question, Vote }
@@ -30,12 +31,18 @@ fn main() {
     reword lapsed
     Bob's vote was set aside
 
-demo/main.stet is a longer example, with an amendment to an amendment, an inquorate amendment, and a second sitting that finishes the paper.
+- **The roll has to name everyone who may have recorded a vote,** eligible or not, since nobody else is looked up. A name that's on it twice is one member.
+- `vote_of` returns `:aye`, `:no`, or none if the member didn't vote. `is_eligible` says whether the member may vote on that question.
+- Each record is read at most once, as it's reached, so **close the ballot first.** The compiler refuses a lookup that changes your records.
+- Eligibility is looked up just for a member who has a vote, whether or not the question is put. If any lookup fails, the call fails with that failure, and there's no report.
 
-## The paper
-Questions are settled as they're listed, except that one is brought forward if an earlier one waits for it. A question waits for its dependencies and its amendments. If it brings several forward, they're settled **in the paper's order,** each after those that it waits for in turn. So a paper that lists main, A, B, where main depends on B and then A, is settled A, B, main.
+On a question that's put, each eligible member's vote is counted once, and an ineligible member's is set aside. The question is *agreed* if it has more ayes than noes, and otherwise it's *rejected*, even at 0 to 0.
 
-Each dependency says when its question is `put`. Once all that it waits for are final, the question lapses if any of its conditions isn't met. Until then it's held.
+Before you publish a report, check it for missed votes, as shown further down. demo/main.stet is a longer example.
+
+## Writing the paper
+### Dependencies
+Each dependency names another question, and gives a *condition* on its result. A question lapses if any of its conditions isn't met.
 
 | `put` | The other was agreed | It was rejected | It lapsed | For example |
 |-|-|-|-|-|
@@ -47,34 +54,27 @@ Each dependency says when its question is `put`. Once all that it waits for are 
 | `:unless_lapsed` | put | put | lapses | A question that falls with the other |
 
 ### Amendments
-A question may name one parent, which it `amends`. Here, if 1 is agreed, then 2 lapses and so does 2a.
+An amendment names the one question that it `amends`, which is its *parent*, as in `Question { id: "2a", amends: "2" }`. The amendment may be agreed, be rejected or lapse, and none of those stops the parent being put.
 
-```stet
-Paper.load([
-  Question { id: "main" },
-  Question { id: "1", amends: "main" },
-  Question { id: "2", amends: "main", depends_on: [Dependency { on: "1", put: :unless_agreed }] },
-  Question { id: "2a", amends: "2" },
-])
-```
+An amendment *takes on* each of its parent's dependencies but the `:regardless` ones, including those that the parent took on, unless it already has the same one. So it lapses whenever its parent does. `paper.conditions` has the whole list for each of `paper.questions`: its own first, then its parent's, and so on upward.
 
-- An amendment is settled before its parent, and its final result doesn't stop the parent being put.
-- It takes on each of its parent's dependencies but the `:regardless` ones, including those that the parent took on, unless it already has the same one. They work like its own, so it lapses whenever its parent does. A question that names no parent takes on nothing.
-- A lapse names its own unmet dependencies first, then its parent's, and so on upward. `paper.conditions` has that whole list for each of `paper.questions`.
-- **A parent can't have a condition on its own amendment,** other than `:regardless`. The amendment would take it on and wait for itself, so the paper is refused for a circle, which may name just the amendment.
-- **An amendment that would wreck its parent names no parent,** and the parent depends on it, as with `Dependency { on: "wrecker", put: :unless_agreed }`.
+- **A parent can't have a condition on its own amendment,** other than `:regardless`. The amendment would take it on and depend on itself, so the paper is refused as circular, and the refusal may name just the amendment.
+- **An amendment that would wreck its parent names no parent.** The parent depends on it instead, as with `Dependency { on: "wrecker", put: :unless_agreed }`.
+
+### The order
+A question *waits for* its dependencies, its own or taken on, and for its amendments. Questions are settled as they're listed, except that one is brought forward if an earlier one waits for it. Several that are brought forward together are settled **in the paper's order,** each after those that it waits for in turn. So a paper that lists main, A, B, where main depends on B and then A, is settled A, B, main.
 
 ### Special majorities
-A question always needs more ayes than noes. It may also need a least number of ayes, a least share of its counted votes, or both.
+Besides more ayes than noes, a question may need a least number of ayes, a least share of its counted votes, or both. If it falls short, it's rejected. Its amendments don't take these on.
 
 ```stet
 Question { id: "main", least_ayes: 100, least_share: Share { ayes: 2, of: 3 } }
 ```
 
-A share is compared exactly, so 2 to 1 meets 2/3 and not 667/1000. All this is judged after any casting vote. A question that has its quorum but falls short is rejected, and conditions on it see it so. An amendment doesn't take on its parent's majority.
+A share is compared exactly, so 2 to 1 meets 2/3 and not 667/1000.
 
 ### Refusals
-`Paper.load` fails with a PaperError. Of several faults, it gives one from the first row that applies.
+`Paper.load` refuses a paper that has one of these faults. Of several, it gives one from the first row that applies.
 
 | PaperError | The fault |
 |-|-|
@@ -86,86 +86,105 @@ A share is compared exactly, so 2 to 1 meets 2/3 and not 667/1000. All this is j
 
 **An impossibility that runs through several other questions isn't looked for.** If B is put only if A is agreed, and C only if A is rejected and B is agreed, the paper is accepted, and C always lapses.
 
-## The votes
-`paper.settle(roll, vote_of, is_eligible)` returns a Report, for a sitting with no quorum, chair or proxies.
-- The roll has to name **everyone who may have recorded a vote,** eligible or not, since nobody else is looked up. Anyone else's vote is left out of the report, so check for that as shown below. A name that's on it twice is one member.
-- `vote_of(member, question)` returns `:aye`, `:no`, or none if the member didn't vote. `is_eligible(member, question)` can differ from one question to the next.
-- The lookups may read your records, but the compiler refuses one that changes them. If one fails, `settle` fails with the same failure, and there's no report.
-- Each record is read once, as `settle` comes to it, so close the ballot first.
-- A question that's put is agreed if it has its majority, so a tie is rejected.
+## Sittings
+A *sitting* is one day's voting, with its own roll and rules. `settle` has no quorum, chair or proxies, so to use those, call `settle_at` with a Sitting in place of the roll.
+
+```stet
+first = paper.settle_at(Sitting(roll, quorum: 40, chair: "Eve"), vote_of, is_eligible)
+```
+
+### The quorum
+The *quorum* is the fewest counted votes that can decide a question, leaving out the chair's. A question that's put with fewer is *inquorate*. Its totals are published, but it's neither agreed nor rejected.
+
+A question that waits for an inquorate one is *held*, and so is any that waits for a held one. That's so whatever its conditions, even if one has already failed. A held question isn't put, and every vote on it is set aside. Inquorate and held questions are *open*, and all others are *final*.
+
+**Every Sitting states its quorum,** which may be 0, and the compiler refuses one that doesn't. A quorum is a `Size`, like `least_ayes`, so it can't be negative. Check a number from outside with `Size.of(n)`, or a negative one panics.
+
+### The chair
+A sitting may have a chair, and `Sitting(…)` fails with UnknownChair if they aren't on the roll. An eligible chair's vote is counted only as a *casting vote*, which is when the question is put, has its quorum and is tied without it, even at 0 to 0. Otherwise it's set aside. Any majority is judged after the casting vote.
+
+### Proxies
+A member on leave may give their *proxy* to another, the *holder*, who then votes for them. One holder may hold several. `with_proxies` takes the office's *register* of proxies, and returns the sitting with just those.
+
+```stet
+import clerks/divisions { Paper, Proxy, Question, Sitting, Vote }
+
+fn main() {
+  register = [Proxy { member: "Dan", holder: "Ann" }]
+  votes = Map<(Text, Text), Vote>.of_pairs([(("Ann", "A"), :aye)])
+  report = Paper.load([Question { id: "A" }]).settle_at(
+    Sitting(["Ann", "Bob", "Cat", "Dan"], quorum: 0).with_proxies(register),
+    vote_of: (member, question) => votes.get((member, question)),
+    is_eligible: (_, _) => true,
+  )
+
+  for ballot in report.divisions[0].counted {
+    by = if ballot.cast_by is some(holder) { ", cast by {holder}" } else { "" }
+    Console.print("{ballot.member}: {ballot.vote.name}{by}")
+  }
+}
+```
+
+    Ann: aye
+    Dan: aye, cast by Ann
+
+- A holder's vote is their own, and is also cast for each member whose proxy they hold. A holder who records no vote on a question, or is ineligible on it, casts none. A proxy isn't passed on.
+- A proxy vote is listed in the member's name, with the holder in `cast_by`. It's counted or set aside as the member's own would be, so it counts toward the quorum, a tie and a special majority. The chair may give a proxy too, and that vote can only be a casting vote.
+- **A member's own recorded vote stands,** and then no proxy vote is cast for them on that question. So don't copy proxy votes into your records.
+- **The member has to be eligible too,** so `is_eligible` shouldn't be false just because they're on leave.
+
+`with_proxies` fails with InvalidProxy unless each line has two different people on the roll, and its holder isn't the chair. It also fails if a member is listed with two different holders, and then `has_several_holders` is true. The same line twice is one proxy. Of several members with invalid proxies, it names the one who first appears as a line's member. The register's order changes nothing else.
+
+## Reading the report
+A report lists the questions in the order that they were settled, and each question's votes in the order of its sitting's roll.
 
 | The report's | Has |
 |-|-|
 | `totals()` | For each question that was put, the ayes and the noes, `is_agreed`, `is_inquorate` and `has_casting_vote`. If it's neither agreed nor inquorate, it was rejected |
-| `lapsed()` | Each lapsed question, with the dependencies that weren't met |
+| `lapsed()` | Each lapsed question, with the dependencies that weren't met, in the order of its conditions. One that the question itself lists twice is named twice |
 | `held()` | Each held question, with the open ones that it directly waits for, once each and in the report's order |
 | `set_aside()` | Each vote that was looked up or cast by proxy and wasn't counted, with the first reason that applies: `:question_held` or `:question_lapsed`, `:member_ineligible`, `:casting_vote_not_needed` |
 | `divisions`, `get(id)` | Each question's full result, including whose votes were counted |
 | `unfinished` | The paper, if any question is open, and otherwise none |
 
-### Checking for missed votes
-Only the roll's members and the paper's ids are looked up, so **check each sitting before you publish it.** `missed_votes` takes that sitting's records, as a Map from a member and an id to a vote. It returns each vote that the sitting neither counted nor set aside, in the Map's order.
+## Later sittings
+`report.resume(sitting, vote_of, is_eligible)` returns a new report of the whole paper, in the same order, which can be resumed in turn.
+- Final results stand, with all their votes, and nothing about them is looked up. So **hand out only the open questions.**
+- Open questions are settled afresh, by that day's votes and rules alone. A later sitting takes nothing over from an earlier one, so give it its own quorum, chair and proxies.
+- **Keep the earlier report,** since it's the only one with an open question's earlier votes, even if that question then lapses.
+
+## Checking for missed votes
+A vote is in no report if its member isn't on the roll, its id isn't on the paper, or its question was already final. So **check each sitting before you publish it.** `missed_votes` takes that day's records alone, as a Map from a member and an id to a vote. It returns each one that the sitting neither counted nor set aside, in the Map's order.
+
+At a first sitting, its argument `earlier` is none. After `resume`, it has to be **the report that was resumed,** or a vote that repeats an earlier day's is hidden. A Map holds one vote for each member and id, so **if your records can have two, look for those yourself.**
+
+Here Rob isn't on the roll, and one of Monday's ids has a stray space. On Tuesday, Bob votes again on a final question.
 
 ```stet
-import clerks/divisions { Paper, Question, Vote }
+import clerks/divisions { Paper, Question, Report, Sitting, Vote }
 
-fn main() {
-  votes = Map<(Text, Text), Vote>.of_pairs([
-    (("Ann", "A"), :aye),
-    (("Rob", "A"), :no),
-    (("Bob", "A "), :aye),
-  ])
-
-  report = Paper.load([Question { id: "A" }]).settle(
-    roll: ["Ann", "Bob", "Cat"],
-    vote_of: (member, question) => votes.get((member, question)),
-    is_eligible: (_, _) => true,
-  )
-
-  for missed in report.missed_votes(votes, earlier: none) {
+fn print_missed(report: Report, votes: Map<(Text, Text), Vote>, earlier: Report?) {
+  for missed in report.missed_votes(votes, earlier) {
     Console.print("the vote by '{missed.member}' on '{missed.question}' was missed")
   }
 }
-```
-
-    the vote by 'Rob' on 'A' was missed
-    the vote by 'Bob' on 'A ' was missed
-
-At a first sitting, `earlier` is none. After `resume`, give it that day's records alone, and **the report that was resumed** as `earlier`. Then it also names each vote on a question that was already final, even if the member voted the same way before.
-
-## Quorum, chair and later sittings
-A Sitting is a roll with a quorum, and may have a chair. `settle_at` and `resume` use the roll and the lookups as `settle` does.
-
-```stet
-first = paper.settle_at(Sitting(roll, quorum: 40, chair: "Eve"), vote_of, is_eligible)
-second = first.resume(Sitting(later_roll, quorum: 40), later_vote_of, later_is_eligible)
-```
-
-- **Every Sitting states its quorum,** which may be 0. The compiler refuses one that doesn't, and a later sitting takes nothing over from an earlier one.
-- `Sitting(…)` fails with UnknownChair if the chair isn't on the roll. A quorum is a `Size`, like `least_ayes`, so it can't be negative. Check a number from outside with `Size.of(n)`, or a negative one panics.
-- A question that's put is **inquorate** if fewer votes are counted than the quorum, which neither the chair nor an ineligible member helps to make. Its totals are published, but it's neither agreed nor rejected.
-- The chair's vote is counted only as a **casting vote**: the chair is eligible, the question is put and has its quorum, and the other counted votes are tied, 0 to 0 too. Otherwise it's set aside.
-- Agreed, rejected and lapsed are **final**. Inquorate and held are **open**.
-- A question that waits for an open one is **held**, whatever its condition, and even if another of its conditions has already failed. So an open amendment holds its parent. A held question has no totals, and every vote on it is set aside.
-
-`resume` returns a new report of the whole paper, in the same order, which can be resumed in turn.
-- Final results stand, with their counted and set-aside votes, and nothing about them is looked up.
-- Open questions are taken afresh, from that day's votes and proxies alone. **Keep the earlier report,** since it's the only one with their earlier votes.
-
-**Hand out only the open questions** at a later sitting, since a vote on a final one is in no report. Here they're listed, and Bob votes on a final one anyway:
-
-```stet
-import clerks/divisions { Paper, Question, Sitting, Vote }
 
 fn main() {
   roll: List<Text> = ["Ann", "Bob", "Cat"]
-  monday = Map<(Text, Text), Vote>.of_pairs([(("Ann", "A"), :aye), (("Bob", "A"), :aye)])
+  monday = Map<(Text, Text), Vote>.of_pairs([
+    (("Ann", "A"), :aye),
+    (("Bob", "A"), :aye),
+    (("Rob", "A"), :no),
+    (("Cat", "A "), :aye),
+  ])
+
   first = Paper.load([Question { id: "A" }, Question { id: "B" }]).settle_at(
     Sitting(roll, quorum: 2),
     vote_of: (member, question) => monday.get((member, question)),
     is_eligible: (_, _) => true,
   )
 
+  print_missed(first, monday, earlier: none)
   for division in first.divisions {
     if not division.outcome.is_final { Console.print("hand out {division.question}") }
   }
@@ -177,16 +196,16 @@ fn main() {
     is_eligible: (_, _) => true,
   )
 
-  for missed in second.missed_votes(tuesday, earlier: first) {
-    Console.print("the vote by '{missed.member}' on '{missed.question}' was missed")
-  }
+  print_missed(second, tuesday, earlier: first)
 }
 ```
 
+    the vote by 'Rob' on 'A' was missed
+    the vote by 'Cat' on 'A ' was missed
     hand out B
     the vote by 'Bob' on 'A' was missed
 
-### Restarting between sittings
+## Restarting between sittings
 The package has no format for saving a report. If your program stops between sittings, it has to settle the earlier ones again, and that can reverse a published result if anything that they went by has changed.
 - **Keep each day's eligibility, roll, quorum, chair and proxies with its votes,** and keep the paper. Never settle an earlier day by today's list of suspended members.
 - **Compare each earlier sitting with what was published,** and stop before resuming if any total or result differs.
@@ -317,98 +336,34 @@ fn main() {
 
 If Monday's `suspended` had Bob too, it would stop with "question A isn't as it was published", naming the first such question in the report's order. A change that leaves every total and result as it was, such as two members' votes being swapped, isn't noticed.
 
-## Proxies
-A member on leave may have another vote for them. `with_proxies` takes the office's register as it is, a list of lines that each have a member and a holder, and returns the sitting with just those proxies. One holder may hold several. Here Ann holds Dan's:
-
-```stet
-import clerks/divisions { Paper, Proxy, Question, Sitting, Vote }
-
-fn main() {
-  register = [Proxy { member: "Dan", holder: "Ann" }]
-  votes = Map<(Text, Text), Vote>.of_pairs([(("Ann", "A"), :aye)])
-  report = Paper.load([Question { id: "A" }]).settle_at(
-    Sitting(["Ann", "Bob", "Cat", "Dan"], quorum: 0).with_proxies(register),
-    vote_of: (member, question) => votes.get((member, question)),
-    is_eligible: (_, _) => true,
-  )
-
-  for ballot in report.divisions[0].counted {
-    by = if ballot.cast_by is some(holder) { ", cast by {holder}" } else { "" }
-    Console.print("{ballot.member}: {ballot.vote.name}{by}")
-  }
-}
-```
-
-    Ann: aye
-    Dan: aye, cast by Ann
-
-- A holder's vote is their own, and is also cast for each member whose proxy they hold. A holder who records no vote on a question, or is ineligible on it, casts none. A proxy isn't passed on.
-- A proxy vote is listed in the member's name, at their place on the roll, with the holder in `cast_by`, whether it's counted or set aside. It counts toward the quorum, a tie and a special majority.
-- **A member's own recorded vote stands,** and then no proxy vote is cast for them on that question. So don't copy proxy votes into your records.
-- **The member has to be eligible too,** or the proxy vote is set aside. So `is_eligible` shouldn't be false just because they're on leave.
-- The chair may give a proxy, and that vote is counted only as a casting vote.
-- `with_proxies` fails with InvalidProxy unless the member and the holder are two different people on the roll, and the holder isn't the chair. It also fails if a member is listed with two different holders, and then `has_several_holders` is true. The same line twice is one proxy.
-- InvalidProxy names the member, or of several, the one who first appears as a line's member. The register's order changes nothing else.
-- Proxies belong to one sitting, so give a later one its own. Final results keep their proxy votes.
-
 ## What's proved
-About the paper:
-- A loaded paper has just the questions that were given. Each is settled once, before its parent and after every question that its conditions name.
-- A question's conditions are its own dependencies and then just those that it takes on, in the order given under "Amendments".
-- A paper with a repeated id, an invalid share, an unknown dependency or parent, a circle or impossible conditions is never accepted.
-- If a paper is refused for anything but a circle, it has the very fault that's named. Circles are covered under "Checked at run time".
-- A paper with an invalid share is refused for that, or for a repeated id.
-- A paper is refused for impossible conditions only if it has no other kind of fault. The question that's named never has a parent whose conditions are impossible too.
+Stet's prover has checked these for all papers, rolls and votes, by the rules above.
+- **Loading.** A paper with a fault is never accepted, and a refusal names a true fault. A loaded paper has just the questions that were given, each with the right conditions and after all that it waits for.
+- **Results.** Each question gets one result, and is held, lapses, is inquorate or is agreed exactly when it should be. An amendment lapses whenever its parent does.
+- **Votes.** At the sitting that last settled a question, each vote that's looked up or cast by proxy is counted or set aside once, just as it should be, and none is made up. A question's ayes plus its noes equal its counted votes.
+- **Sittings.** A chair or a register is refused exactly when it should be, and InvalidProxy names the right member. Exactly the right proxy votes are cast, each the very vote that its holder recorded.
+- **The report.** It has just what "Reading the report" says, in the order that's given there. `resume` never changes a final result or its votes.
+- **Missed votes.** Given the right `earlier`, the check names each vote that was missed, and no other.
+- **Failures.** `settle`, `settle_at` and `resume` fail exactly when a lookup that they need fails. They never panic, however large the paper, the roll or a share's numbers, unless they run out of memory.
 
-About holds and lapses, in every report:
-- A question is held exactly when one that it waits for is open. So none is final, or even put, while one that it waits for is open.
-- A question that isn't held lapses exactly when an earlier result doesn't meet one of its conditions, its own or taken on.
-- An amendment lapses whenever its parent lapses.
-- `lapsed()` lists each lapsed question, with just the dependencies that weren't met, in the order of its conditions.
-- `held()` lists each held question, with just the open ones that it directly waits for, once each and in the report's order.
-- `settle` leaves no question open.
+The proofs are for lookups whose records don't change during the call, though those may hold any answers, and may fail to be read (proved.stet). They rely on the claims of Stet's graph library, which orders the questions.
 
-About the votes on each question. These go by the sitting that last took it up, with that day's votes, roll, quorum, chair and proxies:
-- A member has a proxy vote exactly when they recorded no vote, and their holder is eligible and recorded one. It's the very vote that the holder recorded on that question, and names that holder, whether it's counted or set aside. Below, it's treated as the member's vote.
-- Any other vote is the one that its member recorded, and names no holder. So with no proxies, the report has only the members' own votes.
-- A question is inquorate exactly when it's put and fewer votes are counted than the quorum, leaving out the chair's. It's agreed exactly when it's put and has its quorum and its majority.
-- Nothing is counted on a lapsed or held question, and every vote on it is in the set-aside record.
-- On any other question, each eligible member who voted, other than the chair, is counted once, on the side of their vote. So is an eligible chair who voted, exactly when the others make a quorum and are tied. Nothing else is counted, and the other votes are set aside.
-- A question's ayes plus its noes equal its counted votes. `totals()` gives those figures, the decision, and whether the chair's vote was counted.
-- Each vote in the set-aside record was really recorded or cast by proxy, is there once, and has a true reason.
-- A question's counted votes are in the order of the roll, and so are its set-aside votes. `set_aside()` lists them question by question.
+That library doesn't prove that a circle which it reports is one. So `Paper.load` **checks a circle each time that it names one,** and would panic if a link were missing. The proofs that a refusal is true, and that a paper with no fault is never refused, rest on that check.
 
-About the check for missed votes, if it's given the right `earlier`:
-- `missed_votes` names each recorded vote that the sitting neither counted nor set aside, and no other. A proxy vote, a vote on the other side, or an earlier day's vote on a final question is never taken for it.
-- If the lookup read the same records, those are exactly the votes by someone who isn't on the roll, under an id that isn't on the paper, or on a question that was already final.
+## What's only tested
+- That the check on a circle never panics, and that a circle names no question twice.
+- The order of questions that don't wait for each other.
+- Which of several faults a paper is refused for, and the wording of any refusal. It's proved only that nothing but a repeated id comes before an invalid share, and that impossible conditions come last and are put down to the right question.
+- Lookups that read through a port, as from a database, even if its answers keep changing.
+- That each record is read at most once.
+- That `missed_votes` names each vote once, in the Map's order.
+- That the whole report is the same for any order of the register. It's proved that the order changes neither its acceptance nor anyone's holder.
+- That the compiler refuses a lookup that changes your records, a negative quorum or number of ayes, and a sitting that doesn't state its quorum.
+- The restart, and that each whole program on this page prints what's shown.
 
-About the calls:
-- `resume` returns a report of the same paper in the same order, never changes a final result or its votes, and takes each open question afresh.
-- `Sitting(…)` fails exactly when its chair isn't on its roll.
-- `with_proxies` fails exactly when a line is invalid or a member is listed with two holders. It names the first such member to have a line, and says truly whether they have several holders. Otherwise the sitting has just the register's proxies, and the same roll, quorum and chair.
-- Two registers with the same lines, in any order, are both refused or give each member the same holder.
-- `get(id)` returns the result of the question with exactly that id, whatever that result is, and none if there's no such question.
-- `settle`, `settle_at` and `resume` fail exactly when a lookup that they need fails, and with that lookup's failure. They need each member's vote on each question that isn't final yet, and the eligibility of those who voted or have a proxy vote, even on a question that lapses or is held.
-- Those three never panic, however large the paper, the roll or a share's numbers, unless they run out of memory.
+Reports on generated papers are also compared with a plain model, over as many as six sittings.
 
-Where the proofs stop:
-- A report has only the votes that are looked up. Any other is noticed only if you call `missed_votes`, and only if it's in the Map. That holds one vote for each member and id, so if your records can have two, look for those yourself.
-- They cover one sitting's votes on each question. If it was left open, its earlier votes are only in the earlier report, even if it then lapses.
-- They're for lookups whose records don't change during the call. The records may hold any answers, and any of them may fail to be read (proved.stet). Lookups that use a port are only tested.
-- They don't rule out a panic in `Paper.load`. It panics if a paper has over 2^30 questions, or over 2^30 parents and dependencies in all, counting those taken on.
-- They rely on the claims of Stet's graph library, which orders the questions.
-
-## Checked at run time
-The graph library doesn't prove that a circle which it reports is one. So `Paper.load` checks each link of a circle whenever it's about to name one, and would panic if a link were missing. With that check, it's proved that a circle that's named is real, and that a paper with no fault is never refused. That the check never panics is only tested, on every way for four questions to depend on each other, on three questions with every choice of parents, on generated papers with and without circles, and on very long ones.
-
-## Only tested
-- Lookups that use a port, including one whose answers keep changing, and that each lookup is asked at most once about a member and a question.
-- That the compiler refuses a lookup that changes your records (test/misuse.sh).
-- That `missed_votes` names each vote once, in the Map's order, and that the whole report is the same for any order of the register.
-- The restart that's shown above, on generated sittings whose records then change.
-- That each whole program on this page prints what's shown (test/readme.sh).
-- The order of questions that don't wait for each other, including those that are brought forward together.
-- That the compiler refuses a negative quorum or number of ayes (test/negative.sh), and a sitting that states no quorum (test/quorum.sh).
-- Which of several faults a paper is refused for, beyond what's said above about invalid shares and impossible conditions. Also that a circle names no question twice, and the wording of a refusal.
-
-Reports on generated papers are also compared with a plain model, over as many as six sittings. A paper with 1,000 questions and 3,000 members is settled in about a second, even if half of them vote by proxy, and checked for missed votes in about another. Each amendment keeps a copy of the conditions that it takes on, so a chain of amendments that each add one takes time and memory by the square of its length. A chain of 1,000 takes under half a second.
+## Limits
+- `Paper.load` isn't proved never to panic. It does panic if a paper has over 2^30 questions, or over 2^30 parents and dependencies in all, counting those taken on.
+- A paper with 1,000 questions and 3,000 members is settled in about a second, even if half of them vote by proxy, and checked for missed votes in about another.
+- Each amendment keeps a copy of the conditions that it takes on, so a chain of amendments that each add one takes time and memory by the square of its length. A chain of 1,000 takes under half a second.
